@@ -1,0 +1,25 @@
+# Notes
+
+## Open questions
+SPEC.md is a brief, so these were decided without the owner.
+
+- **Which part loadings are awkward?** All of them are covered: each check is made under the
+  loading that is worst for it, and not under a fixed list.
+- **How much friction holds a belt that has no power?** Half of the running friction, as is usual
+  when sizing a backstop, since friction is estimated high and here that is the unsafe side. So a
+  belt near the line is flagged. A description can give another share.
+- **Does a loading that runs backward rule out a design?** No. It is flagged, and the counterweight
+  is still given, since the cure is a backstop and no counterweight changes it.
+- **Is a belt that is held still by its brake a case?** No. SPEC.md's cases are taken to be steady
+  running, steady starting and steady braking.
+
+## Rules that must always hold
+1. With the counterweight that I'm given, the belt doesn't slip, sag or exceed its strength, however
+   the bags lie, whether it is running, starting or braking.
+2. The counterweight is a whole number of plates, and one plate fewer wouldn't do.
+3. I'm only told that a layout can't work if no number of plates would do.
+4. No other place that I offered for the drives and the take-up needs fewer plates than the one
+   that is recommended.
+5. If any loading would run the belt backward without power, I'm warned.
+6. I get no answer for a belt that isn't one closed loop with exactly one tensioning device.
+7. The tension comes back to where it began after one trip around the loop.

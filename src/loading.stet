@@ -1,0 +1,36 @@
+// Forces that depend on where the bags are.
+
+// In millinewtons. Whole numbers keep sums and comparisons exact.
+pub type Force = i128
+
+// The force on one part of the loop with no bags on it, and with all that it can carry.
+pub data Effect { empty: Force, full: Force }
+
+// Says for each part of the loop whether it is full.
+pub type Loading = List<Bool>
+
+pub fn Effect.least(self) -> Force { min(@empty, @full) }
+pub fn Effect.most(self) -> Force { max(@empty, @full) }
+
+pub fn Effect.when(self, is_full: Bool) -> Force {
+  if is_full { @full } else { @empty }
+}
+
+// Whether some loading gives these forces. A part may be empty, full or anywhere between.
+pub spec fn is_possible(effects: [Effect], forces: [Force]) -> Bool {
+  forces.size == effects.size and every i in 0..effects.size {
+    effects[i].empty <= forces[i] <= effects[i].full
+      or effects[i].full <= forces[i] <= effects[i].empty
+  }
+}
+
+pub fn forces_under(effects: [Effect], loading: [Bool]) -> List<Force> {
+  require loading.size == effects.size
+
+  claim is_possible(effects, result)
+  claim every i in 0..effects.size { result[i] == effects[i].when(loading[i]) }
+
+  List.filled_by(effects.size, i => effects[i].when(loading[i]))
+}
+
+pub fn newtons(force: Force) -> F64 { F64(force) / 1000.0 }

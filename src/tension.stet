@@ -5,7 +5,7 @@
 // take the total back out in proportion to their shares. Point p is where the belt enters step p.
 //
 // So that nothing is rounded, a tension here is *scaled*: multiplied by the sum of the shares.
-import ./loading { Effect, Force, forces_under, newtons }
+import ./loading { Effect, Force, Loading, forces_under, is_possible, newtons }
 
 // A step's share of the driving, which is 0 unless the step is a driven pulley.
 pub type Share = Int where 0 <= it <= 100
@@ -13,13 +13,26 @@ pub type Share = Int where 0 <= it <= 100
 // The tension at point 0 is `bare + plates * per_plate`.
 pub data Preload { bare: Force, per_plate: Force } where per_plate > 0
 
+// Running totals of the steps before a point: their least and most drag, and their shares.
+data Totals { least: Force, most: Force, shares: Int }
+
+spec fn adds_up(totals: Totals, drags: [Effect], shares: [Share]) -> Bool {
+  totals.least == drags.sum(drag => drag.least())
+    and totals.most == drags.sum(drag => drag.most())
+    and totals.shares == shares.sum()
+}
+
 pub type Circuit {
   pub readonly drags: List<Effect>,
   pub readonly shares: List<Share>,
   pub readonly scale: Int,
   pub readonly preload: Preload,
+  totals: List<Totals>,
 }
-  claim @shares.size == @drags.size
+  claim @shares.size == @drags.size and @totals.size == @drags.size + 1
+  claim every point in 0..@totals.size {
+    adds_up(@totals[point], @drags[..point], @shares[..point])
+  }
   claim @scale == @shares.sum() and @scale > 0
 
 pub fn Circuit.new(
@@ -29,8 +42,21 @@ pub fn Circuit.new(
 ) -> Circuit {
   require shares.size == drags.size, shares.sum() > 0
 
-  scale = shares.sum()
-  Circuit { drags, shares, scale, preload }
+  claim result.drags == old drags and result.shares == old shares and result.preload == preload
+
+  var sum = Totals { least: 0, most: 0, shares: 0 }
+  var totals: List<Totals> = [sum]
+  for step, drag in drags {
+    invariant totals.size == step + 1 and adds_up(sum, drags[..step], shares[..step])
+    invariant every point in 0..=step { adds_up(totals[point], drags[..point], shares[..point]) }
+
+    sum.least += drag.least()
+    sum.most += drag.most()
+    sum.shares += shares[step]
+    totals.push(sum)
+  }
+
+  Circuit { drags, shares, scale: sum.shares, preload, totals }
 }
 
 // The scaled tension at a point, when the steps have these drags.
@@ -69,4 +95,74 @@ fn Circuit.scaled_tensions(self, drags: [Force], plates: i128) -> List<Force> {
 pub fn Circuit.tensions(self, loading: [Bool], plates: i128) -> List<F64> {
   drags = forces_under(@drags, loading)
   @scaled_tensions(drags, plates).map(scaled => newtons(scaled) / F64(@scale))
+}
+
+// A weighted sum of the tensions entering and leaving one step. Grip, sag and strength each ask
+// that some gauge doesn't read too low.
+pub data Gauge { step: Size, entering: i128, leaving: i128 }
+
+pub spec fn Circuit.reading(self, gauge: Gauge, drags: [Force], plates: Int) -> Int {
+  require drags.size == @shares.size, gauge.step < drags.size
+
+  gauge.entering * @tension_at(gauge.step, drags, plates)
+    + gauge.leaving * @tension_at(gauge.step + 1, drags, plates)
+}
+
+// How much a unit of drag moves a gauge. That depends only on whether the drag comes before the
+// gauge's step, at it or after it, which is why the worst loading needs no search.
+data Leverage { before: i128, at: i128, after: i128 }
+
+fn Circuit.leverage(self, gauge: Gauge) -> Leverage {
+  driven =
+    gauge.entering * @totals[gauge.step].shares + gauge.leaving * @totals[gauge.step + 1].shares
+  Leverage {
+    before: (gauge.entering + gauge.leaving) * @scale - driven,
+    at: gauge.leaving * @scale - driven,
+    after: -driven,
+  }
+}
+
+// A reading of `bare + plates * per_plate`.
+pub data Line { bare: i128, per_plate: i128 }
+
+// The lowest that a gauge can read, however the bags lie.
+pub fn Circuit.lowest(self, gauge: Gauge) -> Line {
+  require gauge.step < @drags.size
+
+  leverage = @leverage(gauge)
+  (before, through, all) = (@totals[gauge.step], @totals[gauge.step + 1], @totals[@drags.size])
+  own = @drags[gauge.step]
+  Line {
+    bare: leverage.preload(@preload.bare)
+      + lowest_product(leverage.before, before.least, before.most)
+      + lowest_product(leverage.at, own.least(), own.most())
+      + lowest_product(leverage.after, all.least - through.least, all.most - through.most),
+    per_plate: leverage.preload(@preload.per_plate),
+  }
+}
+
+fn Leverage.preload(self, tension: Force) -> i128 { (@before - @after) * tension }
+
+fn lowest_product(leverage: i128, least: Force, most: Force) -> i128 {
+  leverage * if leverage >= 0 { least } else { most }
+}
+
+// The loading under which a gauge reads lowest. Where bags make no difference they are left off,
+// except on the gauge's own step.
+pub fn Circuit.worst_loading(self, gauge: Gauge) -> Loading {
+  require gauge.step < @drags.size
+
+  claim result.size == @drags.size
+
+  leverage = @leverage(gauge)
+  List.filled_by(@drags.size, step => {
+    by_bags = @drags[step].full - @drags[step].empty
+    if step < gauge.step {
+      leverage.before * by_bags < 0
+    } else if step == gauge.step {
+      leverage.at * by_bags <= 0
+    } else {
+      leverage.after * by_bags < 0
+    }
+  })
 }

@@ -21,3 +21,40 @@ test "two drives take it out by their shares" {
 test "a plate adds the same tension everywhere" {
   expect incline(3, 1).tensions(all_bags, 3) == [350.0, 1250.0, 640.0, 540.0, 350.0]
 }
+
+test "tension before a drive is lowest with bags on the descent and none on the climb" {
+  drags: List<Effect> = [drag(300, 900), drag(-50, -400), drag(20, 20), drag(10, 10)]
+  circuit = Circuit(drags, [0, 0, 1, 0], Preload { bare: 0, per_plate: 1 })
+  tight_side = Gauge { step: 2, entering: 1, leaving: 0 }
+  expect circuit.worst_loading(tight_side)[..2] == [false, true]
+  expect circuit.lowest(tight_side) == Line { bare: -100_000, per_plate: 1 }
+}
+
+data Sample { empty: i8, full: i8, share: Share }
+
+test "a gauge's lowest reading is the lowest of every loading" (
+  samples: [Sample; 5],
+  entering: i8,
+  leaving: i8,
+  plates: u8,
+) {
+  var shares = samples.map(sample => sample.share)
+  if shares.sum() == 0 { shares[3] = 1 }
+  drags = samples.map(sample => drag(sample.empty, sample.full))
+  circuit = Circuit(drags, shares, Preload { bare: 70, per_plate: 9 })
+  for step in 0..5 {
+    gauge = Gauge { step, entering, leaving }
+    readings = List.filled_by(32, bits => {
+      read_gauge(circuit, gauge, List.filled_by(5, i => ((bits >> i) & 1) == 1), plates)
+    })
+
+    line = circuit.lowest(gauge)
+    expect readings.min() == line.bare + line.per_plate * plates
+    expect readings.min() == read_gauge(circuit, gauge, circuit.worst_loading(gauge), plates)
+  }
+}
+
+fn read_gauge(circuit: Circuit, gauge: Gauge, loading: [Bool], plates: Int) -> i128 {
+  tensions = circuit.scaled_tensions(forces_under(circuit.drags, loading), plates)
+  gauge.entering * tensions[gauge.step] + gauge.leaving * tensions[gauge.step + 1]
+}

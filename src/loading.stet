@@ -24,11 +24,18 @@ pub spec fn is_possible(effects: [Effect], forces: [Force]) -> Bool {
   }
 }
 
-pub fn forces_under(effects: [Effect], loading: [Bool]) -> List<Force> {
+pub spec fn under(effects: [Effect], loading: [Bool]) -> [Force] {
   require loading.size == effects.size
 
   claim is_possible(effects, result)
-  claim every i in 0..effects.size { result[i] == effects[i].when(loading[i]) }
+
+  range_list(0, effects.size).map(i => if loading[i] { effects[i].full } else { effects[i].empty })
+}
+
+pub fn forces_under(effects: [Effect], loading: [Bool]) -> List<Force> {
+  require loading.size == effects.size
+
+  claim result == under(effects, loading)
 
   List.filled_by(effects.size, i => effects[i].when(loading[i]))
 }

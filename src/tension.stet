@@ -5,7 +5,9 @@
 // take the total back out in proportion to their shares. Point p is where the belt enters step p.
 //
 // So that nothing is rounded, a tension here is *scaled*: multiplied by the sum of the shares.
-import ./loading { Effect, Force, Loading, forces_under, is_possible, newtons }
+import ./loading { Effect, Force, Loading, forces_under, is_possible, newtons, under }
+
+part proofs/tension
 
 // A step's share of the driving, which is 0 unless the step is a driven pulley.
 pub type Share = Int where 0 <= it <= 100
@@ -113,6 +115,12 @@ pub spec fn Circuit.reading(self, gauge: Gauge, drags: [Force], plates: Int) -> 
 data Leverage { before: i128, at: i128, after: i128 }
 
 fn Circuit.leverage(self, gauge: Gauge) -> Leverage {
+  require gauge.step < @drags.size
+
+  claim result.before == @leverage_of(gauge.step - 1, gauge)
+  claim result.at == @leverage_of(gauge.step, gauge)
+  claim result.after == @leverage_of(gauge.step + 1, gauge)
+
   driven =
     gauge.entering * @totals[gauge.step].shares + gauge.leaving * @totals[gauge.step + 1].shares
   Leverage {
@@ -122,12 +130,43 @@ fn Circuit.leverage(self, gauge: Gauge) -> Leverage {
   }
 }
 
+spec fn Circuit.leverage_of(self, step: Int, gauge: Gauge) -> Int {
+  require gauge.step < @shares.size
+
+  entering = (if step < gauge.step { @scale } else { 0 }) - @shares[..gauge.step].sum()
+  leaving = (if step <= gauge.step { @scale } else { 0 }) - @shares[..gauge.step + 1].sum()
+  gauge.entering * entering + gauge.leaving * leaving
+}
+
+// The least that a gauge can read, as `never_below_floor` and `worst_reads_floor` show.
+pub spec fn Circuit.floor(self, gauge: Gauge, plates: Int) -> Int {
+  require gauge.step < @drags.size
+
+  step = gauge.step
+  (gauge.entering + gauge.leaving) * @scale * (@preload.bare + plates * @preload.per_plate)
+    + arc_floor(@leverage_of(step - 1, gauge), @drags[..step])
+    + step_floor(@leverage_of(step, gauge), @drags[step])
+    + arc_floor(@leverage_of(step + 1, gauge), @drags[step + 1..])
+}
+
+spec fn step_floor(leverage: Int, drag: Effect) -> Int {
+  leverage * if leverage >= 0 { drag.least() } else { drag.most() }
+}
+
+spec fn arc_floor(leverage: Int, arc: [Effect]) -> Int {
+  leverage
+    * if leverage >= 0 { arc.sum(drag => drag.least()) } else { arc.sum(drag => drag.most()) }
+}
+
 // A reading of `bare + plates * per_plate`.
 pub data Line { bare: i128, per_plate: i128 }
 
 // The lowest that a gauge can read, however the bags lie.
 pub fn Circuit.lowest(self, gauge: Gauge) -> Line {
   require gauge.step < @drags.size
+
+  claim result.bare == @floor(gauge, 0)
+  claim result.per_plate == (gauge.entering + gauge.leaving) * @scale * @preload.per_plate
 
   leverage = @leverage(gauge)
   (before, through, all) = (@totals[gauge.step], @totals[gauge.step + 1], @totals[@drags.size])
@@ -152,7 +191,7 @@ fn lowest_product(leverage: i128, least: Force, most: Force) -> i128 {
 pub fn Circuit.worst_loading(self, gauge: Gauge) -> Loading {
   require gauge.step < @drags.size
 
-  claim result.size == @drags.size
+  claim @is_worst(gauge, result)
 
   leverage = @leverage(gauge)
   List.filled_by(@drags.size, step => {
@@ -165,4 +204,12 @@ pub fn Circuit.worst_loading(self, gauge: Gauge) -> Loading {
       leverage.after * by_bags < 0
     }
   })
+}
+
+// Whether each step pulls the gauge as far down as it can.
+pub spec fn Circuit.is_worst(self, gauge: Gauge, loading: [Bool]) -> Bool {
+  gauge.step < @drags.size and loading.size == @drags.size and every step in 0..@drags.size {
+    leverage = @leverage_of(step, gauge)
+    leverage * @drags[step].when(loading[step]) == step_floor(leverage, @drags[step])
+  }
 }

@@ -1,0 +1,75 @@
+part of tension
+
+// No loading makes a gauge read below its floor.
+pub proof fn never_below_floor(circuit: Circuit, gauge: Gauge, drags: [Force], plates: Int) {
+  require gauge.step < circuit.drags.size, is_possible(circuit.drags, drags)
+
+  claim circuit.reading(gauge, drags, plates) >= circuit.floor(gauge, plates)
+
+  step = gauge.step
+  reading_by_arcs(circuit, gauge, drags, plates)
+  arc_is_above_floor(circuit.leverage_of(step - 1, gauge), circuit.drags[..step], drags[..step])
+  step_is_above_floor(circuit.leverage_of(step, gauge), circuit.drags[step], drags[step])
+  arc_is_above_floor(
+    circuit.leverage_of(step + 1, gauge),
+    circuit.drags[step + 1..],
+    drags[step + 1..],
+  )
+}
+
+// The worst loading makes it read exactly that.
+pub proof fn worst_reads_floor(circuit: Circuit, gauge: Gauge, loading: [Bool], plates: Int) {
+  require circuit.is_worst(gauge, loading)
+
+  claim circuit.reading(gauge, under(circuit.drags, loading), plates)
+    == circuit.floor(gauge, plates)
+
+  step = gauge.step
+  drags = under(circuit.drags, loading)
+  reading_by_arcs(circuit, gauge, drags, plates)
+  arc_is_at_floor(circuit.leverage_of(step - 1, gauge), circuit.drags[..step], drags[..step])
+  arc_is_at_floor(
+    circuit.leverage_of(step + 1, gauge),
+    circuit.drags[step + 1..],
+    drags[step + 1..],
+  )
+}
+
+proof fn reading_by_arcs(circuit: Circuit, gauge: Gauge, drags: [Force], plates: Int) {
+  require drags.size == circuit.shares.size, gauge.step < drags.size
+
+  claim circuit.reading(gauge, drags, plates)
+    == (gauge.entering + gauge.leaving) * circuit.scale * (
+      circuit.preload.bare + plates * circuit.preload.per_plate
+    )
+      + circuit.leverage_of(gauge.step - 1, gauge) * drags[..gauge.step].sum()
+      + circuit.leverage_of(gauge.step, gauge) * drags[gauge.step]
+      + circuit.leverage_of(gauge.step + 1, gauge) * drags[gauge.step + 1..].sum()
+}
+
+proof fn step_is_above_floor(leverage: Int, effect: Effect, drag: Force) {
+  require effect.least() <= drag <= effect.most()
+
+  claim leverage * drag >= step_floor(leverage, effect)
+}
+
+proof fn arc_is_above_floor(leverage: Int, arc: [Effect], drags: [Force]) {
+  require is_possible(arc, drags)
+
+  claim leverage * drags.sum() >= arc_floor(leverage, arc)
+
+  if arc.size > 0 {
+    arc_is_above_floor(leverage, arc[..arc.size - 1], drags[..arc.size - 1])
+  }
+}
+
+proof fn arc_is_at_floor(leverage: Int, arc: [Effect], drags: [Force]) {
+  require drags.size == arc.size
+  require every i in 0..arc.size { leverage * drags[i] == step_floor(leverage, arc[i]) }
+
+  claim leverage * drags.sum() == arc_floor(leverage, arc)
+
+  if arc.size > 0 {
+    arc_is_at_floor(leverage, arc[..arc.size - 1], drags[..arc.size - 1])
+  }
+}

@@ -1,8 +1,9 @@
 // Adds up tension around the loop, for one layout in one motion.
 //
 // The loop is a list of steps in the direction of travel, which begins just after the take-up,
-// where the counterweight sets the tension. Each step's drag raises the tension, and the drives
-// take the total back out in proportion to their shares. Point p is where the belt enters step p.
+// where the counterweight's *pull* sets the tension. Each step's drag raises the tension, and the
+// drives take the total back out in proportion to their shares. Point p is where the belt enters
+// step p.
 //
 // So that nothing is rounded, a tension here is *scaled*: multiplied by the sum of the shares.
 import ./loading { Effect, Force, Loading, forces_under, is_possible, newtons, under }
@@ -11,9 +12,6 @@ part proofs/tension
 
 // A step's share of the driving, which is 0 unless the step is a driven pulley.
 pub type Share = Int where 0 <= it <= 100
-
-// The tension at point 0 is `bare + plates * per_plate`.
-pub data Preload { bare: Force, per_plate: Force } where per_plate > 0
 
 // Running totals of the steps before a point: their least and most drag, and their shares.
 data Totals { least: Force, most: Force, shares: Int }
@@ -28,7 +26,7 @@ pub type Circuit {
   pub readonly drags: List<Effect>,
   pub readonly shares: List<Share>,
   pub readonly scale: Int,
-  pub readonly preload: Preload,
+  pub readonly offset: Force,  // The tension at point 0, less the pull.
   totals: List<Totals>,
 }
   claim @shares.size == @drags.size and @totals.size == @drags.size + 1
@@ -37,14 +35,10 @@ pub type Circuit {
   }
   claim @scale == @shares.sum() and @scale > 0
 
-pub fn Circuit.new(
-  take drags: List<Effect>,
-  take shares: List<Share>,
-  preload: Preload,
-) -> Circuit {
+pub fn Circuit.new(take drags: List<Effect>, take shares: List<Share>, offset: Force) -> Circuit {
   require shares.size == drags.size, shares.sum() > 0
 
-  claim result.drags == old drags and result.shares == old shares and result.preload == preload
+  claim result.drags == old drags and result.shares == old shares and result.offset == offset
 
   var sum = Totals { least: 0, most: 0, shares: 0 }
   var totals: List<Totals> = [sum]
@@ -58,33 +52,32 @@ pub fn Circuit.new(
     totals.push(sum)
   }
 
-  Circuit { drags, shares, scale: sum.shares, preload, totals }
+  Circuit { drags, shares, scale: sum.shares, offset, totals }
 }
 
 // The scaled tension at a point, when the steps have these drags.
-pub spec fn Circuit.tension_at(self, point: Int, drags: [Force], plates: Int) -> Int {
+pub spec fn Circuit.tension_at(self, point: Int, drags: [Force], pull: Int) -> Int {
   require drags.size == @shares.size, 0 <= point <= drags.size
 
-  start = @preload.bare + plates * @preload.per_plate
-  @scale * (start + drags[..point].sum()) - @shares[..point].sum() * drags.sum()
+  @scale * (pull + @offset + drags[..point].sum()) - @shares[..point].sum() * drags.sum()
 }
 
 // Gives the tension at each point, and last of all at point 0 again.
-fn Circuit.scaled_tensions(self, drags: [Force], plates: i128) -> List<Force> {
+fn Circuit.scaled_tensions(self, drags: [Force], pull: Force) -> List<Force> {
   require drags.size == @drags.size
 
   claim result.size == drags.size + 1
-  claim every point in 0..result.size { result[point] == @tension_at(point, drags, plates) }
+  claim every point in 0..result.size { result[point] == @tension_at(point, drags, pull) }
 
   // The tension comes back to where it began.
   claim result[drags.size] == result[0]
 
   total = drags.sum()
-  var tension = i128(@scale) * (@preload.bare + plates * @preload.per_plate)
+  var tension = (pull + @offset) * @scale
   var tensions: List<Force> = [tension]
   for step, drag in drags {
-    invariant tensions.size == step + 1 and tension == @tension_at(step, drags, plates)
-    invariant every point in 0..=step { tensions[point] == @tension_at(point, drags, plates) }
+    invariant tensions.size == step + 1 and tension == @tension_at(step, drags, pull)
+    invariant every point in 0..=step { tensions[point] == @tension_at(point, drags, pull) }
 
     tension += drag * @scale - total * @shares[step]
     tensions.push(tension)
@@ -94,20 +87,20 @@ fn Circuit.scaled_tensions(self, drags: [Force], plates: i128) -> List<Force> {
 }
 
 // The same, in newtons.
-pub fn Circuit.tensions(self, loading: [Bool], plates: i128) -> List<F64> {
+pub fn Circuit.tensions(self, loading: [Bool], pull: Force) -> List<F64> {
   drags = forces_under(@drags, loading)
-  @scaled_tensions(drags, plates).map(scaled => newtons(scaled) / F64(@scale))
+  @scaled_tensions(drags, pull).map(scaled => newtons(scaled) / F64(@scale))
 }
 
 // A weighted sum of the tensions entering and leaving one step. Grip, sag and strength each ask
 // that some gauge doesn't read too low.
 pub data Gauge { step: Size, entering: i128, leaving: i128 }
 
-pub spec fn Circuit.reading(self, gauge: Gauge, drags: [Force], plates: Int) -> Int {
+pub spec fn Circuit.reading(self, gauge: Gauge, drags: [Force], pull: Int) -> Int {
   require drags.size == @shares.size, gauge.step < drags.size
 
-  gauge.entering * @tension_at(gauge.step, drags, plates)
-    + gauge.leaving * @tension_at(gauge.step + 1, drags, plates)
+  gauge.entering * @tension_at(gauge.step, drags, pull)
+    + gauge.leaving * @tension_at(gauge.step + 1, drags, pull)
 }
 
 // How much a unit of drag moves a gauge. That depends only on whether the drag comes before the
@@ -139,11 +132,11 @@ spec fn Circuit.leverage_of(self, step: Int, gauge: Gauge) -> Int {
 }
 
 // The least that a gauge can read, as `never_below_floor` and `worst_reads_floor` show.
-pub spec fn Circuit.floor(self, gauge: Gauge, plates: Int) -> Int {
+pub spec fn Circuit.floor(self, gauge: Gauge, pull: Int) -> Int {
   require gauge.step < @drags.size
 
   step = gauge.step
-  (gauge.entering + gauge.leaving) * @scale * (@preload.bare + plates * @preload.per_plate)
+  (gauge.entering + gauge.leaving) * @scale * (pull + @offset)
     + arc_floor(@leverage_of(step - 1, gauge), @drags[..step])
     + step_floor(@leverage_of(step, gauge), @drags[step])
     + arc_floor(@leverage_of(step + 1, gauge), @drags[step + 1..])
@@ -158,29 +151,20 @@ spec fn arc_floor(leverage: Int, arc: [Effect]) -> Int {
     * if leverage >= 0 { arc.sum(drag => drag.least()) } else { arc.sum(drag => drag.most()) }
 }
 
-// A reading of `bare + plates * per_plate`.
-pub data Line { bare: i128, per_plate: i128 }
-
-// The lowest that a gauge can read, however the bags lie.
-pub fn Circuit.lowest(self, gauge: Gauge) -> Line {
+// The lowest that a gauge can read with no pull, however the bags lie.
+pub fn Circuit.lowest(self, gauge: Gauge) -> i128 {
   require gauge.step < @drags.size
 
-  claim result.bare == @floor(gauge, 0)
-  claim result.per_plate == (gauge.entering + gauge.leaving) * @scale * @preload.per_plate
+  claim result == @floor(gauge, 0)
 
   leverage = @leverage(gauge)
   (before, through, all) = (@totals[gauge.step], @totals[gauge.step + 1], @totals[@drags.size])
   own = @drags[gauge.step]
-  Line {
-    bare: leverage.preload(@preload.bare)
-      + lowest_product(leverage.before, before.least, before.most)
-      + lowest_product(leverage.at, own.least(), own.most())
-      + lowest_product(leverage.after, all.least - through.least, all.most - through.most),
-    per_plate: leverage.preload(@preload.per_plate),
-  }
+  (gauge.entering + gauge.leaving) * @scale * @offset
+    + lowest_product(leverage.before, before.least, before.most)
+    + lowest_product(leverage.at, own.least(), own.most())
+    + lowest_product(leverage.after, all.least - through.least, all.most - through.most)
 }
-
-fn Leverage.preload(self, tension: Force) -> i128 { (@before - @after) * tension }
 
 fn lowest_product(leverage: i128, least: Force, most: Force) -> i128 {
   leverage * if leverage >= 0 { least } else { most }

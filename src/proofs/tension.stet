@@ -1,13 +1,13 @@
 part of tension
 
 // No loading makes a gauge read below its floor.
-pub proof fn never_below_floor(circuit: Circuit, gauge: Gauge, drags: [Force], plates: Int) {
+pub proof fn never_below_floor(circuit: Circuit, gauge: Gauge, drags: [Force], pull: Int) {
   require gauge.step < circuit.drags.size, is_possible(circuit.drags, drags)
 
-  claim circuit.reading(gauge, drags, plates) >= circuit.floor(gauge, plates)
+  claim circuit.reading(gauge, drags, pull) >= circuit.floor(gauge, pull)
 
   step = gauge.step
-  reading_by_arcs(circuit, gauge, drags, plates)
+  reading_by_arcs(circuit, gauge, drags, pull)
   arc_is_above_floor(circuit.leverage_of(step - 1, gauge), circuit.drags[..step], drags[..step])
   step_is_above_floor(circuit.leverage_of(step, gauge), circuit.drags[step], drags[step])
   arc_is_above_floor(
@@ -18,15 +18,14 @@ pub proof fn never_below_floor(circuit: Circuit, gauge: Gauge, drags: [Force], p
 }
 
 // The worst loading makes it read exactly that.
-pub proof fn worst_reads_floor(circuit: Circuit, gauge: Gauge, loading: [Bool], plates: Int) {
+pub proof fn worst_reads_floor(circuit: Circuit, gauge: Gauge, loading: [Bool], pull: Int) {
   require circuit.is_worst(gauge, loading)
 
-  claim circuit.reading(gauge, under(circuit.drags, loading), plates)
-    == circuit.floor(gauge, plates)
+  claim circuit.reading(gauge, under(circuit.drags, loading), pull) == circuit.floor(gauge, pull)
 
   step = gauge.step
   drags = under(circuit.drags, loading)
-  reading_by_arcs(circuit, gauge, drags, plates)
+  reading_by_arcs(circuit, gauge, drags, pull)
   arc_is_at_floor(circuit.leverage_of(step - 1, gauge), circuit.drags[..step], drags[..step])
   arc_is_at_floor(
     circuit.leverage_of(step + 1, gauge),
@@ -35,13 +34,11 @@ pub proof fn worst_reads_floor(circuit: Circuit, gauge: Gauge, loading: [Bool], 
   )
 }
 
-proof fn reading_by_arcs(circuit: Circuit, gauge: Gauge, drags: [Force], plates: Int) {
+proof fn reading_by_arcs(circuit: Circuit, gauge: Gauge, drags: [Force], pull: Int) {
   require drags.size == circuit.shares.size, gauge.step < drags.size
 
-  claim circuit.reading(gauge, drags, plates)
-    == (gauge.entering + gauge.leaving) * circuit.scale * (
-      circuit.preload.bare + plates * circuit.preload.per_plate
-    )
+  claim circuit.reading(gauge, drags, pull)
+    == (gauge.entering + gauge.leaving) * circuit.scale * (pull + circuit.offset)
       + circuit.leverage_of(gauge.step - 1, gauge) * drags[..gauge.step].sum()
       + circuit.leverage_of(gauge.step, gauge) * drags[gauge.step]
       + circuit.leverage_of(gauge.step + 1, gauge) * drags[gauge.step + 1..].sum()

@@ -1,24 +1,28 @@
 // Finds how hard the counterweight may pull for grip, sag and strength to hold in every case.
 import ./loading { Force, Loading, is_possible, under }
-import ./tension { Circuit, Gauge }
+import ./tension { Circuit, Gauge, never_below_floor, worst_reads_floor }
+
+part proofs/safety
 
 // The most that a drive's tight side may be as a multiple of its slack side, in millionths.
 pub const grip_unit = 1_000_000
 pub type Grip = Int where it > grip_unit
 
+pub type Tension = Int where it >= 0  // In millinewtons.
+
 // What a step asks of the tension at both of its ends. A span asks for at least some tension.
-pub type Demand = span(Force) | driven(Grip) | idle
+pub type Demand = span(Tension) | driven(Grip) | idle
 
 // One layout, with a circuit for each motion.
 pub type Rig {
   pub readonly circuits: List<Circuit>,
   pub readonly demands: List<Demand>,
-  pub readonly strength: Force,
+  pub readonly strength: Tension,
 }
   claim @circuits.size > 0 and @demands.any(demand => demand is not :idle)
   claim every circuit in @circuits { circuit.drags.size == @demands.size }
 
-pub fn Rig.new(take circuits: List<Circuit>, take demands: List<Demand>, strength: Force) -> Rig {
+pub fn Rig.new(take circuits: List<Circuit>, take demands: List<Demand>, strength: Tension) -> Rig {
   require circuits.size > 0, demands.any(demand => demand is not :idle)
   require circuits.all(circuit => circuit.drags.size == demands.size)
 
@@ -56,38 +60,23 @@ pub type Rule = sag_entering | sag_leaving | grip_pulling | grip_holding | stren
 
 pub data Case { motion: Size, step: Size, rule: Rule }
 
-// A rule is met when its gauge reads at least this.
-data Check { gauge: Gauge, least: i128 }
+// A rule is met when its gauge reads at least this, before scaling.
+data Check { gauge: Gauge, least: Int }
 
 // Returns none if the rule doesn't apply to the step.
 fn Rig.check(self, case: Case) -> Check? {
-  require case.motion < @circuits.size, case.step < @demands.size
+  require case.step < @demands.size
 
-  step = case.step
-  scale = @circuits[case.motion].scale
-  match (case.rule, @demands[step]) {
-    (:sag_entering, :span(least)) => Check {
-      gauge: Gauge { step, entering: 1, leaving: 0 },
-      least: least * scale,
-    }
-    (:sag_leaving, :span(least)) => Check {
-      gauge: Gauge { step, entering: 0, leaving: 1 },
-      least: least * scale,
-    }
-    (:grip_pulling, :driven(grip)) => Check {
-      gauge: Gauge { step, entering: -grip_unit, leaving: grip },
-      least: 0,
-    }
-    (:grip_holding, :driven(grip)) => Check {
-      gauge: Gauge { step, entering: grip, leaving: -grip_unit },
-      least: 0,
-    }
-    (:strength, _) => Check {
-      gauge: Gauge { step, entering: -1, leaving: 0 },
-      least: -@strength * scale,
-    }
-    else => none
+  (entering, leaving, least) = match (case.rule, @demands[case.step]) {
+    (:sag_entering, :span(tension)) => (1, 0, Int(tension))
+    (:sag_leaving, :span(tension)) => (0, 1, Int(tension))
+    (:grip_pulling, :driven(grip)) => (-grip_unit, Int(grip), 0)
+    (:grip_holding, :driven(grip)) => (Int(grip), -grip_unit, 0)
+    (:strength, _) => (-1, 0, -@strength)
+    else => return none
   }
+
+  Check { gauge: Gauge { step: case.step, entering, leaving }, least }
 }
 
 // The most pull that a case allows if its rule is strength, and otherwise the least that it needs.
@@ -96,15 +85,45 @@ data Bound { case: Case, gauge: Gauge, pull: Force }
 fn Rig.bound(self, case: Case) -> Bound? {
   require case.motion < @circuits.size, case.step < @demands.size
 
+  claim (result is none) == (@check(case) is none)
+  claim if result is some(bound) { bound.case == case and @is_exact(bound) }
+
   Check { gauge, least } = try @check(case)
   circuit = @circuits[case.motion]
-  spare = circuit.lowest(gauge) - least
+  spare = circuit.lowest(gauge) - i128(least) * circuit.scale
   slope = (gauge.entering + gauge.leaving) * circuit.scale
-  Bound {
-    case,
-    gauge,
-    pull: if slope > 0 { -spare.floor_div(slope) } else { spare.floor_div(-slope) },
+  pull = if case.rule is :strength { spare.floor_div(-slope) } else { -spare.floor_div(slope) }
+  Bound { case, gauge, pull }
+}
+
+fn Rig.bounds(self) -> List<Bound> {
+  claim every bound in result { @is_exact(bound) }
+  claim every motion in 0..@circuits.size { @covers_steps(result, motion, @demands.size) }
+
+  var bounds = List<Bound>()
+  for motion in 0..@circuits.size {
+    invariant every bound in bounds { @is_exact(bound) }
+    invariant every done in 0..motion { @covers_steps(bounds, done, @demands.size) }
+
+    for step in 0..@demands.size {
+      invariant every bound in bounds { @is_exact(bound) }
+      invariant every done in 0..motion { @covers_steps(bounds, done, @demands.size) }
+      invariant @covers_steps(bounds, motion, step)
+
+      bounds.append(@bounds_at(motion, step))
+    }
   }
+
+  bounds
+}
+
+fn Rig.bounds_at(self, motion: Size, step: Size) -> List<Bound> {
+  require motion < @circuits.size, step < @demands.size
+
+  claim every bound in result { @is_exact(bound) }
+  claim every rule: Rule { @covers(result, Case { motion, step, rule }) }
+
+  Rule.all.filter_map(rule => @bound(Case { motion, step, rule }))
 }
 
 // One end of the range of safe pulls, with the case and the loading that fail first beyond it.
@@ -113,28 +132,56 @@ pub data Limit { pull: Force, case: Case, loading: Loading }
 // If `least` is above `most`, no pull is safe.
 pub data Window { least: Limit, most: Limit }
 
+pub spec fn Rig.fails_as(self, limit: Limit, pull: Int) -> Bool {
+  Case { motion, step, .. } = limit.case
+  motion < @circuits.size
+    and step < @demands.size
+    and limit.loading.size == @demands.size
+    and not @holds_at(motion, step, under(@circuits[motion].drags, limit.loading), pull)
+}
+
 pub fn Rig.window(self) -> Window {
-  var least: Bound? = none, most: Bound? = none
-  for motion in 0..@circuits.size {
-    for step in 0..@demands.size {
-      for rule in Rule.all {
-        bound = @bound(Case { motion, step, rule }) else continue
-        if rule is :strength {
-          if most is not some(other) or bound.pull < other.pull { most = bound }
-        } else if least is not some(other) or bound.pull > other.pull {
-          least = bound
-        }
-      }
-    }
+  claim every pull: Force {
+    if result.least.pull <= pull <= result.most.pull { @is_safe(pull) }
   }
 
-  Window {
-    least: @limit(least else panic("some step has a demand")),
-    most: @limit(most else panic("every step has a strength")),
+  claim every pull: Force {
+    if pull < result.least.pull { @fails_as(result.least, pull) }
   }
+
+  claim every pull: Force {
+    if pull > result.most.pull { @fails_as(result.most, pull) }
+  }
+
+  bounds = @bounds()
+  least = bounds.filter(bound => bound.case.rule is not :strength).max_by(bound => bound.pull)
+    else panic("some step has a demand")
+  most = bounds.filter(bound => bound.case.rule is :strength).min_by(bound => bound.pull)
+    else panic("every step has a strength")
+  prove every pull: Force {
+    if least.pull <= pull <= most.pull { @is_safe(pull) }
+  } by {
+    safe_within(self, bounds, pull)
+  }
+
+  Window { least: @limit(least), most: @limit(most) }
 }
 
 fn Rig.limit(self, bound: Bound) -> Limit {
+  proved require @is_exact(bound)
+
+  claim result.pull == bound.pull
+  claim every pull: Force {
+    if not allows(bound, pull) { @fails_as(result, pull) }
+  }
+
   loading = @circuits[bound.case.motion].worst_loading(bound.gauge)
-  Limit { pull: bound.pull, case: bound.case, loading }
+  limit = Limit { pull: bound.pull, case: bound.case, loading }
+  prove every pull: Force {
+    if not allows(bound, pull) { @fails_as(limit, pull) }
+  } by {
+    fails_beyond(self, bound, limit, pull)
+  }
+
+  limit
 }

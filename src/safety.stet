@@ -140,6 +140,10 @@ pub spec fn Rig.fails_as(self, limit: Limit, pull: Int) -> Bool {
     and not @holds_at(motion, step, under(@circuits[motion].drags, limit.loading), pull)
 }
 
+pub proof fn a_failure_is_unsafe(rig: Rig, limit: Limit, pull: Int) {
+  claim if rig.fails_as(limit, pull) { not rig.is_safe(pull) }
+}
+
 pub fn Rig.window(self) -> Window {
   claim every pull: Force {
     if result.least.pull <= pull <= result.most.pull { @is_safe(pull) }

@@ -1,0 +1,53 @@
+// Turns the range of safe pulls into whole plates.
+import ./loading { Force }
+import ./safety { Rig, Tension, Window, a_failure_is_unsafe }
+
+// The pull of the bare carriage, and what each plate adds to it.
+pub data Stack { carriage: Tension, plate: Tension } where plate > 0
+
+pub spec fn Stack.pull_of(self, plates: Int) -> Int { @carriage + plates * @plate }
+
+pub fn Stack.pull(self, plates: i128) -> Force {
+  claim result == @pull_of(plates)
+
+  plates * @plate + @carriage
+}
+
+// The numbers of plates that work are `fewest..=most`, which may be empty. `most` is negative if
+// the bare carriage is already too heavy.
+pub data Sizing { fewest: i128, most: i128, window: Window }
+
+pub fn Sizing.works(self) -> Bool { @fewest <= @most }
+
+pub fn size(rig: Rig, stack: Stack) -> Sizing {
+  claim result.fewest >= 0
+  claim if result.works() { rig.is_safe(stack.pull_of(result.fewest)) }
+
+  // So nothing lighter would do, and if `works` is false, nothing at all would.
+  claim every plates: Size {
+    rig.is_safe(stack.pull_of(plates)) == (result.fewest <= plates <= result.most)
+  }
+
+  // With too few plates or too many, the case and loading that are reported really do fail.
+  claim every plates: Size {
+    if plates < result.fewest { rig.fails_as(result.window.least, stack.pull_of(plates)) }
+  }
+
+  claim every plates: Size {
+    if plates > result.most { rig.fails_as(result.window.most, stack.pull_of(plates)) }
+  }
+
+  window = rig.window()
+  fewest = max(-(stack.carriage - window.least.pull).floor_div(stack.plate), 0)
+  most = (window.most.pull - stack.carriage).floor_div(stack.plate)
+  prove every plates: Size {
+    rig.is_safe(stack.pull_of(plates)) == (fewest <= plates <= most)
+  } by {
+    prove (fewest <= plates) == (window.least.pull <= stack.pull_of(plates))
+    prove (plates <= most) == (stack.pull_of(plates) <= window.most.pull)
+    a_failure_is_unsafe(rig, window.least, stack.pull_of(plates))
+    a_failure_is_unsafe(rig, window.most, stack.pull_of(plates))
+  }
+
+  Sizing { fewest, most, window }
+}

@@ -1,0 +1,30 @@
+import ./loading { Effect }
+import ./tension { Circuit }
+
+// A loop whose pull has to be from 600 to `strength` - 900.
+fn rig_of(strength: Tension) -> Rig {
+  drags = [(300, 900), (0, 0), (100, 100), (0, 0)].map(((empty, full)) => Effect { empty, full })
+  circuit = Circuit(drags, [0, 1, 0, 0], 0)
+  Rig([circuit], [:span(50), :driven(3_000_000), :span(10), :idle], strength)
+}
+
+fn plates(strength: Tension, carriage: Tension, plate: Tension) -> (i128, i128) {
+  sizing = size(rig_of(strength), Stack { carriage, plate })
+  (sizing.fewest, sizing.most)
+}
+
+test "the plates are rounded up, unless they are exactly enough" {
+  expect plates(2000, 0, 100) == (6, 11)
+  expect plates(2000, 0, 99) == (7, 11)
+  expect plates(2000, 1, 100) == (6, 10)
+}
+
+test "a heavy carriage needs no plates, and a heavier one can't be used" {
+  expect plates(2000, 1000, 100) == (0, 1)
+  expect plates(2000, 1101, 100) == (0, -1)
+}
+
+test "a range of safe pulls can fall between two whole plates" {
+  expect size(rig_of(1600), Stack { carriage: 0, plate: 350 }).works()
+  expect not size(rig_of(1600), Stack { carriage: 0, plate: 400 }).works()
+}

@@ -88,13 +88,15 @@ pub fn parse(line: Int, text: Str) -> Statement? {
 
 pub fn Statement.problem(self, take message: Text) -> Problem { Problem { line: @line, message } }
 
+pub fn Statement.has(self, quantity: Quantity) -> Bool { @settings.has(quantity.key) }
+
 pub fn Statement.text(self, key: Str) -> Text {
   @settings.get(key) else fail @problem("this {@keyword.name} needs {key}=")
 }
 
 // A setting that has no default has to be given.
 pub fn Statement.amount(self, quantity: Quantity, default: Amount? = none) -> Amount {
-  if default is some(amount) and not @settings.has(quantity.key) { return amount }
+  if default is some(amount) and not @has(quantity) { return amount }
   text = @text(quantity.key)
   if text.strip_suffix(quantity.unit) is some(digits)
       and Amount.read(digits) is some(amount)

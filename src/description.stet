@@ -1,0 +1,177 @@
+// Reads the engineer's description of a conveyor. README.md gives the format.
+import ./conveyor { Belt, Conveyor, Drive, Part, Place, Pulley, Run, TakeUp }
+import ./route { Amount, Link }
+import ./statement { Keyword, Problem, Quantity, Statement, float, plain }
+import ./tension { Share }
+
+pub fn parse(text: Str) -> Conveyor {
+  var statements = List<Statement>()
+  for index, line in text.trim_prefix("\u{feff}").lines() {
+    if statement.parse(index + 1, line) is some(found) { statements.push(found) }
+  }
+
+  assemble(statements)
+}
+
+fn assemble(statements: [Statement]) -> Conveyor {
+  claim if succeeds { statements.count(each => each.keyword == :takeup) == 1 }
+
+  belt = the_only(statements, :belt, "belt line")
+  take_up = the_only(statements, :takeup, "tensioning device (a takeup line)")
+  parts = read_parts(belt, all_of(statements, :run), all_of(statements, :pulley))
+  var places = Map<Text, Place>()
+  for at, part in parts {
+    if part is :pulley(pulley) { places[pulley.name] = Place { at, pulley } }
+  }
+
+  drives = all_of(statements, :drive)
+  if drives.is_empty() {
+    fail Problem { line: none, message: "there has to be a drive line" }
+  }
+
+  check_names_differ(drives)
+  Conveyor {
+    belt: read_belt(belt),
+    parts,
+    drives: drives.map(drive => read_drive(drive, places)),
+    take_up: TakeUp {
+      places: read_places(take_up, places),
+      plate: take_up.number(:plate),
+      carriage: take_up.number(:carriage, 0),
+    },
+  }
+}
+
+fn all_of(statements: [Statement], keyword: Keyword) -> List<Statement> {
+  statements.filter(each => each.keyword == keyword)
+}
+
+fn the_only(statements: [Statement], keyword: Keyword, noun: Str) -> Statement {
+  claim succeeds == (statements.count(each => each.keyword == keyword) == 1)
+
+  match all_of(statements, keyword) {
+    [] => fail Problem {
+      line: none,
+      message: "there has to be exactly one {noun}, but there's none",
+    }
+    [only] => only
+    [first, second, ..] =>
+      fail second.problem("there has to be exactly one {noun}, and line {first.line} has another")
+  }
+}
+
+fn check_names_differ(statements: [Statement]) {
+  var seen = Set<Text>()
+  for each in statements {
+    name = each.names[0]
+    if seen.has(name) {
+      fail each.problem("there's already a {each.keyword.name} named {name}")
+    }
+
+    seen.add(name)
+  }
+}
+
+fn read_belt(belt: Statement) -> Belt {
+  // The runs may not use these defaults, but a mistake in one is still a mistake.
+  for quantity in [Quantity.friction, :rollers, :spacing] { _ = belt.amount(quantity, 0) }
+  Belt {
+    speed: belt.number(:speed),
+    mass: belt.number(:belt_mass),
+    strength: belt.number(:strength) * 1000.0,
+    sag: belt.number(:sag, 2) / 100.0,
+    start_time: belt.number(:start),
+    brake_time: belt.number(:brake),
+    hold: belt.number(:hold, 50) / 100.0,
+  }
+}
+
+fn read_parts(belt: Statement, runs: [Statement], pulleys: [Statement]) -> List<Part> {
+  links = runs.map(run => Link { from: run.names[0], to: run.names[1], rise: run.amount(:rise, 0) })
+  order = route.close(links) catch fault { fail open_loop(fault, runs) }
+
+  check_names_differ(pulleys)
+  points = Set.of(links.map(link => link.from))
+  if pulleys.first_where(pulley => not points.has(pulley.names[0])) is some(stray) {
+    fail stray.problem("no run passes the pulley {stray.names[0]}")
+  }
+
+  by_name = Map.of(pulleys, pulley => (pulley.names[0], pulley))
+  var parts = List<Part>()
+  for at in order {
+    if by_name.get(links[at].from) is some(pulley) { parts.push(:pulley(read_pulley(pulley))) }
+    parts.push(:run(read_run(runs[at], belt)))
+  }
+
+  parts
+}
+
+fn open_loop(fault: route.Fault, runs: [Statement]) -> Problem {
+  (line, reason): (Int?, Text) = match fault {
+    :no_links => (none, "there's no run line")
+    :fork(at) => (runs[at].line, "another run also leaves {runs[at].names[0]}")
+    :merge(at) => (runs[at].line, "another run also reaches {runs[at].names[1]}")
+    :dead_end(at) => (runs[at].line, "no run leaves {runs[at].names[1]}")
+    :apart(at) => (runs[at].line, "this run isn't on the loop through {runs[0].names[0]}")
+    :gap(rise) => (none, "its rises add up to {plain(rise)}m, and not to 0m")
+  }
+
+  Problem { line, message: "the belt isn't one closed loop: {reason}" }
+}
+
+fn read_pulley(pulley: Statement) -> Pulley {
+  Pulley {
+    name: pulley.names[0],
+    wrap: pulley.number(:wrap).to_radians(),
+    drag: pulley.number(:drag, 0),
+    mass: pulley.number(:pulley_mass, 0),
+  }
+}
+
+fn read_run(run: Statement, belt: Statement) -> Run {
+  (length, rise) = (run.amount(:length), run.amount(:rise, 0))
+  if rise.abs() > length {
+    fail run.problem("a run can't rise or fall by more than its length")
+  }
+
+  Run {
+    from: run.names[0],
+    to: run.names[1],
+    length: float(length),
+    rise: float(rise),
+    bags: run.number(:bags, 0),
+    friction: inherited(run, belt, :friction),
+    rollers: inherited(run, belt, :rollers),
+    spacing: inherited(run, belt, :spacing),
+  }
+}
+
+fn inherited(run: Statement, belt: Statement, quantity: Quantity) -> F64 {
+  if run.has(quantity) { return run.number(quantity) }
+  if belt.has(quantity) { return belt.number(quantity) }
+  fail run.problem("this run needs {quantity.key}=, since the belt line has none")
+}
+
+fn read_drive(drive: Statement, places: Map<Text, Place>) -> Drive {
+  share = drive.amount(:share, 1)
+  if share.round(0, :down) != share { fail drive.problem("share has to be a whole number") }
+  Drive {
+    name: drive.names[0],
+    places: read_places(drive, places),
+    grip: drive.number(:grip),
+    efficiency: drive.number(:efficiency) / 100.0,
+    share: Share(share.to_int(:down)),
+  }
+}
+
+fn read_places(owner: Statement, places: Map<Text, Place>) -> List<Place> {
+  names = owner.text("at")
+  var chosen = Map<Text, Place>()
+  for name in names.split(',') {
+    if chosen.has(name) { fail owner.problem("at= lists {name} twice") }
+    chosen[name] =
+      places.get(name) else fail owner.problem("at= lists '{name}', which has no pulley line")
+  }
+
+  chosen.values()
+}

@@ -1,0 +1,10 @@
+// A small conveyor that the tests share, with numbers that are easy to work by hand.
+pub const ramp = """
+  belt speed=2m/s mass=10kg/m strength=20kN start=4s brake=2s friction=0.05 rollers=5kg/m spacing=1m
+  pulley tail wrap=180deg drag=100N mass=40kg
+  pulley head wrap=180deg drag=100N mass=40kg
+  run tail head length=25m rise=7m bags=40kg/m
+  run head tail length=25m rise=-7m spacing=2m
+  drive main at=head,tail grip=0.35 efficiency=80%
+  takeup at=tail,head plate=20kg carriage=30kg
+  """

@@ -1,0 +1,73 @@
+// The formulas that turn a conveyor's parts into forces. This is where floats become whole numbers.
+import ./conveyor { Belt, Part, Pulley, Run, TakeUp }
+import ./counterweight { Stack }
+import ./loading { Effect }
+import ./safety { Grip, Tension, grip_unit }
+
+const gravity = 9.80665
+
+// Starting and braking change the speed at a steady rate, whatever the load.
+pub type Motion = running | starting | braking
+
+fn Motion.acceleration(self, belt: Belt) -> F64 {
+  match self {
+    :running => 0.0
+    :starting => belt.speed / belt.start_time
+    :braking => -belt.speed / belt.brake_time
+  }
+}
+
+// What a part's forces are made of, in newtons and kilograms.
+data Resistance { friction: F64, lift: F64, mass: F64 }
+
+fn resistance(part: Part, belt: Belt, is_full: Bool) -> Resistance {
+  match part {
+    :pulley(pulley) => Resistance { friction: pulley.drag, lift: 0.0, mass: pulley.mass }
+    :run(run) => {
+      carried = belt.mass + if is_full { run.bags } else { 0.0 }
+      level_length = ((run.length - run.rise) * (run.length + run.rise)).sqrt()
+      Resistance {
+        friction: run.friction * gravity * (run.rollers * run.length + carried * level_length),
+        lift: gravity * carried * run.rise,
+        mass: (carried + run.rollers) * run.length,
+      }
+    }
+  }
+}
+
+fn effect(part: Part, belt: Belt, force: fn(Resistance) -> F64) -> Effect {
+  Effect {
+    empty: whole((force(resistance(part, belt, false)) * 1000.0).round()),
+    full: whole((force(resistance(part, belt, true)) * 1000.0).round()),
+  }
+}
+
+// How much the tension rises across a part.
+pub fn drag(part: Part, belt: Belt, motion: Motion) -> Effect {
+  effect(part, belt, each => each.friction + each.lift + each.mass * motion.acceleration(belt))
+}
+
+// The tension that keeps a run's sag within the limit. It doesn't depend on the loading, because
+// one bag between two rollers is enough to load that span.
+pub fn sag_tension(run: Run, belt: Belt) -> Tension {
+  newtons = (belt.mass + run.bags) * gravity * run.spacing / (8.0 * belt.sag)
+  Tension(whole((newtons * 1000.0).ceil()))
+}
+
+// The capstan equation.
+pub fn grip(friction: F64, pulley: Pulley) -> Grip {
+  Grip(whole(((friction * pulley.wrap).exp() * F64(grip_unit)).floor()))
+}
+
+// The counterweight hangs along the line that halves the wrap, and both strands hold it up.
+pub fn stack(take_up: TakeUp, pulley: Pulley) -> Stack {
+  per_kilogram = 1000.0 * gravity / (2.0 * (pulley.wrap / 2.0).sin())
+  Stack {
+    carriage: Tension(whole((take_up.carriage * per_kilogram).round())),
+    plate: Tension(whole((take_up.plate * per_kilogram).round())),
+  }
+}
+
+fn whole(number: F64) -> Int {
+  number.to_int() else panic("a description's ranges bound its forces")
+}

@@ -54,6 +54,8 @@ pub fn sag_tension(run: Run, belt: Belt) -> Tension {
   Tension(whole((newtons * 1000.0).ceil()))
 }
 
+pub fn strength(belt: Belt) -> Tension { Tension(whole((belt.strength * 1000.0).round())) }
+
 // The capstan equation.
 pub fn grip(friction: F64, pulley: Pulley) -> Grip {
   Grip(whole(((friction * pulley.wrap).exp() * F64(grip_unit)).floor()))

@@ -1,0 +1,84 @@
+// Writes the report, a section at a time.
+import ./conveyor { Conveyor }
+import ./layouts { Design }
+import ./loading { newtons }
+import ./wording { columns, fixed }
+
+// The designs come with the best first.
+pub fn write(conveyor: Conveyor, designs: [Design]) -> Text {
+  best = designs[0]
+  if not best.sizing.works() {
+    return ["No layout works.\n", comparison(conveyor, designs)].join("\n")
+  }
+
+  [recommendation(conveyor, best), comparison(conveyor, designs)].join("\n")
+}
+
+fn recommendation(conveyor: Conveyor, best: Design) -> Text {
+  (layout, sizing) = (best.layout, best.sizing)
+  var rows = List<List<Text>>()
+  for index, drive in conveyor.drives {
+    rows.push(["Drive {drive.name}", "at {layout.drives[index].pulley.name}"])
+  }
+
+  rows.push(["Take-up", "at {layout.take_up.pulley.name}"])
+  rows.push([
+    "Counterweight",
+    "{plates(sizing.fewest)}, {mass(conveyor, best)} kg with the carriage",
+  ])
+  rows.push(["Governing case", wording.case(conveyor, layout, sizing.window.least)])
+  rows.push([
+    "At most",
+    "{plates(sizing.most)}, for {wording.case(conveyor, layout, sizing.window.most)}",
+  ])
+  "Best layout\n" + columns(rows, "ll")
+}
+
+fn plates(count: i128) -> Text {
+  if count == 1 { "1 plate" } else { "{count} plates" }
+}
+
+fn mass(conveyor: Conveyor, design: Design) -> Text {
+  fixed(conveyor.take_up.carriage + F64(design.sizing.fewest) * conveyor.take_up.plate, 1)
+}
+
+fn comparison(conveyor: Conveyor, designs: [Design]) -> Text {
+  var rows: List<List<Text>> = [
+    ["Drive at", "Take-up at", "Plates", "Mass kg", "Peak N", "Governing case"],
+  ]
+  for design in designs {
+    (layout, sizing) = (design.layout, design.sizing)
+    drives = layout.drives.map(place => place.pulley.name).join(",")
+    needs = wording.case(conveyor, layout, sizing.window.least)
+    peak = fixed(newtons(design.peak), 0)
+    if sizing.works() {
+      rows.push([
+        drives,
+        layout.take_up.pulley.name,
+        "{sizing.fewest}",
+        mass(conveyor, design),
+        peak,
+        needs,
+      ])
+    } else {
+      allowed = if sizing.most < 0 {
+        "the bare carriage is"
+      } else {
+        "over {plates(sizing.most)} is"
+      }
+
+      breaks = wording.case(conveyor, layout, sizing.window.most)
+      rows.push([
+        drives,
+        layout.take_up.pulley.name,
+        "none",
+        "-",
+        "-",
+        "needs {plates(sizing.fewest)} for {needs}",
+      ])
+      rows.push(["", "", "", "", "", "but {allowed} too much for {breaks}"])
+    }
+  }
+
+  "Lightest counterweight for each layout\n" + columns(rows, "llrrrl")
+}

@@ -48,3 +48,16 @@ test "so does a missing file" with scenarios {
   expect run_on("", "x")
     == CommandResult { exit_code: 2, stderr: "belt: \"x\": no such file or folder\n" }
 }
+
+test "it gives motor power and pulley loads" with scenarios {
+  expect run_on(ramp).stdout.contains("""
+    Motor power, the most under any loading
+      Drive  Running kW  Starting kW  Holding back kW  Braking force N
+      main         9.44        11.72             0.00              272
+
+    Pulley loads in the best layout, the most under any loading
+      Pulley  Load N  Entering N  Leaving N  While
+      tail      6178        3039       3139  running
+      head     11268        7919       3349  starting
+    """)
+}

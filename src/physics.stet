@@ -3,6 +3,7 @@ import ./conveyor { Belt, Part, Pulley, Run, TakeUp }
 import ./counterweight { Stack }
 import ./loading { Effect }
 import ./safety { Grip, Tension, grip_unit }
+import ./tension { Ends }
 
 const gravity = 9.80665
 
@@ -59,6 +60,12 @@ pub fn strength(belt: Belt) -> Tension { Tension(whole((belt.strength * 1000.0).
 // The capstan equation.
 pub fn grip(friction: F64, pulley: Pulley) -> Grip {
   Grip(whole(((friction * pulley.wrap).exp() * F64(grip_unit)).floor()))
+}
+
+// The resultant of the two strands' tensions on a pulley's bearings, in newtons.
+pub fn pulley_load(pulley: Pulley, ends: Ends) -> F64 {
+  half = pulley.wrap / 2.0
+  ((ends.entering + ends.leaving) * half.sin()).hypot((ends.entering - ends.leaving) * half.cos())
 }
 
 // The counterweight hangs along the line that halves the wrap, and both strands hold it up.

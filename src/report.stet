@@ -1,7 +1,9 @@
 // Writes the report, a section at a time.
 import ./conveyor { Conveyor }
+import ./duty
 import ./layouts { Design }
 import ./loading { newtons }
+import ./safety { Rig }
 import ./wording { columns, fixed }
 
 // The designs come with the best first.
@@ -11,7 +13,13 @@ pub fn write(conveyor: Conveyor, designs: [Design]) -> Text {
     return ["No layout works.\n", comparison(conveyor, designs)].join("\n")
   }
 
-  [recommendation(conveyor, best), comparison(conveyor, designs)].join("\n")
+  rig = best.layout.rig(conveyor)
+  [
+    recommendation(conveyor, best),
+    comparison(conveyor, designs),
+    motors(conveyor, rig),
+    pulley_loads(conveyor, best, rig),
+  ].join("\n")
 }
 
 fn recommendation(conveyor: Conveyor, best: Design) -> Text {
@@ -81,4 +89,31 @@ fn comparison(conveyor: Conveyor, designs: [Design]) -> Text {
   }
 
   "Lightest counterweight for each layout\n" + columns(rows, "llrrrl")
+}
+
+fn motors(conveyor: Conveyor, rig: Rig) -> Text {
+  var rows: List<List<Text>> = [
+    ["Drive", "Running kW", "Starting kW", "Holding back kW", "Braking force N"],
+  ]
+  for drive in conveyor.drives {
+    motor = duty.motor(conveyor, drive, rig)
+    kilowatts =
+      [motor.running, motor.starting, motor.holding_back].map(watts => fixed(watts / 1000.0, 2))
+    rows.push([drive.name] + kilowatts + [fixed(motor.braking_force, 0)])
+  }
+
+  "Motor power, the most under any loading\n" + columns(rows, "lrrrr")
+}
+
+fn pulley_loads(conveyor: Conveyor, design: Design, rig: Rig) -> Text {
+  var rows: List<List<Text>> = [["Pulley", "Load N", "Entering N", "Leaving N", "While"]]
+  steps = design.layout.by_part(List.filled_by(conveyor.parts.size, step => step))
+  for at, part in conveyor.parts {
+    :pulley(pulley) = part else continue
+    peak = duty.peak_load(pulley, steps[at], rig, design.pull)
+    forces = [peak.load, peak.ends.entering, peak.ends.leaving].map(force => fixed(force, 0))
+    rows.push([pulley.name] + forces + [peak.motion.name])
+  }
+
+  "Pulley loads in the best layout, the most under any loading\n" + columns(rows, "lrrrl")
 }

@@ -89,8 +89,34 @@ fn Circuit.scaled_tensions(self, drags: [Force], pull: Force) -> List<Force> {
 // The same, in newtons.
 pub fn Circuit.tensions(self, loading: [Bool], pull: Force) -> List<F64> {
   drags = forces_under(@drags, loading)
-  @scaled_tensions(drags, pull).map(scaled => newtons(scaled) / F64(@scale))
+  @scaled_tensions(drags, pull).map(scaled => @unscaled(scaled))
 }
+
+// The tensions on either side of a step, in newtons.
+pub data Ends { entering: F64, leaving: F64 }
+
+// A step's tensions when the drag before it, at it and after it are each at their least or most.
+// Every loading's lie between these, so a tension or a pulley's load is highest at one of them.
+pub fn Circuit.corners(self, step: Size, pull: Force) -> List<Ends> {
+  require step < @drags.size
+
+  (before, through, all) = (@totals[step], @totals[step + 1], @totals[@drags.size])
+  var corners = List<Ends>()
+  for earlier in [before.least, before.most] {
+    for own in [@drags[step].empty, @drags[step].full] {
+      for later in [all.least - through.least, all.most - through.most] {
+        total = earlier + own + later
+        entering = (pull + @offset + earlier) * @scale - total * before.shares
+        leaving = entering + own * @scale - total * @shares[step]
+        corners.push(Ends { entering: @unscaled(entering), leaving: @unscaled(leaving) })
+      }
+    }
+  }
+
+  corners
+}
+
+fn Circuit.unscaled(self, tension: Force) -> F64 { newtons(tension) / F64(@scale) }
 
 // A weighted sum of the tensions entering and leaving one step. Grip, sag and strength each ask
 // that some gauge doesn't read too low.

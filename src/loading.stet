@@ -40,4 +40,8 @@ pub fn forces_under(effects: [Effect], loading: [Bool]) -> List<Force> {
   List.filled_by(effects.size, i => effects[i].when(loading[i]))
 }
 
+pub fn total_under(effects: [Effect], loading: [Bool]) -> Force {
+  forces_under(effects, loading).sum()
+}
+
 pub fn newtons(force: Force) -> F64 { F64(force) / 1000.0 }

@@ -18,7 +18,8 @@ test "the best layout comes first, with its governing case" with scenarios {
       Counterweight   30 plates, 630.0 kg with the carriage
       Governing case  sag after tail, braking, full
       At most         153 plates, for strength at head, starting, full
-
+    """)
+  expect result.stdout.contains("""
     Lightest counterweight for each layout
       Drive at  Take-up at  Plates  Mass kg  Peak N  Governing case
       head      tail            30    630.0    7919  sag after tail, braking, full
@@ -60,4 +61,29 @@ test "it gives motor power and pulley loads" with scenarios {
       tail      6178        3039       3139  running
       head     11268        7919       3349  starting
     """)
+}
+
+// The bags lift 280 g, and their friction is 48 g. The rest of the loop has 36.5 g and 200 N.
+test "a loading that runs backward is flagged, even if no layout works" with scenarios {
+  expect run_on(ramp.replace("20kN", each("20kN", "1kN"))).stdout.contains("""
+    Without power
+      WARNING: the belt runs backward. It takes a backstop or brake of 2232 N to hold it.
+        Worst loading: full
+      No loading runs forward.
+    """)
+}
+
+test "hold says how much of the friction is trusted" with scenarios {
+  expect run_on(ramp.replace("brake=", "hold=100% brake=")).stdout.contains("brake of 1718 N")
+}
+
+test "a frictionless belt with no bags isn't moved by its own weight" with scenarios {
+  text = ramp
+    .replace("bags=40kg/m", "")
+    .replace("brake=", "hold=0% brake=")
+    .replace(
+      "run head tail length=25m rise=-7m",
+      "run head x length=9m rise=-3.00005m\nrun x tail length=9m rise=-3.99995m",
+    )
+  expect run_on(text).stdout.contains("  No loading runs backward.\n  No loading runs forward.\n")
 }

@@ -1,5 +1,5 @@
 // The formulas that turn a conveyor's parts into forces. This is where floats become whole numbers.
-import ./conveyor { Belt, Part, Pulley, Run, TakeUp }
+import ./conveyor { Belt, Conveyor, Part, Pulley, Run, TakeUp }
 import ./counterweight { Stack }
 import ./loading { Effect }
 import ./safety { Grip, Tension, grip_unit }
@@ -19,17 +19,19 @@ fn Motion.acceleration(self, belt: Belt) -> F64 {
 }
 
 // What a part's forces are made of, in newtons and kilograms.
-data Resistance { friction: F64, lift: F64, mass: F64 }
+data Resistance { friction: F64, belt_lift: F64 = 0.0, bag_lift: F64 = 0.0, mass: F64 }
 
 fn resistance(part: Part, belt: Belt, is_full: Bool) -> Resistance {
   match part {
-    :pulley(pulley) => Resistance { friction: pulley.drag, lift: 0.0, mass: pulley.mass }
+    :pulley(pulley) => Resistance { friction: pulley.drag, mass: pulley.mass }
     :run(run) => {
-      carried = belt.mass + if is_full { run.bags } else { 0.0 }
+      bags = if is_full { run.bags } else { 0.0 }
+      carried = belt.mass + bags
       level_length = ((run.length - run.rise) * (run.length + run.rise)).sqrt()
       Resistance {
         friction: run.friction * gravity * (run.rollers * run.length + carried * level_length),
-        lift: gravity * carried * run.rise,
+        belt_lift: gravity * belt.mass * run.rise,
+        bag_lift: gravity * bags * run.rise,
         mass: (carried + run.rollers) * run.length,
       }
     }
@@ -45,7 +47,26 @@ fn effect(part: Part, belt: Belt, force: fn(Resistance) -> F64) -> Effect {
 
 // How much the tension rises across a part.
 pub fn drag(part: Part, belt: Belt, motion: Motion) -> Effect {
-  effect(part, belt, each => each.friction + each.lift + each.mass * motion.acceleration(belt))
+  acceleration = motion.acceleration(belt)
+  effect(
+    part,
+    belt,
+    each => each.friction + each.belt_lift + each.bag_lift + each.mass * acceleration,
+  )
+}
+
+pub table Direction | sign: F64 {
+  backward          | 1.0
+  forward           | -1.0
+}
+
+// How hard each part pushes a belt that has no power, beyond what its friction holds. The belt's
+// own weight is left out, since it cancels around the loop and would only add rounding.
+pub fn pushes(conveyor: Conveyor, direction: Direction) -> List<Effect> {
+  belt = conveyor.belt
+  conveyor.parts.map(part => {
+    effect(part, belt, each => direction.sign * each.bag_lift - belt.hold * each.friction)
+  })
 }
 
 // The tension that keeps a run's sag within the limit. It doesn't depend on the loading, because

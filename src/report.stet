@@ -1,25 +1,48 @@
 // Writes the report, a section at a time.
+import ./coasting
 import ./conveyor { Conveyor }
 import ./duty
 import ./layouts { Design }
 import ./loading { newtons }
+import ./physics { Direction }
 import ./safety { Rig }
 import ./wording { columns, fixed }
 
 // The designs come with the best first.
 pub fn write(conveyor: Conveyor, designs: [Design]) -> Text {
   best = designs[0]
-  if not best.sizing.works() {
-    return ["No layout works.\n", comparison(conveyor, designs)].join("\n")
-  }
-
+  works = best.sizing.works()
   rig = best.layout.rig(conveyor)
-  [
-    recommendation(conveyor, best),
+  var sections: List<Text> = [
+    if works { recommendation(conveyor, best) } else { "No layout works.\n" },
+    without_power(conveyor),
     comparison(conveyor, designs),
     motors(conveyor, rig),
-    pulley_loads(conveyor, best, rig),
-  ].join("\n")
+  ]
+  if works { sections.push(pulley_loads(conveyor, best, rig)) }
+  sections.join("\n")
+}
+
+fn without_power(conveyor: Conveyor) -> Text {
+  var text = "Without power\n"
+  for direction in Direction.all {
+    if coasting.worst_slide(physics.pushes(conveyor, direction)) is some(slide) {
+      cure = match direction {
+        :backward => "backstop or brake"
+        :forward => "brake"
+      }
+
+      force = fixed(newtons(slide.excess).ceil(), 0)
+      text.add(
+        "  WARNING: the belt runs {direction.name}. It takes a {cure} of {force} N to hold it.\n"
+      )
+      text.add("    Worst loading: {wording.loading(conveyor.parts, slide.loading)}\n")
+    } else {
+      text.add("  No loading runs {direction.name}.\n")
+    }
+  }
+
+  text
 }
 
 fn recommendation(conveyor: Conveyor, best: Design) -> Text {

@@ -11,9 +11,10 @@ import ./statement { Problem }
 // slipping or sagging under any loading.
 data Options {
   file: cli.FileOrDash,  // the conveyor's description, or - for standard input
+  tensions: Bool,        // also print the tension at each point in each load case
 }
 
-Options is cli.Cli { file as "FILE" }
+Options is cli.Cli { file as "FILE", tensions as "-t --tensions" }
 
 const no_layout_works: u8 = 1
 const bad_input: u8 = 2
@@ -37,7 +38,7 @@ fn main() -> u8 {
   text = bytes.utf8() else return complain(bad_input, "the description isn't UTF-8 text")
   conveyor = description.parse(text) catch problem { return refuse(problem) }
   designs = layouts.compare(conveyor) catch problem { return refuse(problem) }
-  io.write_stdout(report.write(conveyor, designs)) catch e {
+  io.write_stdout(report.write(conveyor, designs, options.tensions)) catch e {
     return complain(output_lost, "the report is incomplete: {e}")
   }
 

@@ -87,3 +87,25 @@ test "a frictionless belt with no bags isn't moved by its own weight" with scena
     )
   expect run_on(text).stdout.contains("  No loading runs backward.\n  No loading runs forward.\n")
 }
+
+test "each load case is listed, and flagged if it runs backward" with scenarios {
+  expect run_on(ramp).stdout.ends_with("""
+    Load cases, with the force in N that the drives give together
+      Case  Running  Starting  Braking  Without power  Loading
+      A         558       973     -272  stays          empty
+      B        3775      4690     1945  RUNS BACKWARD  full
+
+    """)
+}
+
+test "--tensions follows each case around the loop" with scenarios {
+  expect run_on(ramp, "- --tensions").stdout.contains("""
+    Tension in N around the best layout, running
+      Point             A     B
+      leaving tail   3139  3139
+      entering head  4005  7221
+      leaving head   3547  3547
+      entering tail  3039  3039
+      leaving tail   3139  3139
+    """)
+}

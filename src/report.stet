@@ -1,4 +1,5 @@
 // Writes the report, a section at a time.
+import ./cases
 import ./coasting
 import ./conveyor { Conveyor }
 import ./duty
@@ -9,7 +10,7 @@ import ./safety { Rig }
 import ./wording { columns, fixed }
 
 // The designs come with the best first.
-pub fn write(conveyor: Conveyor, designs: [Design]) -> Text {
+pub fn write(conveyor: Conveyor, designs: [Design], shows_tensions: Bool) -> Text {
   best = designs[0]
   works = best.sizing.works()
   rig = best.layout.rig(conveyor)
@@ -20,6 +21,9 @@ pub fn write(conveyor: Conveyor, designs: [Design]) -> Text {
     motors(conveyor, rig),
   ]
   if works { sections.push(pulley_loads(conveyor, best, rig)) }
+  loadings = cases.choose(conveyor, best)
+  sections.push(cases.summary(conveyor, best, rig, loadings))
+  if works and shows_tensions { sections.push(cases.tensions(conveyor, best, rig, loadings)) }
   sections.join("\n")
 }
 

@@ -1,0 +1,90 @@
+// The report's load cases: the usual ones, and those that turned out to be the worst for something.
+// They only illustrate the answer, which is worked out for every loading.
+import ./coasting
+import ./conveyor { Conveyor, Part }
+import ./layouts { Design }
+import ./loading { Loading, newtons, total_under }
+import ./physics { Direction, Motion }
+import ./safety { Rig }
+import ./wording { carries, columns, fixed }
+
+// Each loading is by part, and no two are the same.
+pub fn choose(conveyor: Conveyor, design: Design) -> List<Loading> {
+  parts = conveyor.parts
+  window = design.sizing.window
+  var candidates: List<Loading> = [
+    parts.map(_ => false),
+    parts.map(_ => true),
+    parts.map(part => part is :run(run) and run.rise > 0.0),
+    parts.map(part => part is :run(run) and run.rise < 0.0),
+    design.layout.by_part(window.least.loading),
+    design.layout.by_part(window.most.loading),
+  ]
+
+  for direction in Direction.all {
+    if coasting.worst_slide(physics.pushes(conveyor, direction)) is some(slide) {
+      candidates.push(slide.loading)
+    }
+  }
+
+  var chosen = List<Loading>()
+  for candidate in candidates {
+    chosen.push_unique(List.filled_by(parts.size, at => candidate[at] and carries(parts[at])))
+  }
+
+  chosen
+}
+
+fn letter(index: Size) -> Text { "{Char(u8(index) + 'A')}" }
+
+pub fn summary(conveyor: Conveyor, design: Design, rig: Rig, cases: [Loading]) -> Text {
+  var rows: List<List<Text>> = [
+    ["Case", "Running", "Starting", "Braking", "Without power", "Loading"],
+  ]
+  for index, case in cases {
+    forces = rig.circuits.map(
+      circuit => fixed(newtons(total_under(circuit.drags, design.layout.by_step(case))), 0)
+    )
+    rows.push(
+      [letter(index)] + forces + [unpowered(conveyor, case), wording.loading(conveyor.parts, case)]
+    )
+  }
+
+  "Load cases, with the force in N that the drives give together\n" + columns(rows, "lrrrll")
+}
+
+fn unpowered(conveyor: Conveyor, case: Loading) -> Text {
+  for direction in Direction.all {
+    if total_under(physics.pushes(conveyor, direction), case) > 0 {
+      return "runs {direction.name}".upper_ascii()
+    }
+  }
+
+  "stays"
+}
+
+// The tension at each point in each case, with a table for each motion.
+pub fn tensions(conveyor: Conveyor, design: Design, rig: Rig, cases: [Loading]) -> Text {
+  layout = design.layout
+  parts = layout.by_step(conveyor.parts)
+  tables = Motion.all.map(motion => {
+    walks = cases.map(case => rig.circuits[Int(motion)].tensions(layout.by_step(case), design.pull))
+    var rows: List<List<Text>> = [["Point"] + List.filled_by(cases.size, letter)]
+    for point in 0..=parts.size {
+      rows.push([point_name(parts, point)] + walks.map(walk => fixed(walk[point], 0)))
+    }
+
+    "Tension in N around the best layout, {motion.name}\n"
+      + columns(rows, "l" + "r".repeat(cases.size))
+  })
+
+  tables.join("\n")
+}
+
+fn point_name(parts: [Part], point: Size) -> Text {
+  match (parts[(point + parts.size - 1) % parts.size], parts[point % parts.size]) {
+    (:pulley(pulley), _) => "leaving {pulley.name}"
+    (_, :pulley(pulley)) => "entering {pulley.name}"
+    (:run(run), :run(_)) => run.to
+  }
+}

@@ -66,7 +66,7 @@ test "it gives motor power and pulley loads" with scenarios {
 // The bags lift 280 g, and their friction is 48 g. The rest of the loop has 36.5 g and 200 N.
 test "a loading that runs backward is flagged, even if no layout works" with scenarios {
   expect run_on(ramp.replace("20kN", each("20kN", "1kN"))).stdout.contains("""
-    Without power
+    Without power, trusting 50% of the friction
       WARNING: the belt runs backward. It takes a backstop or brake of 2232 N to hold it.
         Worst loading: full
       No loading runs forward.

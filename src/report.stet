@@ -28,7 +28,7 @@ pub fn write(conveyor: Conveyor, designs: [Design], shows_tensions: Bool) -> Tex
 }
 
 fn without_power(conveyor: Conveyor) -> Text {
-  var text = "Without power\n"
+  var text = "Without power, trusting {fixed(conveyor.belt.hold * 100.0, 0)}% of the friction\n"
   for direction in Direction.all {
     if coasting.worst_slide(physics.pushes(conveyor, direction)) is some(slide) {
       cure = match direction {

@@ -1,7 +1,8 @@
 // Forces that depend on where the bags are.
 
-// In millinewtons. Whole numbers keep sums and comparisons exact.
+// In micronewtons. Whole numbers keep sums and comparisons exact.
 pub type Force = i128
+pub const per_newton = 1e6
 
 // The force on one part of the loop with no bags on it, and with all that it can carry.
 pub data Effect { empty: Force, full: Force }
@@ -44,4 +45,4 @@ pub fn total_under(effects: [Effect], loading: [Bool]) -> Force {
   forces_under(effects, loading).sum()
 }
 
-pub fn newtons(force: Force) -> F64 { F64(force) / 1000.0 }
+pub fn newtons(force: Force) -> F64 { F64(force) / per_newton }

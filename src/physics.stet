@@ -1,7 +1,7 @@
 // The formulas that turn a conveyor's parts into forces. This is where floats become whole numbers.
 import ./conveyor { Belt, Conveyor, Part, Pulley, Run, TakeUp }
 import ./counterweight { Stack }
-import ./loading { Effect }
+import ./loading { Effect, per_newton }
 import ./safety { Grip, Tension, grip_unit }
 import ./tension { Ends }
 
@@ -40,8 +40,8 @@ fn resistance(part: Part, belt: Belt, is_full: Bool) -> Resistance {
 
 fn effect(part: Part, belt: Belt, force: fn(Resistance) -> F64) -> Effect {
   Effect {
-    empty: whole((force(resistance(part, belt, false)) * 1000.0).round()),
-    full: whole((force(resistance(part, belt, true)) * 1000.0).round()),
+    empty: whole((force(resistance(part, belt, false)) * per_newton).round()),
+    full: whole((force(resistance(part, belt, true)) * per_newton).round()),
   }
 }
 
@@ -73,10 +73,10 @@ pub fn pushes(conveyor: Conveyor, direction: Direction) -> List<Effect> {
 // one bag between two rollers is enough to load that span.
 pub fn sag_tension(run: Run, belt: Belt) -> Tension {
   newtons = (belt.mass + run.bags) * gravity * run.spacing / (8.0 * belt.sag)
-  Tension(whole((newtons * 1000.0).ceil()))
+  Tension(whole((newtons * per_newton).ceil()))
 }
 
-pub fn strength(belt: Belt) -> Tension { Tension(whole((belt.strength * 1000.0).round())) }
+pub fn strength(belt: Belt) -> Tension { Tension(whole((belt.strength * per_newton).round())) }
 
 // The capstan equation.
 pub fn grip(friction: F64, pulley: Pulley) -> Grip {
@@ -91,7 +91,7 @@ pub fn pulley_load(pulley: Pulley, ends: Ends) -> F64 {
 
 // The counterweight hangs along the line that halves the wrap, and both strands hold it up.
 pub fn stack(take_up: TakeUp, pulley: Pulley) -> Stack {
-  per_kilogram = 1000.0 * gravity / (2.0 * (pulley.wrap / 2.0).sin())
+  per_kilogram = per_newton * gravity / (2.0 * (pulley.wrap / 2.0).sin())
   Stack {
     carriage: Tension(whole((take_up.carriage * per_kilogram).round())),
     plate: Tension(whole((take_up.plate * per_kilogram).round())),

@@ -8,7 +8,7 @@ part proofs/safety
 pub const grip_unit = 1_000_000
 pub type Grip = Int where it > grip_unit
 
-pub type Tension = Int where it >= 0  // In millinewtons.
+pub type Tension = Int where it >= 0  // In micronewtons.
 
 // What a step asks of the tension at both of its ends. A span asks for at least some tension.
 pub type Demand = span(Tension) | driven(Grip) | idle

@@ -18,8 +18,8 @@ pub table Quantity | key: Str     | unit: Str | low: Amount | high: Amount {
   belt_mass        | "mass"       | "kg/m"    | 0.001       | 10_000
   strength         | "strength"   | "kN"      | 0.001       | 100_000
   sag              | "sag"        | "%"       | 0.01        | 100
-  start            | "start"      | "s"       | 0.01        | 100_000
-  brake            | "brake"      | "s"       | 0.01        | 100_000
+  start            | "start"      | "s"       | 0.1         | 100_000
+  brake            | "brake"      | "s"       | 0.1         | 100_000
   hold             | "hold"       | "%"       | 0           | 100
   friction         | "friction"   | ""        | 0           | 2
   rollers          | "rollers"    | "kg/m"    | 0           | 10_000

@@ -1,25 +1,27 @@
-fn drag(empty: Int, full: Int) -> Effect { Effect { empty: empty * 1000, full: full * 1000 } }
+fn drag(empty: Int, full: Int) -> Effect {
+  Effect { empty: empty * 1_000_000, full: full * 1_000_000 }
+}
 
 // A climb, a head pulley, the way back down, and a tail pulley.
 fn incline(head: Share, tail: Share) -> Circuit {
   drags: List<Effect> = [drag(300, 900), drag(20, 20), drag(-100, -100), drag(20, 20)]
-  Circuit(drags, [0, head, 0, tail], 50_000)
+  Circuit(drags, [0, head, 0, tail], 50_000_000)
 }
 
 const no_bags = [false; 4]
 const all_bags = [true; 4]
 
 test "a drive takes out all that the loop adds" {
-  expect incline(1, 0).tensions(no_bags, 200_000) == [250.0, 550.0, 330.0, 230.0, 250.0]
-  expect incline(1, 0).tensions(all_bags, 200_000) == [250.0, 1150.0, 330.0, 230.0, 250.0]
+  expect incline(1, 0).tensions(no_bags, 200_000_000) == [250.0, 550.0, 330.0, 230.0, 250.0]
+  expect incline(1, 0).tensions(all_bags, 200_000_000) == [250.0, 1150.0, 330.0, 230.0, 250.0]
 }
 
 test "two drives take it out by their shares" {
-  expect incline(3, 1).tensions(all_bags, 200_000) == [250.0, 1150.0, 540.0, 440.0, 250.0]
+  expect incline(3, 1).tensions(all_bags, 200_000_000) == [250.0, 1150.0, 540.0, 440.0, 250.0]
 }
 
 test "more pull adds the same tension everywhere" {
-  expect incline(3, 1).tensions(all_bags, 300_000) == [350.0, 1250.0, 640.0, 540.0, 350.0]
+  expect incline(3, 1).tensions(all_bags, 300_000_000) == [350.0, 1250.0, 640.0, 540.0, 350.0]
 }
 
 test "tension before a drive is lowest with bags on the descent and none on the climb" {
@@ -27,7 +29,7 @@ test "tension before a drive is lowest with bags on the descent and none on the 
   circuit = Circuit(drags, [0, 0, 1, 0], 0)
   tight_side = Gauge { step: 2, entering: 1, leaving: 0 }
   expect circuit.worst_loading(tight_side)[..2] == [false, true]
-  expect circuit.lowest(tight_side) == -100_000
+  expect circuit.lowest(tight_side) == -100_000_000
 }
 
 data Sample { empty: i8, full: i8, share: Share }

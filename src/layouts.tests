@@ -1,4 +1,8 @@
+import ./coasting
 import ./description
+import ./duty
+import ./loading { newtons }
+import ./model { Placing, Sample }
 import ./samples { ramp }
 
 // Gives each design's drives, take-up and plates.
@@ -40,4 +44,51 @@ test "a drive and the take-up can't share a pulley" {
     line: none,
     ..,
   }
+}
+
+// The program rounds each force to a micronewton, and a drive's grip down by up to a millionth.
+const rounding = 0.25
+
+test "every layout agrees with a slow model that tries each loading" (sample: Sample) {
+  set_time_limit(120s)
+  conveyor = description.parse(sample.description())
+  designs = compare(conveyor)
+  var placings = List<Placing>()
+  for each in designs {
+    placing = Placing {
+      take_up: point_of(each.layout.take_up),
+      drives: each.layout.drives.map(point_of),
+    }
+
+    placings.push_unique(placing)
+    plates = F64(each.sizing.fewest)
+    worst = sample.worst(placing, plates)
+    expect worst.grip_or_sag > -rounding
+    expect plates == 0.0 or sample.worst(placing, plates - 1.0).grip_or_sag < rounding
+    expect if each.sizing.works() { worst.strength > -rounding } else { worst.strength < rounding }
+    expect (conveyor.belt.strength - newtons(each.peak)).is_near(worst.strength, rounding)
+
+    rig = each.layout.rig(conveyor)
+    steps = each.layout.by_part(List.filled_by(conveyor.parts.size, step => step))
+    for place in conveyor.take_up.places {
+      peak = duty.peak_load(place.pulley, steps[place.at], rig, each.pull)
+      expect peak.load.is_near(worst.pulley_loads[point_of(place)], rounding)
+    }
+
+    at_rims =
+      conveyor.drives.map(drive => duty.motor(conveyor, drive, rig).running * drive.efficiency)
+    expect (at_rims.sum() / 2.0).is_near(worst.running_force, rounding)
+  }
+
+  expect designs.size == 6 and placings.size == 6
+}
+
+fn point_of(place: Place) -> Int {
+  place.pulley.name.to_int() else panic("not the model's pulley")
+}
+
+test "the backward warning agrees with the model" (sample: Sample) {
+  pushes = physics.pushes(description.parse(sample.description()), :backward)
+  excess = newtons(coasting.worst_slide(pushes)?.excess else 0)
+  expect excess.is_near(max(sample.backward_push(), 0.0), rounding)
 }

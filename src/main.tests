@@ -1,6 +1,7 @@
 // These tests run the real main on a simulated machine.
 import server/scenarios { CommandResult, run_command }
 import ./samples { ramp }
+import ./statement { Quantity }
 
 fn run_on(input: Str, arguments: Str = "-") -> CommandResult {
   var result = CommandResult {}
@@ -108,4 +109,41 @@ test "--tensions follows each case around the loop" with scenarios {
       entering tail  3039  3039
       leaving tail   3139  3139
     """)
+}
+
+// Changes one byte of the ramp, or cuts it short.
+test "damaged input is either refused or answered" (position: u16, new_byte: u8?) {
+  var input = copy ramp.bytes
+  index = Int(position) % input.size
+  if new_byte is some(byte) { input[index] = byte } else { input.truncate(index) }
+  conveyor = description.parse(input.utf8() else return) catch _ { return }
+  designs = layouts.compare(conveyor) catch _ { return }
+  expect report.write(conveyor, designs, true).contains("Load cases")
+}
+
+test "each number can be at either end of its range" (is_high: [Bool; 21], is_steep: Bool) {
+  var values = Map<Quantity, Text>()
+  for quantity in Quantity.all {
+    amount = if is_high[Int(quantity)] { quantity.high } else { quantity.low }
+    values[quantity] = "{quantity.key}={amount}{quantity.unit}"
+  }
+
+  rise = if not is_steep { "0" } else if is_high[Int(Quantity.length)] { "100000" } else { "0.001" }
+  run = settings(values, [:length, :bags, :friction, :rollers, :spacing])
+  pulley = settings(values, [:wrap, :drag, :pulley_mass])
+  conveyor = description.parse("""
+    belt {settings(values, [:speed, :belt_mass, :strength, :sag, :start, :brake, :hold])}
+    pulley a {pulley}
+    pulley b {pulley}
+    run a b {run} rise={rise}m
+    run b a {run} rise=-{rise}m
+    drive main at=a,b {settings(values, [:grip, :efficiency, :share])}
+    takeup at=a,b {settings(values, [:plate, :carriage])}
+    """)
+  text = report.write(conveyor, layouts.compare(conveyor), true)
+  expect not text.contains("NaN") and not text.contains("Infinity")
+}
+
+fn settings(values: Map<Quantity, Text>, wanted: [Quantity]) -> Text {
+  wanted.map(quantity => values.get(quantity) else panic("every quantity has a value")).join(" ")
 }

@@ -23,3 +23,14 @@ SPEC.md is a brief, so these were decided without the owner.
 5. If any loading would run the belt backward without power, I'm warned.
 6. I get no answer for a belt that isn't one closed loop with exactly one tensioning device.
 7. The tension comes back to where it began after one trip around the loop.
+
+## Other rules
+- A number has at most 6 decimals, and a range that's far wider than any real belt needs. The
+  message for one that's outside it gives the range. A grip is at most 1, and a wrap under 360deg.
+- A belt that's exactly at a limit passes, and one whose friction exactly holds it isn't flagged.
+- Zero plates is an answer, if the bare carriage is heavy enough.
+- Where bags make no difference to a governing case, it names them only on the run that fails.
+- Layouts that tie on plates and peak tension keep the order of the `at` lists, the take-up's first.
+- A loading that would run forward without power is flagged too.
+- Motor power is at the shaft, and while starting it's the peak at the end of the ramp. The power
+  for holding back and the braking force are at the rim, with no credit for losses.

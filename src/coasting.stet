@@ -23,19 +23,7 @@ pub fn worst_slide(pushes: [Effect]) -> Slide? {
   excess = total_under(pushes, loading)
   prove every forces: List<Force> {
     if is_possible(pushes, forces) { forces.sum() <= excess }
-  } by {
-    sum_is_no_more(forces, under(pushes, loading))
   }
 
   if excess > 0 { Slide { loading, excess } } else { none }
-}
-
-proof fn sum_is_no_more(small: [Force], large: [Force]) {
-  require small.size == large.size, every i in 0..small.size { small[i] <= large[i] }
-
-  claim small.sum() <= large.sum()
-
-  if small.size > 0 {
-    sum_is_no_more(small[..small.size - 1], large[..small.size - 1])
-  }
 }

@@ -40,6 +40,8 @@ pub fn size(rig: Rig, stack: Stack) -> Sizing {
   window = rig.window()
   fewest = max(-(stack.carriage - window.least.pull).floor_div(stack.plate), 0)
   most = (window.most.pull - stack.carriage).floor_div(stack.plate)
+
+  // Each end of the window is rounded inward, and past either end its own case fails.
   prove every plates: Size {
     rig.is_safe(stack.pull_of(plates)) == (fewest <= plates <= most)
   } by {

@@ -25,7 +25,6 @@ pub fn close(links: [Link]) -> List<Size> {
   is_passed[0] = true
   loop {
     invariant is_path(links, order) and order[0] == 0 and order[order.size - 1] == at
-    invariant is_passed.size == links.size
     invariant every link in 0..links.size { is_passed[link] == order.has(link) }
 
     next = leaving.get(links[at].to) else fail Fault.dead_end(at)
@@ -50,9 +49,6 @@ fn links_by_start(links: [Link]) -> Map<Text, Size> {
 
   var leaving = Map<Text, Size>()
   for at, link in links {
-    invariant every point, other in leaving { other < at and links[other].from == point }
-    invariant every other in 0..at { leaving.get(links[other].from) == other }
-
     if leaving.has(link.from) { fail Fault.fork(at) }
     leaving[link.from] = at
   }

@@ -102,11 +102,7 @@ fn Rig.bounds(self) -> List<Bound> {
 
   var bounds = List<Bound>()
   for motion in 0..@circuits.size {
-    invariant every bound in bounds { @is_exact(bound) }
-    invariant every done in 0..motion { @covers_steps(bounds, done, @demands.size) }
-
     for step in 0..@demands.size {
-      invariant every bound in bounds { @is_exact(bound) }
       invariant every done in 0..motion { @covers_steps(bounds, done, @demands.size) }
       invariant @covers_steps(bounds, motion, step)
 

@@ -44,7 +44,6 @@ pub fn Circuit.new(take drags: List<Effect>, take shares: List<Share>, offset: F
   var totals: List<Totals> = [sum]
   for step, drag in drags {
     invariant totals.size == step + 1 and adds_up(sum, drags[..step], shares[..step])
-    invariant every point in 0..=step { adds_up(totals[point], drags[..point], shares[..point]) }
 
     sum.least += drag.least()
     sum.most += drag.most()
@@ -77,7 +76,6 @@ fn Circuit.scaled_tensions(self, drags: [Force], pull: Force) -> List<Force> {
   var tensions: List<Force> = [tension]
   for step, drag in drags {
     invariant tensions.size == step + 1 and tension == @tension_at(step, drags, pull)
-    invariant every point in 0..=step { tensions[point] == @tension_at(point, drags, pull) }
 
     tension += drag * @scale - total * @shares[step]
     tensions.push(tension)

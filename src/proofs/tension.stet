@@ -9,7 +9,6 @@ pub proof fn never_below_floor(circuit: Circuit, gauge: Gauge, drags: [Force], p
   step = gauge.step
   reading_by_arcs(circuit, gauge, drags, pull)
   arc_is_above_floor(circuit.leverage_of(step - 1, gauge), circuit.drags[..step], drags[..step])
-  step_is_above_floor(circuit.leverage_of(step, gauge), circuit.drags[step], drags[step])
   arc_is_above_floor(
     circuit.leverage_of(step + 1, gauge),
     circuit.drags[step + 1..],
@@ -42,12 +41,6 @@ proof fn reading_by_arcs(circuit: Circuit, gauge: Gauge, drags: [Force], pull: I
       + circuit.leverage_of(gauge.step - 1, gauge) * drags[..gauge.step].sum()
       + circuit.leverage_of(gauge.step, gauge) * drags[gauge.step]
       + circuit.leverage_of(gauge.step + 1, gauge) * drags[gauge.step + 1..].sum()
-}
-
-proof fn step_is_above_floor(leverage: Int, effect: Effect, drag: Force) {
-  require effect.least() <= drag <= effect.most()
-
-  claim leverage * drag >= step_floor(leverage, effect)
 }
 
 proof fn arc_is_above_floor(leverage: Int, arc: [Effect], drags: [Force]) {

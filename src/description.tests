@@ -20,6 +20,50 @@ test "the parts are in the order of travel, and a run falls back on the belt's s
   expect (conveyor.belt.strength, conveyor.belt.sag, conveyor.belt.hold) == (20_000.0, 0.02, 0.5)
 }
 
+// No two numbers are the same, and none is a default, so that none can stand in for another.
+const every_setting = """
+  takeup at=c,a plate=21kg carriage=22kg
+  drive first at=a,c grip=0.25 efficiency=75% share=23
+  run b c length=24m rise=-12.5m
+  pulley c wrap=90deg drag=25N mass=26kg
+  run a b length=27m rise=14m bags=28kg/m friction=0.29 rollers=30kg/m spacing=31m
+  belt speed=3m/s mass=4kg/m strength=5kN sag=1% start=6s brake=7s hold=80% friction=0.08 rollers=9kg/m spacing=10m
+  pulley a wrap=200deg
+  run c a length=32m rise=-1.5m friction=0 rollers=0kg/m spacing=0m
+  drive second at=c grip=0.33 efficiency=34%
+  """
+
+expect parse(every_setting).belt == Belt {
+  speed: 3.0,
+  mass: 4.0,
+  strength: 5000.0,
+  sag: 0.01,
+  start_time: 6.0,
+  brake_time: 7.0,
+  hold: 0.8,
+}
+
+test "a run's own settings come before the belt line's, even if they are 0" {
+  [:run(bare), :pulley(_), :run(zeros), :pulley(_), :run(own)] =
+    parse(every_setting).parts else panic("wrong parts")
+  expect (own.from, own.to, own.length, own.rise, own.bags) == ("a", "b", 27.0, 14.0, 28.0)
+  expect (own.friction, own.rollers, own.spacing) == (0.29, 30.0, 31.0)
+  expect (zeros.friction, zeros.rollers, zeros.spacing) == (0.0, 0.0, 0.0)
+  expect (bare.friction, bare.rollers, bare.spacing) == (0.08, 9.0, 10.0)
+}
+
+test "each setting of a pulley, a drive and the take-up is read" {
+  a = Place { at: 3, pulley: Pulley { name: "a", wrap: 200.0.to_radians(), drag: 0.0, mass: 0.0 } }
+  c = Place { at: 1, pulley: Pulley { name: "c", wrap: 90.0.to_radians(), drag: 25.0, mass: 26.0 } }
+  conveyor = parse(every_setting)
+  expect conveyor.take_up == TakeUp { places: [c, a], plate: 21.0, carriage: 22.0 }
+  expect conveyor.drives == [
+    Drive { name: "first", places: [a, c], grip: 0.25, efficiency: 0.75, share: 23 },
+    Drive { name: "second", places: [c], grip: 0.33, efficiency: 0.34, share: 1 },
+  ]
+  expect parse(every_setting.replace("carriage=22kg", "")).take_up.carriage == 0.0
+}
+
 test "a file that was saved on Windows reads the same" {
   expect parse("\u{feff}" + ramp.replace("\n", "\r\n")) == parse(ramp)
 }
@@ -51,4 +95,18 @@ test "other mistakes" {
   expect refusal("grip=", "share=1.5 grip=") == "6: share has to be a whole number"
   expect refusal("25m", "6m") == "4: a run can't rise or fall by more than its length"
   expect refusal("spacing=1m", "") == "4: this run needs spacing=, since the belt line has none"
+}
+
+test "a run can be vertical, but no steeper either way" {
+  expect refusal("25m", "7m") == "accepted"
+  expect refusal("25m rise=-7m", "6m rise=-7m")
+    == "5: a run can't rise or fall by more than its length"
+}
+
+test "a mistake on the belt line is refused even if no run falls back on it" {
+  text =
+    ramp.replace("length=", "friction=0 rollers=0kg/m length=").replace("bags=", "spacing=1m bags=")
+  key = each("friction", "rollers", "spacing")
+  expect parse(text) succeeds
+  expect parse(text.replace_first("{key}=", "{key}=-")) fails Problem { line: 1, .. }
 }

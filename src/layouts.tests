@@ -23,7 +23,12 @@ test "a climb is better pulled from the top" {
   expect summary(ramp) == ["head tail 30", "tail head 79"]
 }
 
-// Those plates lead to 7918.6 N and 7954.3 N at the top of the climb or just after it.
+// The tail then needs 6129.2 N, which comes to 60.7 and 110.2 plates.
+test "half the sag takes more plates" {
+  expect summary(ramp.replace("brake=", "sag=1% brake=")) == ["head tail 61", "tail head 111"]
+}
+
+// At 2% of sag, the plates lead to 7918.6 N and 7954.3 N at the top of the climb or just after it.
 test "a layout is ruled out if its plates would break the belt" {
   expect summary(ramp.replace("20kN", "7.955kN")) == ["head tail 30", "tail head 79"]
   expect summary(ramp.replace("20kN", "7.954kN")) == ["head tail 30", "tail head none"]

@@ -2,7 +2,7 @@ import ./coasting
 import ./description
 import ./duty
 import ./loading { newtons }
-import ./model { Placing, Sample }
+import ./model { Pace, Placing, Sample, rounding }
 import ./samples { ramp }
 
 // Gives each design's drives, take-up and plates.
@@ -51,9 +51,6 @@ test "a drive and the take-up can't share a pulley" {
   }
 }
 
-// The program rounds each force to a micronewton, and a drive's grip down by up to a millionth.
-const rounding = 0.25
-
 test "every layout agrees with a slow model that tries each loading" (sample: Sample) {
   set_time_limit(120s)
   conveyor = description.parse(sample.description())
@@ -80,9 +77,18 @@ test "every layout agrees with a slow model that tries each loading" (sample: Sa
       expect peak.load.is_near(worst.pulley_loads[point_of(place)], rounding)
     }
 
-    at_rims =
-      conveyor.drives.map(drive => duty.motor(conveyor, drive, rig).running * drive.efficiency)
-    expect (at_rims.sum() / 2.0).is_near(worst.running_force, rounding)
+    for index, drive in conveyor.drives {
+      motor = duty.motor(conveyor, drive, rig)
+      at_rim = sample.drives()[index].percent() / 100.0 / sample.speed()
+      share = sample.share(index)
+      expect (motor.running * at_rim / share).is_near(worst.driving[Int(Pace.running)], rounding)
+      expect (motor.starting * at_rim / share).is_near(worst.driving[Int(Pace.starting)], rounding)
+      expect (motor.holding_back / sample.speed() / share).is_near(
+        worst.holding_back[Int(Pace.running)],
+        rounding,
+      )
+      expect (motor.braking_force / share).is_near(worst.holding_back[Int(Pace.braking)], rounding)
+    }
   }
 
   expect designs.size == 6 and placings.size == 6
@@ -92,8 +98,10 @@ fn point_of(place: Place) -> Int {
   place.pulley.name.to_int() else panic("not the model's pulley")
 }
 
-test "the backward warning agrees with the model" (sample: Sample) {
-  pushes = physics.pushes(description.parse(sample.description()), :backward)
-  excess = newtons(coasting.worst_slide(pushes)?.excess else 0)
-  expect excess.is_near(max(sample.backward_push(), 0.0), rounding)
+test "the warning for each direction agrees with the model" (sample: Sample) {
+  for direction in [physics.Direction.backward, :forward] {
+    pushes = physics.pushes(description.parse(sample.description()), direction)
+    excess = newtons(coasting.worst_slide(pushes)?.excess else 0)
+    expect excess.is_near(max(sample.hardest_push(direction == :backward), 0.0), rounding)
+  }
 }

@@ -2,40 +2,98 @@
 // of each run separately, and walks around the loop under every one of those loadings.
 
 const g = 9.80665
-const speed = 2.0
-const belt_mass = 8.0
-const rollers = 4.0
-const accelerations = [0.0, 0.5, -1.0]
+
+// The program rounds each force to a micronewton, and a drive's grip down by up to a millionth.
+pub const rounding = 0.25
 
 pub type Small = Int where 0 <= it <= 9
 
-// A point, and the run that leaves it. Points 0, 1 and 2 are pulleys.
-pub data Station { height: Small, extra: Small, bags: Small, friction: Small, wrap: Small }
-pub data Sample { stations: [Station; 4], has_booster: Bool, strength: Small }
+// A point, and the run that leaves it. Points 0, 1 and 2 are pulleys. A setting that's none is left
+// out of the description.
+pub data Station {
+  height: Small,
+  extra: Small,
+  bags: Small,
+  friction: Small,
+  rollers: Small?,
+  spacing: Small?,
+  wrap: Small,
+  drag: Small,
+  mass: Small,
+}
+
+pub data BeltLine {
+  speed: Small,
+  mass: Small,
+  strength: Small,
+  start: Small,
+  brake: Small,
+  rollers: Small,
+  spacing: Small,
+  sag: Small?,
+  hold: Small?,
+}
+
+pub data DriveLine { grip: Small, efficiency: Small, share: Small? }
+
+pub data Sample {
+  stations: [Station; 4],
+  belt: BeltLine,
+  main: DriveLine,
+  booster: DriveLine?,
+  plate: Small,
+  carriage: Small,
+}
 
 // The points that have the take-up and each drive.
 pub data Placing { take_up: Int, drives: List<Int> }
 
 fn Station.length(self) -> Int { 10 + 7 * @extra }
 fn Station.degrees(self) -> Int { 90 + 20 * @wrap }
+fn Station.radians(self) -> F64 { F64(@degrees()).to_radians() }
 fn Sample.rise(self, at: Int) -> Int { @stations[(at + 1) % 4].height - @stations[at].height }
-fn Sample.kilonewtons(self) -> Int { 5 + 6 * @strength }
+fn Sample.kilonewtons(self) -> Int { 5 + 6 * @belt.strength }
+fn Sample.belt_mass(self) -> F64 { F64(4 + 2 * @belt.mass) }
+fn DriveLine.friction(self) -> F64 { F64(25 + 5 * @grip) / 100.0 }
+pub fn DriveLine.percent(self) -> F64 { F64(55 + 5 * @efficiency) }
+pub fn Sample.speed(self) -> F64 { 0.5 + 0.25 * F64(@belt.speed) }
+pub fn Sample.kilograms(self, plates: F64) -> F64 { F64(5 * @carriage) + plates * F64(5 + @plate) }
+
+pub fn Sample.drives(self) -> List<DriveLine> {
+  if @booster is some(booster) { [@main, booster] } else { [@main] }
+}
+
+// The part of the driving and braking that a drive does.
+pub fn Sample.share(self, drive: Int) -> F64 {
+  shares = @drives().map(line => F64(1 + (line.share else 0)))
+  shares[drive] / shares.sum()
+}
 
 pub fn Sample.description(self) -> Text {
-  var text = "belt speed=2m/s mass=8kg/m strength={@kilonewtons()}kN start=4s brake=2s"
-  text.add(" rollers=4kg/m spacing=0.4m\n")
+  var text = "belt speed={@speed()}m/s mass={@belt_mass()}kg/m strength={@kilonewtons()}kN"
+  text.add(" start={2 + @belt.start}s brake={2 + @belt.brake}s")
+  text.add(" rollers={@belt.rollers}kg/m spacing=0.{@belt.spacing}m")
+  if @belt.sag is some(sag) { text.add(" sag={1 + sag}%") }
+  if @belt.hold is some(hold) { text.add(" hold={11 * hold}%") }
   for at, station in @stations {
     if at < 3 {
-      text.add("pulley {at} wrap={station.degrees()}deg drag=80N mass=30kg\n")
+      text.add("\npulley {at} wrap={station.degrees()}deg")
+      text.add(" drag={20 * station.drag}N mass={10 * station.mass}kg")
     }
 
-    text.add("run {at} {(at + 1) % 4} length={station.length()}m rise={@rise(at)}m")
-    text.add(" bags={6 * station.bags}kg/m friction=0.{station.friction}e-1\n")
+    text.add("\nrun {at} {(at + 1) % 4} length={station.length()}m rise={@rise(at)}m")
+    text.add(" bags={6 * station.bags}kg/m friction=0.{station.friction}e-1")
+    if station.rollers is some(rollers) { text.add(" rollers={rollers}kg/m") }
+    if station.spacing is some(spacing) { text.add(" spacing=0.{spacing}m") }
   }
 
-  text.add("takeup at=0,1,2 plate=10kg carriage=15kg\n")
-  text.add("drive main at=0,1,2 grip=0.4 efficiency=80% share=3\n")
-  if @has_booster { text.add("drive booster at=0,1,2 grip=0.3 efficiency=90%\n") }
+  text.add("\ntakeup at=0,1,2 plate={5 + @plate}kg carriage={5 * @carriage}kg")
+  for index, drive in @drives() {
+    text.add("\ndrive {["main", "booster"][index]} at=0,1,2")
+    text.add(" grip={drive.friction()} efficiency={drive.percent()}%")
+    if drive.share is some(share) { text.add(" share={1 + share}") }
+  }
+
   text
 }
 
@@ -47,7 +105,8 @@ fn Sample.half(self, index: Int, loading: Int) -> Half {
   station = @stations[index / 2]
   length = F64(station.length()) / 2.0
   slope = (F64(@rise(index / 2)) / F64(station.length())).asin()
-  weight = belt_mass + F64(((loading >> index) & 1) * 6 * station.bags)
+  weight = @belt_mass() + F64(((loading >> index) & 1) * 6 * station.bags)
+  rollers = F64(station.rollers else @belt.rollers)
   Half {
     friction: F64(station.friction) / 100.0 * g * length * (rollers + weight * slope.cos()),
     lift: g * length * weight * slope.sin(),
@@ -55,83 +114,120 @@ fn Sample.half(self, index: Int, loading: Int) -> Half {
   }
 }
 
-// The most that any loading pushes backward without power, beyond half of the friction.
-pub fn Sample.backward_push(self) -> F64 {
-  var most = -F64.infinity()
-  for loading in 0..256 {
-    var push = -0.5 * 3.0 * 80.0
-    for index in 0..8 {
-      half = @half(index, loading)
-      push += half.lift - 0.5 * half.friction
-    }
-
-    most = max(most, push)
+// How hard a loading pushes the belt without power, beyond the friction that's trusted.
+pub fn Sample.push(self, is_backward: Bool, loading: Int) -> F64 {
+  var lift = 0.0, friction = F64(@stations[..3].sum(station => 20 * station.drag))
+  for index in 0..8 {
+    half = @half(index, loading)
+    lift += half.lift
+    friction += half.friction
   }
 
+  trusted = if @belt.hold is some(hold) { 0.11 * F64(hold) } else { 0.5 }
+  (if is_backward { lift } else { -lift }) - trusted * friction
+}
+
+pub fn Sample.hardest_push(self, is_backward: Bool) -> F64 {
+  var most = -F64.infinity()
+  for loading in 0..256 { most = max(most, @push(is_backward, loading)) }
   most
 }
 
-// The worst of every motion and loading, in newtons. A margin is negative if its rule is broken.
+pub type Pace = running | starting | braking
+
+// The tension at each point and halfway along the run that leaves it, and the force that the drives
+// give together.
+pub data Walk { entering: [F64; 4], leaving: [F64; 4], halfway: [F64; 4], force: F64 }
+
+pub fn Sample.walk(self, placing: Placing, plates: F64, pace: Pace, loading: Int) -> Walk {
+  acceleration = match pace {
+    :running => 0.0
+    :starting => @speed() / F64(2 + @belt.start)
+    :braking => -@speed() / F64(2 + @belt.brake)
+  }
+
+  var pulleys = [0.0; 4], halves = [0.0; 8]
+  for at in 0..3 {
+    pulleys[at] = F64(20 * @stations[at].drag) + F64(10 * @stations[at].mass) * acceleration
+  }
+
+  for index in 0..8 {
+    half = @half(index, loading)
+    halves[index] = half.friction + half.lift + half.mass * acceleration
+  }
+
+  force = pulleys.sum() + halves.sum()
+  var walk = Walk { entering: [0.0; 4], leaving: [0.0; 4], halfway: [0.0; 4], force }
+  both_strands = @kilograms(plates) * g / (@stations[placing.take_up].radians() / 2.0).sin()
+  var tension = (both_strands - pulleys[placing.take_up]) / 2.0
+  for turn in 0..4 {
+    at = (placing.take_up + turn) % 4
+    walk.entering[at] = tension
+    tension += pulleys[at]
+    if placing.drives.find(at) is some(drive) { tension -= force * @share(drive) }
+    walk.leaving[at] = tension
+    walk.halfway[at] = tension + halves[2 * at]
+    tension += halves[2 * at] + halves[2 * at + 1]
+  }
+
+  walk
+}
+
+// The margins are in newtons, and negative if their rule is broken.
+pub fn Sample.strength_margin(self, tension: F64) -> F64 { F64(@kilonewtons()) * 1000.0 - tension }
+
+// Sag, as a share of the spacing, is weight * spacing / (8 * tension).
+pub fn Sample.sag_margin(self, run: Int, tension: F64) -> F64 {
+  station = @stations[run]
+  spacing = F64(station.spacing else @belt.spacing) / 10.0
+  sag = if @belt.sag is some(sag) { F64(1 + sag) / 100.0 } else { 0.02 }
+  tension - (@belt_mass() + F64(6 * station.bags)) * g * spacing / (8.0 * sag)
+}
+
+pub fn Sample.grip_margin(self, drive: Int, at: Int, slack: F64, tight: F64) -> F64 {
+  slack * (@drives()[drive].friction() * @stations[at].radians()).exp() - tight
+}
+
+pub fn Sample.pulley_load(self, at: Int, entering: F64, leaving: F64) -> F64 {
+  cross = 2.0 * entering * leaving * @stations[at].radians().cos()
+  (entering * entering + leaving * leaving - cross).sqrt()
+}
+
+// The worst of every motion and loading. The drives' forces are for each pace.
 pub data Worst {
   grip_or_sag: F64 = F64.infinity(),
   strength: F64 = F64.infinity(),
   pulley_loads: [F64; 3] = [0.0; 3],
-  running_force: F64 = 0.0,
+  driving: [F64; 3] = [0.0; 3],
+  holding_back: [F64; 3] = [0.0; 3],
 }
 
 pub fn Sample.worst(self, placing: Placing, plates: F64) -> Worst {
   var worst = Worst {}
-  for acceleration in accelerations {
-    for loading in 0..256 { @walk(placing, plates, acceleration, loading, edit worst) }
+  for pace in Pace.all {
+    for loading in 0..256 {
+      walk = @walk(placing, plates, pace, loading)
+      worst.driving[Int(pace)] = max(worst.driving[Int(pace)], walk.force)
+      worst.holding_back[Int(pace)] = max(worst.holding_back[Int(pace)], -walk.force)
+      for drive, at in placing.drives {
+        (slack, tight) =
+          (min(walk.entering[at], walk.leaving[at]), max(walk.entering[at], walk.leaving[at]))
+        worst.grip_or_sag = min(worst.grip_or_sag, @grip_margin(drive, at, slack, tight))
+      }
+
+      for at in 0..3 {
+        load = @pulley_load(at, walk.entering[at], walk.leaving[at])
+        worst.pulley_loads[at] = max(worst.pulley_loads[at], load)
+      }
+
+      for run in 0..4 {
+        for tension in [walk.leaving[run], walk.halfway[run], walk.entering[(run + 1) % 4]] {
+          worst.grip_or_sag = min(worst.grip_or_sag, @sag_margin(run, tension))
+          worst.strength = min(worst.strength, @strength_margin(tension))
+        }
+      }
+    }
   }
 
   worst
-}
-
-fn Sample.walk(
-  self,
-  placing: Placing,
-  plates: F64,
-  acceleration: F64,
-  loading: Int,
-  edit worst: Worst,
-) {
-  pulley_drag = 80.0 + 30.0 * acceleration
-  var drags = [0.0; 8], total = 3.0 * pulley_drag
-  for index in 0..8 {
-    half = @half(index, loading)
-    drags[index] = half.friction + half.lift + half.mass * acceleration
-    total += drags[index]
-  }
-
-  if acceleration == 0.0 { worst.running_force = max(worst.running_force, total) }
-  hanging = F64(@stations[placing.take_up].degrees()).to_radians()
-  both_strands = (15.0 + 10.0 * plates) * g / (hanging / 2.0).sin()
-  var tension = (both_strands - pulley_drag) / 2.0
-  for turn in 0..4 {
-    at = (placing.take_up + turn) % 4
-    station = @stations[at]
-    if at < 3 {
-      wrap = F64(station.degrees()).to_radians()
-      entering = tension
-      tension += pulley_drag
-      if placing.drives.find(at) is some(drive) {
-        tension -= total * if not @has_booster { 1.0 } else { [0.75, 0.25][drive] }
-        ratio = ([0.4, 0.3][drive] * wrap).exp()
-        worst.grip_or_sag =
-          min(worst.grip_or_sag, min(entering, tension) * ratio - max(entering, tension))
-      }
-
-      square = entering * entering + tension * tension - 2.0 * entering * tension * wrap.cos()
-      worst.pulley_loads[at] = max(worst.pulley_loads[at], square.sqrt())
-    }
-
-    // Sag, as a share of the spacing, is weight * spacing / (8 * tension).
-    against_sag = (belt_mass + F64(6 * station.bags)) * g * 0.4 / (8.0 * 0.02)
-    for drag in [0.0, drags[2 * at], drags[2 * at + 1]] {
-      tension += drag
-      worst.grip_or_sag = min(worst.grip_or_sag, tension - against_sag)
-      worst.strength = min(worst.strength, F64(@kilonewtons()) * 1000.0 - tension)
-    }
-  }
 }

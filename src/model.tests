@@ -51,7 +51,7 @@ pub data Placing { take_up: Int, drives: List<Int> }
 fn Station.length(self) -> Int { 10 + 7 * @extra }
 fn Station.degrees(self) -> Int { 90 + 20 * @wrap }
 fn Station.radians(self) -> F64 { F64(@degrees()).to_radians() }
-fn Sample.rise(self, at: Int) -> Int { @stations[(at + 1) % 4].height - @stations[at].height }
+pub fn Sample.rise(self, at: Int) -> Int { @stations[(at + 1) % 4].height - @stations[at].height }
 fn Sample.kilonewtons(self) -> Int { 5 + 6 * @belt.strength }
 fn Sample.belt_mass(self) -> F64 { F64(4 + 2 * @belt.mass) }
 fn DriveLine.friction(self) -> F64 { F64(25 + 5 * @grip) / 100.0 }

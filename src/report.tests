@@ -1,7 +1,7 @@
 // Reads the printed report back, and checks what it says against the slow model.
 import ./description
 import ./layouts
-import ./model { Pace, Placing, Sample, rounding }
+import ./model { Pace, Placing, Sample, Walk, rounding }
 
 // A force is printed to the nearest newton.
 const printing = rounding + 0.5
@@ -132,4 +132,149 @@ test "the recommendation is the first layout, if that works" (sample: Sample) {
 
   (most, breaks) = count_and_rest(rows[rows.size - 1][1], ", for ")
   check_most(sample, placing, most, breaks)
+}
+
+test "the warnings are true of the model" (sample: Sample) {
+  report = report_of(sample.description())
+  lines = section(report, "Without power").map(cells => cells[0])
+  var next = 0
+  for (way, cure) in [("backward", "backstop or brake"), ("forward", "brake")] {
+    hardest = sample.hardest_push(way == "backward")
+    if lines[next] == "No loading runs {way}." {
+      expect hardest < rounding
+      next += 1
+      continue
+    }
+
+    // The force is rounded up, so that a brake of that size does hold.
+    warning = "WARNING: the belt runs {way}. It takes a {cure} of "
+    force = number(lines[next].trim_prefix(warning).trim_suffix(" N to hold it."))
+    expect force >= 1.0 and hardest - 0.001 < force < hardest + 1.001
+    bags = lines[next + 1].trim_prefix("Worst loading: ")
+    expect sample.push(way == "backward", loading_of(bags)).is_near(hardest, rounding)
+    next += 2
+  }
+
+  expect next == lines.size
+  expect report.contains("trusting {sample.belt.hold.map(hold => 11 * hold) else 50}% of")
+}
+
+// The layout that's listed first and its plates, which are none if it doesn't work.
+fn first_layout(report: Str) -> (Placing, F64?) {
+  row = section(report, "Lightest counterweight")[1]
+  (placing_of(row), row[2].to_float())
+}
+
+test "motor power is the most that the model asks of each drive" (sample: Sample) {
+  report = report_of(sample.description())
+  worst = sample.worst(first_layout(report).0, 0.0)
+  rows = section(report, "Motor power")[1..]
+  expect rows.size == sample.drives().size
+  for index, drive in sample.drives() {
+    [name, running, starting, holding_back, braking] = rows[index] else panic("not a motor")
+    at_rim = sample.share(index) * sample.speed() / 1000.0
+    at_shaft = at_rim * 100.0 / drive.percent()
+    expect name == ["main", "booster"][index]
+    expect number(running).is_near(at_shaft * worst.driving[Int(Pace.running)], 0.0051)
+    expect number(starting).is_near(at_shaft * worst.driving[Int(Pace.starting)], 0.0051)
+    expect number(holding_back).is_near(at_rim * worst.holding_back[Int(Pace.running)], 0.0051)
+    expect number(braking)
+      .is_near(sample.share(index) * worst.holding_back[Int(Pace.braking)], printing)
+  }
+}
+
+test "a pulley's load is the model's highest, and some loading gives its tensions" (
+  sample: Sample,
+) {
+  report = report_of(sample.description())
+  (placing, some(plates)) = first_layout(report) else return
+  worst = sample.worst(placing, plates)
+  rows = section(report, "Pulley loads")[1..]
+  expect rows.map(row => row[0]) == ["0", "1", "2"]
+  for at, row in rows {
+    (load, entering, leaving) = (number(row[1]), number(row[2]), number(row[3]))
+    pace = Pace.from_name(row[4]) else panic("not a motion")
+    expect load.is_near(worst.pulley_loads[at], printing)
+    expect load.is_near(sample.pulley_load(at, entering, leaving), 3.0 * printing)
+    walks = List.filled_by(256, bits => sample.walk(placing, plates, pace, bits))
+    expect walks.any(walk => {
+      walk.entering[at].is_near(entering, printing) and walk.leaving[at].is_near(leaving, printing)
+    })
+  }
+}
+
+// The model's bits for bags on each chosen run that can carry any.
+fn bags_on(sample: Sample, is_chosen: fn(Int) -> Bool) -> Int {
+  var bits = 0
+  for run, station in sample.stations {
+    if station.bags > 0 and is_chosen(run) { bits |= 3 << (2 * run) }
+  }
+
+  bits
+}
+
+test "the load cases are the usual ones and then the worst ones, each once" (sample: Sample) {
+  report = report_of(sample.description())
+  full = bags_on(sample, _ => true)
+  var expected: List<Int> = [0]
+  expected.push_unique(full)
+  expected.push_unique(bags_on(sample, run => sample.rise(run) > 0))
+  expected.push_unique(bags_on(sample, run => sample.rise(run) < 0))
+
+  layouts = section(report, "Lightest counterweight")
+  too_much = if section(report, "Best layout").last() is some(row) { row[1] } else { layouts[2][0] }
+  for case in [layouts[1][5], too_much] {
+    expected.push_unique(loading_of((case.cut_last(',').1 else "").trim()) & full)
+  }
+
+  for cells in section(report, "Without power") {
+    if cells[0].strip_prefix("Worst loading: ") is some(bags) {
+      expected.push_unique(loading_of(bags) & full)
+    }
+  }
+
+  expect section(report, "Load cases")[1..].map(row => loading_of(row[5]) & full) == expected
+}
+
+test "each load case has the model's forces and tensions" (sample: Sample) {
+  report = report_of(sample.description())
+  (placing, plates) = first_layout(report)
+  for index, case in section(report, "Load cases")[1..] {
+    bits = loading_of(case[5])
+    (backward, forward) = (sample.push(true, bits), sample.push(false, bits))
+    expect match case[4] {
+      "RUNS BACKWARD" => backward > -rounding
+      "RUNS FORWARD" => forward > -rounding
+      else => case[4] == "stays" and max(backward, forward) < rounding
+    }
+
+    for pace in Pace.all {
+      walk = sample.walk(placing, plates else 0.0, pace, bits)
+      expect number(case[1 + Int(pace)]).is_near(walk.force, printing)
+      if plates is none { continue }
+      rows = section(report, "Tension in N around the best layout, {pace.name}")
+      expected = points(walk, placing.take_up)
+      expect rows[0][1 + index] == case[0]
+      expect rows[1..].map(row => row[0]) == expected.map(point => point.0)
+      expect every i, point in expected {
+        number(rows[1 + i][1 + index]).is_near(point.1, printing)
+      }
+    }
+  }
+}
+
+// Each point's name and tension, from the take-up around to the take-up again.
+fn points(walk: Walk, take_up: Int) -> List<(Text, F64)> {
+  var found: List<(Text, F64)> = [("leaving {take_up}", walk.leaving[take_up])]
+  for turn in 1..=4 {
+    at = (take_up + turn) % 4
+    if at == 3 {
+      found.push(("3", walk.entering[3]))
+    } else {
+      found.push(("entering {at}", walk.entering[at]))
+      found.push(("leaving {at}", walk.leaving[at]))
+    }
+  }
+
+  found
 }

@@ -1,6 +1,6 @@
 import ./description
 import ./layouts
-import ./samples { ramp }
+import ./samples { descent, ramp }
 
 fn motors_of(text: Str) -> List<[F64; 4]> {
   conveyor = description.parse(text)
@@ -22,7 +22,6 @@ expect motors_of(ramp) == [[9436.0, 11724.0, 0.0, 272.0]]
 
 test "a loaded descent has to be held back" {
   // The bags' 2275.1 N outweigh the 557.9 N of drag, and slowing 1,830 kg takes 1830 N more.
-  descent = ramp.replace("rise=7m", "rise=@").replace("rise=-7m", "rise=7m").replace("@", "-7m")
   expect motors_of(descent) == [[1395.0, 2432.0, 3434.0, 3547.0]]
 }
 

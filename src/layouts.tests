@@ -35,6 +35,28 @@ test "a layout is ruled out if its plates would break the belt" {
   expect summary(ramp.replace("20kN", "7.918kN")) == ["head tail none", "tail head none"]
 }
 
+// The carriage pulls with 9807 N. A take-up at the tail puts the climb's 4769.5 N on top of that.
+test "of two layouts with the same plates, the one with the lower peak comes first" {
+  heavy =
+    ramp.replace("30kg", "2000kg").replace("at=tail,head", each("at=tail,head", "at=head,tail"))
+  expect summary(heavy) == ["tail head 0", "head tail 0"]
+}
+
+test "layouts that also tie on the peak keep the order of the at lists, the take-up's first" {
+  text = """
+    belt speed=1m/s mass=1kg/m strength=9kN start=1s brake=1s friction=0 rollers=0kg/m spacing=0m
+    pulley a wrap=180deg
+    pulley b wrap=180deg
+    pulley c wrap=180deg
+    run a b length=1m
+    run b c length=1m
+    run c a length=1m
+    drive main at=c,b,a grip=0.3 efficiency=90%
+    takeup at=b,c,a plate=1kg carriage=90kg
+    """
+  expect summary(text) == ["c b 0", "a b 0", "b c 0", "a c 0", "c a 0", "b a 0"]
+}
+
 test "every choice of free pulleys is tried once" {
   text = ramp
       .replace("run head tail length=25m", "run head bend length=1m\nrun bend tail length=24m")

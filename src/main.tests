@@ -1,6 +1,6 @@
 // These tests run the real main on a simulated machine.
 import server/scenarios { CommandResult, run_command }
-import ./samples { ramp }
+import ./samples { descent, ramp }
 import ./statement { Quantity }
 
 fn run_on(input: Str, arguments: Str = "-") -> CommandResult {
@@ -46,6 +46,24 @@ test "bad input prints no report, and exits with 2" with scenarios {
   }
 }
 
+test "so does a mistake that isn't on one line" with scenarios {
+  (input, message) = each(
+    (
+      ramp.replace("takeup", "#"),
+      "there has to be exactly one tensioning device (a takeup line), but there's none",
+    ),
+    (
+      ramp.replace("-7m", "-6m"),
+      "the belt isn't one closed loop: its rises add up to 1m, and not to 0m",
+    ),
+    (
+      ramp.replace("head,tail", "head").replace("tail,head", "head"),
+      "each drive and the take-up needs a pulley of its own, and their at= lists don't allow that",
+    ),
+  )
+  expect run_on(input) == CommandResult { exit_code: 2, stderr: "belt: {message}\n" }
+}
+
 test "so does a missing file" with scenarios {
   expect run_on("", "x")
     == CommandResult { exit_code: 2, stderr: "belt: \"x\": no such file or folder\n" }
@@ -74,6 +92,50 @@ test "a loading that runs backward is flagged, even if no layout works" with sce
     """)
 }
 
+test "the same bags on a descent run forward, with the same force" with scenarios {
+  report = run_on(descent).stdout
+  expect report.contains("""
+      No loading runs backward.
+      WARNING: the belt runs forward. It takes a brake of 2232 N to hold it.
+        Worst loading: full
+
+    """)
+  expect report.contains("RUNS FORWARD   full\n")
+}
+
+// Bags on a descent pull the belt along, so it is slackest at the bottom. With the take-up there,
+// that is half of the pulley's drag below the pull, and the drag is highest while starting.
+test "sag at the end of a run is named by the point where it ends" with scenarios {
+  expect run_on(descent).stdout.contains("Governing case  sag before head, starting, full\n")
+}
+
+// Alone, one drive would give 1395, 2432 and 3434 W, and brake with 3547 N.
+test "each of two drives has its own place, and its share of the work" with scenarios {
+  text = descent
+      .replace(
+        "run head tail length=25m rise=7m",
+        "run head bend length=12.5m rise=3.5m\nrun bend tail length=12.5m rise=3.5m",
+      )
+      .replace("at=head,tail", "at=head share=3")
+    + "\npulley bend wrap=180deg\ndrive booster at=bend grip=0.3 efficiency=40%"
+  report = run_on(text).stdout
+  expect report.starts_with("""
+    Best layout
+      Drive main      at head
+      Drive booster   at bend
+      Take-up         at tail
+    """)
+  expect report.contains("""
+      main           1.05         1.82             2.58             2660
+      booster        0.70         1.22             0.86              887
+    """)
+}
+
+test "a heavy enough carriage needs no plates" with scenarios {
+  expect run_on(ramp.replace("30kg", "620kg")).stdout.contains(" 0 plates, 620.0 kg with")
+  expect run_on(ramp.replace("30kg", "610kg")).stdout.contains(" 1 plate, 630.0 kg with")
+}
+
 test "hold says how much of the friction is trusted" with scenarios {
   expect run_on(ramp.replace("brake=", "hold=100% brake=")).stdout.contains("brake of 1718 N")
 }
@@ -87,6 +149,7 @@ test "a frictionless belt with no bags isn't moved by its own weight" with scena
       "run head x length=9m rise=-3.00005m\nrun x tail length=9m rise=-3.99995m",
     )
   expect run_on(text).stdout.contains("  No loading runs backward.\n  No loading runs forward.\n")
+  expect not run_on(text).stdout.contains("RUNS")
 }
 
 test "each load case is listed, and flagged if it runs backward" with scenarios {

@@ -8,3 +8,6 @@ pub const ramp = """
   drive main at=head,tail grip=0.35 efficiency=80%
   takeup at=tail,head plate=20kg carriage=30kg
   """
+
+// The same, but carrying its bags downhill.
+pub const descent: Text = ramp.replace("7m bags", "-7m bags").replace("-7m spacing", "7m spacing")

@@ -23,6 +23,20 @@ test "a number needs its unit, and has to be in range" {
     == "length has to be from 0.001m to 100000m, with at most 6 decimals, and not '{value}'"
 }
 
+test "a grip is at most 1, a wrap is under a full turn, and a percentage is at most 100" {
+  (line, quantity, highest, too_high) = each(
+    ("drive d grip=", Quantity.grip, "1", "1.000001"),
+    ("pulley p wrap=", Quantity.wrap, "359deg", "360deg"),
+    ("drive d efficiency=", Quantity.efficiency, "100%", "100.000001%"),
+    ("belt hold=", Quantity.hold, "100%", "100.000001%"),
+  )
+  expect (parse(7, line + highest) else panic("blank")).number(quantity) succeeds
+  expect (parse(7, line + too_high) else panic("blank")).number(quantity) fails Problem {
+    line: 7,
+    ..,
+  }
+}
+
 test "a default is only for a setting that's left out" {
   run = parse(1, "run a b bags=3kg/m") else panic("blank")
   expect run.number(:bags, 9) == 3.0

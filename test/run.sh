@@ -20,7 +20,18 @@ expect_text() {
 
 examples=$(dirname "$0")/../examples
 expect_exit 0 "$PROGRAM" "$examples/terminal.belt"
-expect_text out 'Best layout'
+
+# README.md shows how this report begins.
+sed -n '/^    Best layout/,/Worst loading/s/^    //p' "$examples/../README.md" > shown
+expect_text shown 'Best layout'
+grep . out | head -n "$(wc -l < shown)" | diff shown -
+
+if [ -w /dev/full ]; then
+  code=0
+  "$PROGRAM" "$examples/terminal.belt" > /dev/full 2> err || code=$?
+  [ "$code" = 3 ] || { echo "expected exit code 3 on a full disk, but got $code"; exit 1; }
+  expect_text err 'the report is incomplete'
+fi
 
 sed 's/strength=16kN/strength=2kN/' "$examples/terminal.belt" > weak.belt
 expect_exit 1 "$PROGRAM" - < weak.belt

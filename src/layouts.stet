@@ -1,5 +1,5 @@
 // Tries each way to place the drives and the take-up, and ranks them.
-import ./conveyor { Conveyor, Place }
+import ./conveyor { Conveyor, Drive, Place, TakeUp }
 import ./counterweight { Sizing }
 import ./loading { Force }
 import ./physics { Motion }
@@ -7,21 +7,63 @@ import ./safety { Demand, Rig }
 import ./statement { Problem }
 import ./tension { Circuit, Share }
 
+part proofs/layouts
+
 // It has a place for each of the conveyor's drives, in their order.
 pub data Layout { drives: List<Place>, take_up: Place }
 
-// Every choice of places in which no pulley has two jobs.
+// Whether the take-up and each drive are at a place on their own list, and no pulley has two jobs.
+pub spec fn Layout.is_offered(self, take_up: TakeUp, drives: [Drive]) -> Bool {
+  is_listed(@take_up, take_up.places)
+    and @drives.size == drives.size
+    and every i, place in @drives {
+      is_listed(place, drives[i].places)
+        and place.at != @take_up.at
+        and every j in 0..i { @drives[j].at != place.at }
+    }
+}
+
+spec fn is_listed<T: Exact>(item: T, list: [T]) -> Bool {
+  any each in list { identical(each, item) }
+}
+
+// Whether these are all of the layouts that are offered, and no others.
+pub spec fn are_all_offered(layouts: [Layout], take_up: TakeUp, drives: [Drive]) -> Bool {
+  (every layout in layouts { layout.is_offered(take_up, drives) }) and every layout: Layout {
+    if layout.is_offered(take_up, drives) { is_listed(layout, layouts) }
+  }
+}
+
 fn all_layouts(conveyor: Conveyor) -> List<Layout> {
+  claim are_all_offered(result, conveyor.take_up, conveyor.drives)
+
   var layouts = conveyor.take_up.places.map(take_up => Layout { drives: [], take_up })
-  for drive in conveyor.drives {
-    layouts = layouts.flat_map(layout => {
-      drive.places
-        .filter(place => not layout.occupies(place))
-        .map(place => Layout { ..layout, drives: layout.drives + [place] })
-    })
+  for placed, drive in conveyor.drives {
+    invariant are_all_offered(layouts, conveyor.take_up, conveyor.drives[..placed])
+
+    spec before = layouts
+    layouts = layouts.flat_map(layout => layout.extensions(drive))
+    proof one_more_drive(before, layouts, conveyor.take_up, conveyor.drives[..placed + 1])
   }
 
   layouts
+}
+
+// The ways to add one more drive.
+fn Layout.extensions(self, drive: Drive) -> List<Layout> {
+  claim every next in result {
+    any place in drive.places { @grows_into(next, place) }
+  }
+
+  claim every place in drive.places {
+    if @is_free(place) {
+      any next in result { @grows_into(next, place) }
+    }
+  }
+
+  drive.places
+    .filter(place => not @occupies(place))
+    .map(place => Layout { ..self, drives: @drives + [place] })
 }
 
 fn Layout.occupies(self, place: Place) -> Bool {
@@ -78,6 +120,14 @@ fn design(conveyor: Conveyor, layout: Layout) -> Design {
 // Gives a design for every layout, with the best first.
 pub fn compare(conveyor: Conveyor) -> List<Design> {
   claim if succeeds { result.size > 0 and leads(result[0], result) }
+  claim if succeeds { is_ranked(result) }
+  claim if succeeds {
+    are_all_offered(result.map(each => each.layout), conveyor.take_up, conveyor.drives)
+  }
+
+  claim if fails {
+    every layout: Layout { not layout.is_offered(conveyor.take_up, conveyor.drives) }
+  }
 
   layouts = all_layouts(conveyor)
   if layouts.is_empty() {
@@ -99,9 +149,23 @@ pub spec fn leads(first: Design, designs: [Design]) -> Bool {
   }
 }
 
+// The designs that work come first, by their plates and then by their peak tension.
+pub spec fn is_ranked(designs: [Design]) -> Bool {
+  every at, later in designs {
+    every earlier in designs[..at] {
+      if later.sizing.works() {
+        earlier.sizing.works()
+          and (earlier.sizing.fewest < later.sizing.fewest
+            or (earlier.sizing.fewest == later.sizing.fewest and earlier.peak <= later.peak))
+      }
+    }
+  }
+}
+
 fn rank(take designs: List<Design>) -> List<Design> {
   claim is_permutation(result, old designs)
   claim if result.size > 0 { leads(result[0], result) }
+  claim is_ranked(result)
 
   designs.sort_by(each => (not each.sizing.works(), each.sizing.fewest, each.peak))
   designs

@@ -19,6 +19,18 @@ pub data Sizing { fewest: i128, most: i128, window: Window }
 
 pub fn Sizing.works(self) -> Bool { @fewest <= @most }
 
+// All that `size` claims, for its callers to pass on.
+pub spec fn Sizing.is_exact(self, rig: Rig, stack: Stack) -> Bool {
+  @fewest >= 0
+    and (if @fewest <= @most { rig.is_safe(stack.pull_of(@fewest)) })
+    and every plates: Size {
+      pull = stack.pull_of(plates)
+      rig.is_safe(pull) == (@fewest <= plates <= @most)
+        and (plates >= @fewest or rig.fails_as(@window.least, pull))
+        and (plates <= @most or rig.fails_as(@window.most, pull))
+    }
+}
+
 pub fn size(rig: Rig, stack: Stack) -> Sizing {
   claim result.fewest >= 0
   claim if result.works() { rig.is_safe(stack.pull_of(result.fewest)) }

@@ -1,6 +1,6 @@
 // Tries each way to place the drives and the take-up, and ranks them.
 import ./conveyor { Conveyor, Drive, Place, TakeUp }
-import ./counterweight { Sizing }
+import ./counterweight { Sizing, Stack }
 import ./loading { Force }
 import ./physics { Motion }
 import ./safety { Demand, Rig }
@@ -109,9 +109,26 @@ pub fn Layout.rig(self, conveyor: Conveyor) -> Rig {
 // tension that they lead to.
 pub data Design { layout: Layout, sizing: Sizing, pull: Force, peak: Force }
 
+pub fn Layout.stack(self, conveyor: Conveyor) -> Stack {
+  physics.stack(conveyor.take_up, @take_up.pulley)
+}
+
+// Whether the belt never slips, sags or breaks in this layout, with this many plates.
+pub spec fn Layout.is_safe(self, conveyor: Conveyor, plates: Int) -> Bool {
+  @rig(conveyor).is_safe(@stack(conveyor).pull_of(plates))
+}
+
+// Whether its plates, its governing cases and its pull are those of its own layout.
+pub spec fn Design.is_sized_for(self, conveyor: Conveyor) -> Bool {
+  stack = @layout.stack(conveyor)
+  @sizing.is_exact(@layout.rig(conveyor), stack) and @pull == stack.pull_of(@sizing.fewest)
+}
+
 fn design(conveyor: Conveyor, layout: Layout) -> Design {
+  claim identical(result.layout, layout) and result.is_sized_for(conveyor)
+
   rig = layout.rig(conveyor)
-  stack = physics.stack(conveyor.take_up, layout.take_up.pulley)
+  stack = layout.stack(conveyor)
   sizing = counterweight.size(rig, stack)
   pull = stack.pull(sizing.fewest)
   Design { layout, sizing, pull, peak: pull - sizing.window.most.pull + rig.strength }
@@ -123,6 +140,27 @@ pub fn compare(conveyor: Conveyor) -> List<Design> {
   claim if succeeds { is_ranked(result) }
   claim if succeeds {
     are_all_offered(result.map(each => each.layout), conveyor.take_up, conveyor.drives)
+  }
+
+  claim if succeeds {
+    every each in result { each.is_sized_for(conveyor) }
+  }
+
+  // If the first design is recommended, it is safe.
+  claim if succeeds and result[0].sizing.works() {
+    result[0].layout.is_safe(conveyor, result[0].sizing.fewest)
+  }
+
+  // No layout that was offered is safe with fewer plates, or at all if none is recommended.
+  claim if succeeds {
+    every layout: Layout {
+      every plates: Size {
+        if layout.is_offered(conveyor.take_up, conveyor.drives)
+            and layout.is_safe(conveyor, plates) {
+          result[0].sizing.works() and result[0].sizing.fewest <= plates
+        }
+      }
+    }
   }
 
   claim if fails {

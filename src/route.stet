@@ -1,5 +1,7 @@
 // Checks that the runs of a belt form one closed loop, and puts them in the order of travel.
 
+part proofs/route
+
 pub type Amount = Decimal(6)
 
 // A run between two named points, and the metres that it climbs.
@@ -18,6 +20,9 @@ pub type Fault =
 pub fn close(links: [Link]) -> List<Size> {
   claim if succeeds { is_one_loop(links, result) }
   claim if succeeds { links.sum(link => link.rise) == 0 }
+  claim if succeeds {
+    result.size == links.size and is_closed(result.map(at => links[at]))
+  }
 
   if links.is_empty() { fail Fault.no_links }
   leaving = links_by_start(links)
@@ -38,6 +43,7 @@ pub fn close(links: [Link]) -> List<Size> {
   if is_passed.find(false) is some(missed) { fail Fault.apart(missed) }
   gap = links.sum(link => link.rise)
   if gap != 0 { fail Fault.gap(gap) }
+  proof closed_in_order(links, order)
   order
 }
 
@@ -77,4 +83,14 @@ pub spec fn is_one_loop(links: [Link], order: [Size]) -> Bool {
     and links[order[order.size - 1]].to == links[order[0]].from
     and (every link in 0..links.size { order.has(link) })
     and has_no_fork(links)
+}
+
+// Whether links that are already in the order of travel go once around a loop, and back to the
+// height where they began.
+pub spec fn is_closed(links: [Link]) -> Bool {
+  links.size > 0
+    and (every i in 1..links.size { links[i - 1].to == links[i].from })
+    and links[links.size - 1].to == links[0].from
+    and has_no_fork(links)
+    and links.sum(link => link.rise) == 0
 }

@@ -15,8 +15,8 @@ pub fn choose(conveyor: Conveyor, design: Design) -> List<Loading> {
   var candidates: List<Loading> = [
     parts.map(_ => false),
     parts.map(_ => true),
-    parts.map(part => part is :run(run) and run.rise > 0.0),
-    parts.map(part => part is :run(run) and run.rise < 0.0),
+    parts.map(part => part is :run(run) and run.rise > 0),
+    parts.map(part => part is :run(run) and run.rise < 0),
     design.layout.by_part(window.least.loading),
     design.layout.by_part(window.most.loading),
   ]

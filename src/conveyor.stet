@@ -1,5 +1,6 @@
 // A conveyor as the engineer describes it, in metres, kilograms, seconds, newtons and radians.
 // A percentage is held as a fraction.
+import ./route { Amount, Link, is_closed }
 import ./tension { Share }
 
 pub data Belt {
@@ -18,8 +19,8 @@ pub data Pulley { name: Text, wrap: F64, drag: F64, mass: F64 }
 pub data Run {
   from: Text,
   to: Text,
-  length: F64,  // Along the belt.
-  rise: F64,
+  length: F64,   // Along the belt.
+  rise: Amount,  // Exact, so that the rises can add up to 0.
   bags: F64,
   friction: F64,
   rollers: F64,
@@ -35,4 +36,53 @@ pub data Drive { name: Text, places: List<Place>, grip: F64, efficiency: F64, sh
 pub data TakeUp { places: List<Place>, plate: F64, carriage: F64 }
 
 // The parts are in the order of travel.
-pub data Conveyor { belt: Belt, parts: List<Part>, drives: List<Drive>, take_up: TakeUp }
+pub type Conveyor {
+  pub readonly belt: Belt,
+  pub readonly parts: List<Part>,
+  pub readonly drives: List<Drive>,
+  pub readonly take_up: TakeUp,
+}
+  claim is_closed_loop(@parts)
+  claim are_on(@take_up.places, @parts) and every drive in @drives { are_on(drive.places, @parts) }
+
+pub fn Conveyor.new(
+  belt: Belt,
+  take parts: List<Part>,
+  take drives: List<Drive>,
+  take take_up: TakeUp,
+) -> Conveyor {
+  proved require is_closed_loop(parts)
+  proved require are_on(take_up.places, parts)
+    and every drive in drives { are_on(drive.places, parts) }
+
+  Conveyor { belt, parts, drives, take_up }
+}
+
+// The runs go once around a loop, and each pulley is just before the run that leaves it.
+pub spec fn is_closed_loop(parts: [Part]) -> Bool {
+  is_closed(links_of(parts)) and pulleys_lead_runs(parts)
+}
+
+pub spec fn pulleys_lead_runs(parts: [Part]) -> Bool {
+  every at, part in parts {
+    if part is :pulley(pulley) {
+      at + 1 < parts.size and parts[at + 1] is :run(run) and run.from == pulley.name
+    }
+  }
+}
+
+pub spec fn links_of(parts: [Part]) -> [Link] {
+  parts.flat_map(part => match part {
+    :run(run) => [Link { from: run.from, to: run.to, rise: run.rise }]
+    :pulley(_) => []
+  })
+}
+
+// Whether each place's pulley really is the part at its position.
+pub spec fn are_on(places: [Place], parts: [Part]) -> Bool {
+  every place in places { place.is_on(parts) }
+}
+
+pub spec fn Place.is_on(self, parts: [Part]) -> Bool {
+  @at < parts.size and parts[@at] is :pulley(pulley) and identical(pulley, @pulley)
+}

@@ -1,45 +1,69 @@
 // Reads the engineer's description of a conveyor. README.md gives the format.
-import ./conveyor { Belt, Conveyor, Drive, Part, Place, Pulley, Run, TakeUp }
+import ./conveyor {
+  Belt, Conveyor, Drive, Part, Place, Pulley, Run, TakeUp, is_closed_loop, links_of,
+  pulleys_lead_runs,
+}
 import ./route { Amount, Link }
-import ./statement { Keyword, Problem, Quantity, Statement, float, plain }
+import ./statement { Keyword, Problem, Quantity, Statement, begins_with, float, plain }
 import ./tension { Share }
 
+// That the result is one closed loop is claimed of every Conveyor.
 pub fn parse(text: Str) -> Conveyor {
+  claim if succeeds { count_lines(text, "takeup") == 1 }
+
+  // No run is left off the loop.
+  claim if succeeds { count_lines(text, "run") == links_of(result.parts).size }
+
   var statements = List<Statement>()
-  for index, line in text.trim_prefix("\u{feff}").lines() {
+  lines = text.trim_prefix("\u{feff}").lines()
+  for index, line in lines {
+    invariant statements.count(each => each.keyword == :takeup)
+      == lines[..index].count(each => begins_with(each, "takeup"))
+    invariant statements.count(each => each.keyword == :run)
+      == lines[..index].count(each => begins_with(each, "run"))
+
     if statement.parse(index + 1, line) is some(found) { statements.push(found) }
   }
 
   assemble(statements)
 }
 
+pub spec fn count_lines(text: Str, keyword: Str) -> Int {
+  text.trim_prefix("\u{feff}").lines().count(line => begins_with(line, keyword))
+}
+
 fn assemble(statements: [Statement]) -> Conveyor {
   claim if succeeds { statements.count(each => each.keyword == :takeup) == 1 }
+  claim if succeeds {
+    statements.count(each => each.keyword == :run) == links_of(result.parts).size
+  }
 
   belt = the_only(statements, :belt, "belt line")
   take_up = the_only(statements, :takeup, "tensioning device (a takeup line)")
   parts = read_parts(belt, all_of(statements, :run), all_of(statements, :pulley))
-  var places = Map<Text, Place>()
-  for at, part in parts {
-    if part is :pulley(pulley) { places[pulley.name] = Place { at, pulley } }
-  }
-
+  places = places_by_name(parts)
   drives = all_of(statements, :drive)
   if drives.is_empty() {
     fail Problem { line: none, message: "there has to be a drive line" }
   }
 
   check_names_differ(drives)
-  Conveyor {
-    belt: read_belt(belt),
-    parts,
-    drives: drives.map(drive => read_drive(drive, places)),
-    take_up: TakeUp {
-      places: read_places(take_up, places),
-      plate: take_up.number(:plate),
-      carriage: take_up.number(:carriage, 0),
-    },
+  Conveyor(read_belt(belt), parts, drives.map(drive => read_drive(drive, places)), TakeUp {
+    places: read_places(take_up, places),
+    plate: take_up.number(:plate),
+    carriage: take_up.number(:carriage, 0),
+  })
+}
+
+fn places_by_name(parts: [Part]) -> Map<Text, Place> {
+  claim every _, place in result { place.is_on(parts) }
+
+  var places = Map<Text, Place>()
+  for at, part in parts {
+    if part is :pulley(pulley) { places[pulley.name] = Place { at, pulley } }
   }
+
+  places
 }
 
 fn all_of(statements: [Statement], keyword: Keyword) -> List<Statement> {
@@ -87,6 +111,10 @@ fn read_belt(belt: Statement) -> Belt {
 }
 
 fn read_parts(belt: Statement, runs: [Statement], pulleys: [Statement]) -> List<Part> {
+  claim if succeeds {
+    is_closed_loop(result) and links_of(result).size == runs.size
+  }
+
   links = runs.map(run => Link { from: run.names[0], to: run.names[1], rise: run.amount(:rise, 0) })
   order = route.close(links) catch fault { fail open_loop(fault, runs) }
 
@@ -98,7 +126,10 @@ fn read_parts(belt: Statement, runs: [Statement], pulleys: [Statement]) -> List<
 
   by_name = Map.of(pulleys, pulley => (pulley.names[0], pulley))
   var parts = List<Part>()
-  for at in order {
+  for passed, at in order {
+    invariant links_of(parts) == order[..passed].map(each => links[each])
+    invariant pulleys_lead_runs(parts)
+
     if by_name.get(links[at].from) is some(pulley) { parts.push(:pulley(read_pulley(pulley))) }
     parts.push(:run(read_run(runs[at], belt)))
   }
@@ -138,7 +169,7 @@ fn read_run(run: Statement, belt: Statement) -> Run {
     from: run.names[0],
     to: run.names[1],
     length: float(length),
-    rise: float(rise),
+    rise,
     bags: run.number(:bags, 0),
     friction: inherited(run, belt, :friction),
     rollers: inherited(run, belt, :rollers),
@@ -153,6 +184,8 @@ fn inherited(run: Statement, belt: Statement, quantity: Quantity) -> F64 {
 }
 
 fn read_drive(drive: Statement, places: Map<Text, Place>) -> Drive {
+  claim if succeeds { are_among(result.places, places) }
+
   share = drive.amount(:share, 1)
   if share.round(0, :down) != share { fail drive.problem("share has to be a whole number") }
   Drive {
@@ -165,6 +198,8 @@ fn read_drive(drive: Statement, places: Map<Text, Place>) -> Drive {
 }
 
 fn read_places(owner: Statement, places: Map<Text, Place>) -> List<Place> {
+  claim if succeeds { are_among(result, places) }
+
   names = owner.text("at")
   var chosen = Map<Text, Place>()
   for name in names.split(',') {
@@ -174,4 +209,10 @@ fn read_places(owner: Statement, places: Map<Text, Place>) -> List<Place> {
   }
 
   chosen.values()
+}
+
+spec fn are_among(chosen: [Place], places: Map<Text, Place>) -> Bool {
+  every place in chosen {
+    any _, known in places { identical(known, place) }
+  }
 }

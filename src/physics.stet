@@ -3,6 +3,7 @@ import ./conveyor { Belt, Conveyor, Part, Pulley, Run, TakeUp }
 import ./counterweight { Stack }
 import ./loading { Effect, per_newton }
 import ./safety { Grip, Tension, grip_unit }
+import ./statement { float }
 import ./tension { Ends }
 
 const gravity = 9.80665
@@ -27,11 +28,12 @@ fn resistance(part: Part, belt: Belt, is_full: Bool) -> Resistance {
     :run(run) => {
       bags = if is_full { run.bags } else { 0.0 }
       carried = belt.mass + bags
-      level_length = ((run.length - run.rise) * (run.length + run.rise)).sqrt()
+      rise = float(run.rise)
+      level_length = ((run.length - rise) * (run.length + rise)).sqrt()
       Resistance {
         friction: run.friction * gravity * (run.rollers * run.length + carried * level_length),
-        belt_lift: gravity * belt.mass * run.rise,
-        bag_lift: gravity * bags * run.rise,
+        belt_lift: gravity * belt.mass * rise,
+        bag_lift: gravity * bags * rise,
         mass: (carried + run.rollers) * run.length,
       }
     }

@@ -44,8 +44,20 @@ pub type Statement {
   settings: Map<Text, Text>,
 } where names.size == keyword.names
 
+// Whether this is a line's first word, outside any comment.
+pub spec fn begins_with(line: [u8], word: [u8]) -> Bool {
+  words = line.cut('#').0.word_list()
+  words.size > 0 and words[0] == word
+}
+
 // Returns none for a line that's blank or only a comment.
 pub fn parse(line: Int, text: Str) -> Statement? {
+  claim if succeeds {
+    every keyword: Keyword {
+      begins_with(text, keyword.name) == (result is some(found) and found.keyword == keyword)
+    }
+  }
+
   words = text.cut('#').0.words().list()
   first = try words.first()
   keyword = Keyword.from_name(first) else {

@@ -71,17 +71,50 @@ fn Layout.occupies(self, place: Place) -> Bool {
 }
 
 // A circuit's steps are the conveyor's parts, turned so that the take-up comes last.
+pub spec fn Layout.part_at(self, step: Int, count: Int) -> Int {
+  at = @take_up.at + 1 + step
+  if at < count { at } else { at - count }
+}
+
 pub fn Layout.by_step<T: Copy>(self, by_part: [T]) -> List<T> {
+  claim result.size == by_part.size
+  claim every step, item in result { identical(item, by_part[@part_at(step, result.size)]) }
+
   by_part[@take_up.at + 1..] + by_part[..@take_up.at + 1]
 }
 
 pub fn Layout.by_part<T: Copy>(self, by_step: [T]) -> List<T> {
+  claim result.size == by_step.size
+  claim every step, item in by_step { identical(item, result[@part_at(step, result.size)]) }
+
   first = by_step.size - @take_up.at - 1
   by_step[first..] + by_step[..first]
 }
 
 // Its circuits are in the order of `Motion.all`.
 pub fn Layout.rig(self, conveyor: Conveyor) -> Rig {
+  spec count = conveyor.parts.size
+  claim result.strength == physics.strength(conveyor.belt)
+  claim result.circuits.size == Motion.all.size and result.demands.size == count
+
+  // Each step has the drag of its own part, in its circuit's motion.
+  claim every motion, circuit in result.circuits {
+    every step, drag in circuit.drags {
+      drag == physics.drag(conveyor.parts[@part_at(step, count)], conveyor.belt, Motion.all[motion])
+    }
+  }
+
+  claim every circuit in result.circuits { circuit.offset == circuit.drags[count - 1].empty / 2 }
+
+  // Every run is checked for sag, and every drive for grip on the pulley that it has here.
+  claim if @is_offered(conveyor.take_up, conveyor.drives) {
+    every circuit in result.circuits {
+      every step, demand in result.demands {
+        @asks(conveyor, @drives.size, @part_at(step, count), demand, circuit.shares[step])
+      }
+    }
+  }
+
   belt = conveyor.belt
   var shares: List<Share> = List.filled(conveyor.parts.size, 0)
   var demands: List<Demand> = conveyor.parts.map(part => match part {
@@ -90,6 +123,11 @@ pub fn Layout.rig(self, conveyor: Conveyor) -> Rig {
   })
 
   for index, drive in conveyor.drives {
+    invariant shares.size == count and demands.size == count
+    invariant if @is_offered(conveyor.take_up, conveyor.drives) {
+      every at in 0..count { @asks(conveyor, index, at, demands[at], shares[at]) }
+    }
+
     place = @drives[index]
     shares[place.at] = drive.share
     demands[place.at] = :driven(physics.grip(drive.grip, place.pulley))
@@ -103,6 +141,30 @@ pub fn Layout.rig(self, conveyor: Conveyor) -> Rig {
   })
 
   Rig(circuits, @by_step(demands), physics.strength(belt))
+}
+
+// Whether a part has this demand and this share of the driving, once the first drives are placed.
+pub spec fn Layout.asks(
+  self,
+  conveyor: Conveyor,
+  placed: Int,
+  at: Int,
+  demand: Demand,
+  share: Int,
+) -> Bool {
+  require 0 <= at < conveyor.parts.size, 0 <= placed <= @drives.size, placed <= conveyor.drives.size
+
+  match conveyor.parts[at] {
+    :run(run) => demand == :span(physics.sag_tension(run, conveyor.belt)) and share == 0
+    :pulley(pulley) => ((any index in 0..placed { @drives[index].at == at })
+        or (demand == :idle and share == 0))
+      and every index in 0..placed {
+        drive = conveyor.drives[index]
+        if @drives[index].at == at {
+          demand == :driven(physics.grip(drive.grip, pulley)) and share == drive.share
+        }
+      }
+  }
 }
 
 // A layout with the fewest plates that stop it slipping and sagging, their pull, and the highest

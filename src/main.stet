@@ -30,6 +30,26 @@ fn refuse(problem: Problem) -> u8 {
 }
 
 fn main() -> u8 {
+  // The report that's written is on the conveyor that was read, and on that conveyor's designs.
+  claim before layouts.compare(compared) {
+    last description.parse returned read and identical(read, compared)
+  }
+
+  claim before report.write(described, listed, _) {
+    any layouts.compare(compared) returned ranked {
+      identical(compared, described) and identical(ranked, listed)
+    }
+  }
+
+  claim before io.write_stdout(output) {
+    last report.write returned written and output == written.bytes
+  }
+
+  // Once it is written, the exit code says whether a layout works.
+  claim not (io.write_stdout returned _)
+    or (last layouts.compare returned ranked
+      and result == if ranked[0].sizing.works() { 0 } else { 1 })
+
   options = cli.read<Options>("belt") catch e { return cli.report(e) }
   bytes = io.reader_or_stdin(options.file.path()).read_all() catch e {
     return complain(bad_input, "{e}")

@@ -4,13 +4,16 @@ import ./coasting
 import ./conveyor { Conveyor }
 import ./duty
 import ./layouts { Design }
-import ./loading { newtons }
+import ./loading { Force, is_possible, newtons }
 import ./physics { Direction }
 import ./safety { Rig }
 import ./wording { columns, fixed }
 
 // The designs come with the best first.
 pub fn write(conveyor: Conveyor, designs: [Design], shows_tensions: Bool) -> Text {
+  claim if can_slide(conveyor, :backward) { result.contains("WARNING: the belt runs backward") }
+  claim if can_slide(conveyor, :forward) { result.contains("WARNING: the belt runs forward") }
+
   best = designs[0]
   works = best.sizing.works()
   rig = best.layout.rig(conveyor)
@@ -27,26 +30,36 @@ pub fn write(conveyor: Conveyor, designs: [Design], shows_tensions: Bool) -> Tex
   sections.join("\n")
 }
 
-fn without_power(conveyor: Conveyor) -> Text {
-  var text = "Without power, trusting {fixed(conveyor.belt.hold * 100.0, 0)}% of the friction\n"
-  for direction in Direction.all {
-    if coasting.worst_slide(physics.pushes(conveyor, direction)) is some(slide) {
-      cure = match direction {
-        :backward => "backstop or brake"
-        :forward => "brake"
-      }
+// Whether some loading pushes the belt this way harder than its friction holds it.
+pub spec fn can_slide(conveyor: Conveyor, direction: Direction) -> Bool {
+  any forces: List<Force> {
+    is_possible(physics.pushes(conveyor, direction), forces) and forces.sum() > 0
+  }
+}
 
-      force = fixed(newtons(slide.excess).ceil(), 0)
-      text.add(
-        "  WARNING: the belt runs {direction.name}. It takes a {cure} of {force} N to hold it.\n"
-      )
-      text.add("    Worst loading: {wording.loading(conveyor.parts, slide.loading)}\n")
-    } else {
-      text.add("  No loading runs {direction.name}.\n")
-    }
+fn without_power(conveyor: Conveyor) -> Text {
+  claim if can_slide(conveyor, :backward) { result.contains("WARNING: the belt runs backward") }
+  claim if can_slide(conveyor, :forward) { result.contains("WARNING: the belt runs forward") }
+
+  "Without power, trusting {fixed(conveyor.belt.hold * 100.0, 0)}% of the friction\n"
+    + verdict(conveyor, :backward)
+    + verdict(conveyor, :forward)
+}
+
+fn verdict(conveyor: Conveyor, direction: Direction) -> Text {
+  claim can_slide(conveyor, direction)
+    == result.starts_with("  WARNING: the belt runs {direction.name}")
+
+  slide = coasting.worst_slide(physics.pushes(conveyor, direction))
+    else return "  No loading runs {direction.name}.\n"
+  cure = match direction {
+    :backward => "backstop or brake"
+    :forward => "brake"
   }
 
-  text
+  force = fixed(newtons(slide.excess).ceil(), 0)
+  "  WARNING: the belt runs {direction.name}. It takes a {cure} of {force} N to hold it.\n"
+    + "    Worst loading: {wording.loading(conveyor.parts, slide.loading)}\n"
 }
 
 fn recommendation(conveyor: Conveyor, best: Design) -> Text {

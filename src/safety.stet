@@ -1,5 +1,5 @@
 // Finds how hard the counterweight may pull for grip, sag and strength to hold in every case.
-import ./loading { Force, Loading, is_possible, under }
+import ./loading { Effect, Force, Loading, is_possible, under }
 import ./tension { Circuit, Gauge, never_below_floor, worst_reads_floor }
 
 part proofs/safety
@@ -44,7 +44,8 @@ pub spec fn Rig.holds_at(self, motion: Int, step: Int, drags: [Force], pull: Int
   }
 }
 
-// Whether it holds at every step, in every motion, however the bags lie.
+// Whether it holds at every step, in every motion, however the bags lie. `never_breaks` and
+// `holds_partway` show that this covers the rest of the belt too.
 pub spec fn Rig.is_safe(self, pull: Int) -> Bool {
   every motion in 0..@circuits.size {
     every step in 0..@demands.size {

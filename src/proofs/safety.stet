@@ -109,3 +109,128 @@ proof fn safe_within(rig: Rig, bounds: [Bound], pull: Int) {
     step_holds(rig, bounds, motion, step, drags, pull)
   }
 }
+
+// `holds_at` only checks strength where a step begins. That covers where it ends too, even for the
+// last step, since the tension comes back to where it began.
+pub proof fn never_breaks(rig: Rig, motion: Size, point: Size, drags: [Force], pull: Int) {
+  require rig.is_safe(pull), motion < rig.circuits.size, point <= rig.demands.size
+  require is_possible(rig.circuits[motion].drags, drags)
+
+  claim rig.circuits[motion].tension_at(point, drags, pull)
+    <= rig.strength * rig.circuits[motion].scale
+
+  prove rig.holds_at(motion, if point < rig.demands.size { point } else { 0 }, drags, pull)
+}
+
+// Nor does a run sag or break between its ends, however its bags are spread along it. The point is
+// `gone / length` of the way along, and `behind` is the drag of the stretch that leads up to it.
+pub proof fn holds_partway(
+  rig: Rig,
+  motion: Size,
+  step: Size,
+  drags: [Force],
+  pull: Int,
+  gone: Size,
+  length: Size,
+  behind: Int,
+) {
+  require rig.is_safe(pull), motion < rig.circuits.size, step < rig.demands.size
+
+  spec circuit = rig.circuits[motion]
+
+  require is_possible(circuit.drags, drags), circuit.shares[step] == 0, gone <= length, length > 0
+  require fits_stretch(circuit.drags[step], behind, gone, length)
+  require fits_stretch(circuit.drags[step], drags[step] - behind, length - gone, length)
+
+  spec tension = circuit.tension_at(step, drags, pull) + behind * circuit.scale
+  claim if rig.demands[step] is :span(least) {
+    least * circuit.scale <= tension <= rig.strength * circuit.scale
+  }
+
+  :span(least) = rig.demands[step] else return
+  (low, high) = (circuit.drags[step].least(), circuit.drags[step].most())
+  ends_hold(rig, motion, step, drags, pull, low)
+  ends_hold(rig, motion, step, drags, pull, high)
+  driven = circuit.shares[..step].sum()
+  prove 0 <= driven <= circuit.scale
+  base = circuit.tension_at(step, drags, pull) + driven * drags[step]
+  above_both(
+    base - least * circuit.scale,
+    circuit.scale - driven,
+    driven,
+    low,
+    high,
+    behind,
+    drags[step] - behind,
+    gone,
+    length,
+  )
+  above_both(
+    rig.strength * circuit.scale - base,
+    circuit.scale - driven,
+    driven,
+    -high,
+    -low,
+    -behind,
+    behind - drags[step],
+    gone,
+    length,
+  )
+}
+
+// Whether a stretch of a run can have this drag.
+pub spec fn fits_stretch(run: Effect, drag: Int, stretch: Int, length: Int) -> Bool {
+  stretch * run.least() <= length * drag <= stretch * run.most()
+}
+
+// What safety says of a span's two ends, if its own drag were `own` and the others stayed the same.
+proof fn ends_hold(rig: Rig, motion: Size, step: Size, drags: [Force], pull: Int, own: Force) {
+  require rig.is_safe(pull), motion < rig.circuits.size, step < rig.demands.size
+
+  spec circuit = rig.circuits[motion]
+
+  require is_possible(circuit.drags, drags), circuit.shares[step] == 0
+  require circuit.drags[step].least() <= own <= circuit.drags[step].most()
+
+  spec driven = circuit.shares[..step].sum()
+  spec entering = circuit.tension_at(step, drags, pull) + driven * (drags[step] - own)
+  spec leaving = entering + circuit.scale * own
+  claim max(entering, leaving) <= rig.strength * circuit.scale
+  claim if rig.demands[step] is :span(least) { min(entering, leaving) >= least * circuit.scale }
+
+  changed = drags.with_item_at(step, own)
+  prove is_possible(circuit.drags, changed)
+  prove changed[..step] == drags[..step]
+  prove changed.sum() == drags.sum() - drags[step] + own
+  prove changed[..step + 1].sum() == drags[..step].sum() + own
+  prove circuit.shares[..step + 1].sum() == driven
+  prove circuit.tension_at(step, changed, pull) == entering
+  prove circuit.tension_at(step + 1, changed, pull) == leaving
+  prove rig.holds_at(motion, step, changed, pull)
+  never_breaks(rig, motion, step + 1, changed, pull)
+}
+
+// A margin partway along a run is at least a weighted mean of the worst margins at its two ends.
+proof fn above_both(
+  base: Int,
+  up: Int,
+  down: Int,
+  low: Int,
+  high: Int,
+  behind: Int,
+  ahead: Int,
+  gone: Int,
+  length: Int,
+) {
+  require up >= 0, down >= 0, 0 <= gone <= length, length > 0
+  require length * behind >= gone * low, length * ahead <= (length - gone) * high
+  require base + up * low >= 0, base - down * high >= 0
+
+  claim base + up * behind - down * ahead >= 0
+
+  prove up * (length * behind) >= up * (gone * low)
+  prove down * (length * ahead) <= down * ((length - gone) * high)
+  prove gone * (base + up * low) >= 0
+  prove (length - gone) * (base - down * high) >= 0
+  prove length * (base + up * behind - down * ahead) >= 0
+}

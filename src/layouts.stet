@@ -106,12 +106,30 @@ pub fn Layout.rig(self, conveyor: Conveyor) -> Rig {
 
   claim every circuit in result.circuits { circuit.offset == circuit.drags[count - 1].empty / 2 }
 
-  // Every run is checked for sag, and every drive for grip on the pulley that it has here.
-  claim if @is_offered(conveyor.take_up, conveyor.drives) {
-    every circuit in result.circuits {
-      every step, demand in result.demands {
-        @asks(conveyor, @drives.size, @part_at(step, count), demand, circuit.shares[step])
+  // Every run is checked for sag.
+  spec is_offered = @is_offered(conveyor.take_up, conveyor.drives)
+  claim every step, demand in result.demands {
+    if is_offered and conveyor.parts[@part_at(step, count)] is :run(run) {
+      demand is :span(least) and least == physics.sag_tension(run, conveyor.belt)
+    }
+  }
+
+  // Each drive is checked for grip on the pulley that it has here, and does its share there.
+  claim every step, demand in result.demands {
+    every index, drive in conveyor.drives {
+      if is_offered and @drives[index].at == @part_at(step, count) {
+        demand is :driven(grip)
+          and grip == physics.grip(drive.grip, @drives[index].pulley)
+          and every circuit in result.circuits { circuit.shares[step] == drive.share }
       }
+    }
+  }
+
+  // No other pulley is checked for grip, and no other part drives.
+  claim every step, demand in result.demands {
+    if not any place in @drives { place.at == @part_at(step, count) } {
+      (demand is :idle or conveyor.parts[@part_at(step, count)] is :run(_))
+        and every circuit in result.circuits { circuit.shares[step] == 0 }
     }
   }
 
@@ -124,8 +142,24 @@ pub fn Layout.rig(self, conveyor: Conveyor) -> Rig {
 
   for index, drive in conveyor.drives {
     invariant shares.size == count and demands.size == count
-    invariant if @is_offered(conveyor.take_up, conveyor.drives) {
-      every at in 0..count { @asks(conveyor, index, at, demands[at], shares[at]) }
+    invariant index <= @drives.size
+    invariant every at, part in conveyor.parts {
+      if is_offered and part is :run(run) {
+        demands[at] is :span(least) and least == physics.sag_tension(run, belt)
+      }
+    }
+
+    invariant every done in 0..index {
+      if is_offered {
+        demands[@drives[done].at] is :driven(grip)
+          and grip == physics.grip(conveyor.drives[done].grip, @drives[done].pulley)
+          and shares[@drives[done].at] == conveyor.drives[done].share
+      }
+    }
+
+    invariant every at, part in conveyor.parts {
+      (any place in @drives { place.at == at })
+        or (shares[at] == 0 and (demands[at] is :idle or part is :run(_)))
     }
 
     place = @drives[index]
@@ -141,30 +175,6 @@ pub fn Layout.rig(self, conveyor: Conveyor) -> Rig {
   })
 
   Rig(circuits, @by_step(demands), physics.strength(belt))
-}
-
-// Whether a part has this demand and this share of the driving, once the first drives are placed.
-pub spec fn Layout.asks(
-  self,
-  conveyor: Conveyor,
-  placed: Int,
-  at: Int,
-  demand: Demand,
-  share: Int,
-) -> Bool {
-  require 0 <= at < conveyor.parts.size, 0 <= placed <= @drives.size, placed <= conveyor.drives.size
-
-  match conveyor.parts[at] {
-    :run(run) => demand == :span(physics.sag_tension(run, conveyor.belt)) and share == 0
-    :pulley(pulley) => ((any index in 0..placed { @drives[index].at == at })
-        or (demand == :idle and share == 0))
-      and every index in 0..placed {
-        drive = conveyor.drives[index]
-        if @drives[index].at == at {
-          demand == :driven(physics.grip(drive.grip, pulley)) and share == drive.share
-        }
-      }
-  }
 }
 
 // A layout with the fewest plates that stop it slipping and sagging, their pull, and the highest

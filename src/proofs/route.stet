@@ -10,11 +10,11 @@ proof fn closed_in_order(links: [Link], order: [Size]) {
   prove every at in all { positions.has(at) }
   prove every at in positions { all.has(at) } by { prove 0 <= at < all.size and all[at] == at }
   same_items(positions, all)
-  permutation_size(positions, all)
+
+  // Reordering the rises doesn't change their sum.
   permutation_sum(positions, all, at => links.get(at)?.rise.units else 0)
   prove order.map(at => links[at]).sum(link => link.rise).units
     == positions.sum(at => links.get(at)?.rise.units else 0)
-  prove links.sum(link => link.rise).units == all.sum(at => links.get(at)?.rise.units else 0)
 }
 
 proof fn same_items(a: [Int], b: [Int]) {
@@ -23,20 +23,11 @@ proof fn same_items(a: [Int], b: [Int]) {
 
   claim is_permutation(a, b)
 
-  prove every item in a + b { a.count_of(item) == b.count_of(item) } by {
-    counted_once(a, item)
-    counted_once(b, item)
-  }
+  prove every item in a + b { a.count_of(item) == b.count_of(item) }
 }
 
 spec fn has_no_repeat(items: [Int]) -> Bool {
   every i in 0..items.size {
     every j in 0..i { items[i] != items[j] }
   }
-}
-
-proof fn counted_once(items: [Int], item: Int) {
-  require has_no_repeat(items)
-
-  claim items.count_of(item) == if items.has(item) { 1 } else { 0 }
 }

@@ -152,7 +152,6 @@ pub proof fn holds_partway(
   ends_hold(rig, motion, step, drags, pull, low)
   ends_hold(rig, motion, step, drags, pull, high)
   driven = circuit.shares[..step].sum()
-  prove 0 <= driven <= circuit.scale
   base = circuit.tension_at(step, drags, pull) + driven * drags[step]
   above_both(
     base - least * circuit.scale,
@@ -201,11 +200,6 @@ proof fn ends_hold(rig: Rig, motion: Size, step: Size, drags: [Force], pull: Int
   changed = drags.with_item_at(step, own)
   prove is_possible(circuit.drags, changed)
   prove changed[..step] == drags[..step]
-  prove changed.sum() == drags.sum() - drags[step] + own
-  prove changed[..step + 1].sum() == drags[..step].sum() + own
-  prove circuit.shares[..step + 1].sum() == driven
-  prove circuit.tension_at(step, changed, pull) == entering
-  prove circuit.tension_at(step + 1, changed, pull) == leaving
   prove rig.holds_at(motion, step, changed, pull)
   never_breaks(rig, motion, step + 1, changed, pull)
 }
@@ -228,9 +222,9 @@ proof fn above_both(
 
   claim base + up * behind - down * ahead >= 0
 
+  // The leaving end has the weight `gone`, and the entering end has the rest.
   prove up * (length * behind) >= up * (gone * low)
   prove down * (length * ahead) <= down * ((length - gone) * high)
   prove gone * (base + up * low) >= 0
   prove (length - gone) * (base - down * high) >= 0
-  prove length * (base + up * behind - down * ahead) >= 0
 }

@@ -163,7 +163,7 @@ test "each load case is listed, and flagged if it runs backward" with scenarios 
 }
 
 test "--tensions follows each case around the loop" with scenarios {
-  expect run_on(ramp, "- --tensions").stdout.contains("""
+  expect run_on(ramp, each("- --tensions", "-t -")).stdout.contains("""
     Tension in N around the best layout, running
       Point             A     B
       leaving tail   3139  3139

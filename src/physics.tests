@@ -29,6 +29,9 @@ test "2% of sag needs 6.25 times the weight between two rollers" {
   conveyor = description.parse(ramp)
   :run(up) = conveyor.parts[1] else panic("not a run")
   expect sag_tension(up, conveyor.belt) == 3_064_578_125
+
+  // At 3%, it comes to 2,043,052,083.3 micronewtons, and is rounded to the safe side.
+  expect sag_tension(up, Belt { ..conveyor.belt, sag: 0.03 }) == 2_043_052_084
 }
 
 expect grip(0.35, pulley_of(180.0)) == 3_002_836

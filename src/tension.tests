@@ -32,6 +32,17 @@ test "tension before a drive is lowest with bags on the descent and none on the 
   expect circuit.lowest(tight_side) == -100_000_000
 }
 
+test "bags that make no difference are only put on the gauge's own step" {
+  run = drag(300, 900)
+  circuit = Circuit([run, run, drag(0, 0), run, run, drag(0, 0)], [0, 0, 1, 0, 0, 0], 0)
+
+  // The take-up alone sets the tension on either side of it.
+  expect circuit.worst_loading(Gauge { step: 0, entering: 1, leaving: 0 })
+    == [true, false, false, false, false, false]
+  expect circuit.worst_loading(Gauge { step: 4, entering: 0, leaving: 1 })
+    == [false, false, false, false, true, false]
+}
+
 data Sample { empty: i8, full: i8, share: Share }
 
 test "a gauge's lowest reading is the lowest of every loading" (
@@ -53,6 +64,31 @@ test "a gauge's lowest reading is the lowest of every loading" (
     slope = (gauge.entering + gauge.leaving) * circuit.scale
     expect readings.min() == circuit.lowest(gauge) + slope * pull
     expect readings.min() == read_gauge(circuit, gauge, circuit.worst_loading(gauge), pull)
+  }
+}
+
+test "any mix of a step's two tensions is highest at one of its corners" (
+  samples: [Sample; 5],
+  entering: i8,
+  leaving: i8,
+) {
+  var shares = samples.map(sample => sample.share)
+  if shares.sum() == 0 { shares[3] = 1 }
+  circuit = Circuit(samples.map(sample => drag(sample.empty, sample.full)), shares, 70)
+  walks = List.filled_by(
+    32,
+    bits => circuit.tensions(List.filled_by(5, i => ((bits >> i) & 1) == 1), 900),
+  )
+  for step in 0..5 {
+    of_loadings = walks.map(walk => F64(entering) * walk[step] + F64(leaving) * walk[step + 1])
+    of_corners = circuit.corners(step, 900)
+      .map(ends => F64(entering) * ends.entering + F64(leaving) * ends.leaving)
+
+    // Two loadings that tie can differ in the last bits of a float.
+    expect (of_corners.max() else panic("no corners")).is_near(
+      of_loadings.max() else panic("no loadings"),
+      1e-9,
+    )
   }
 }
 

@@ -80,22 +80,43 @@ Every combination of the `at` lists is tried, as long as no pulley has two jobs.
 
 ## What's proved, and what's only tested
 
-Each part's drag, and each limit for grip, sag and strength, is first worked out in floating point,
-and rounded to a micronewton (for grip, down to a millionth). From those numbers, it's proved that:
+Of the description, it's proved that:
 
+- It's only accepted if it has exactly one `takeup` line.
+- The conveyor that's read from it is one closed loop whose rises add up to 0, with as many runs as
+  there are `run` lines. Every place for a drive or the take-up is a pulley on that loop.
+
+Each part's drag and its push without power, each limit for grip, sag and strength, and the pull of
+the carriage and of a plate are then worked out in floating point, and rounded to a micronewton (for
+grip, down to a millionth). From those numbers, it's proved that:
+
+- Every layout that the conveyor's places allow is tried, and no other. The comparison is only
+  refused if they allow none.
+- Each layout is checked with its own numbers: every part's drag in the order of travel, every run's
+  sag, and each drive's grip and share at the pulley that it has in that layout.
 - The tension comes back to where it began after one trip around the loop.
-- With the plates that are given, grip, sag and strength hold at both ends of every run and pulley,
-  in every motion, with each run anywhere from empty to full.
+- With the plates that are found for a layout, grip, sag and strength hold in every motion, with
+  each run anywhere from empty to full. Sag and strength hold partway along a run too.
 - No fewer plates would do, and the governing case and loading really fail with fewer.
 - A layout is ruled out only if no number of plates would do.
-- Of the layouts that were tried, none that works has fewer plates than the one that's ranked first.
-- If any loading would move the belt without power, the search finds the worst such loading, and
-  otherwise it finds none.
+- If any layout works, the one that's ranked first does, and none works with fewer plates. Those
+  that work are ranked by their plates, and then by the peak tension that was worked out for them.
+- If any loading would move the belt without power, the report has the warning for that direction.
+  The search finds the worst such loading, and otherwise it finds none.
+- The report that's written is made from the conveyor that was read and from its own layouts, and
+  the exit code is then 0 if one of them works and 1 if none does.
 
-It's also proved that runs are only accepted if they form one closed loop whose rises add up to 0,
-and a description only if it has exactly one `takeup` line.
+The proofs stop there. These are only tested:
 
-The rest is only tested: reading the description and accepting a good one, the formulas that give
-those numbers and putting them in order for a layout, trying every layout, tension partway along a
-run, motor power, pulley loads, and the report's text. The tests use examples that were worked by
-hand, and a slow model that tries every loading of a small conveyor.
+- Reading each name, setting and `at` list, and accepting a good description.
+- The formulas that give the numbers above, including which way is backward.
+- Peak tension, motor power, pulley loads, the load cases, and the order of layouts that tie.
+- The report's text, apart from the warnings being in it. So it's only tested that the places,
+  plates and cases that are printed are the ones that were found.
+
+The tests use examples that were worked by hand, and a slow model of a small conveyor, which varies
+every setting and tries each half of each run empty and full. They read the printed report back, and
+compare its figures and cases with the model's. Nothing has been compared with a real conveyor.
+
+It isn't proved that the command always reaches an answer. Its arithmetic is checked for overflow as
+it runs, so it would stop and not give a wrong answer, and it's tested at the ends of every range.

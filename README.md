@@ -109,13 +109,14 @@ grip, down to a millionth). From those numbers, it's proved that:
 The proofs stop there. These are only tested:
 
 - Reading each name, setting and `at` list, and accepting a good description.
-- The formulas that give the numbers above, including which way is backward.
+- The formulas that give the numbers above, including which way is backward, and that a plate's pull
+  uses the wrap of the take-up's own pulley.
 - Peak tension, motor power, pulley loads, the load cases, and the order of layouts that tie.
 - The report's text, apart from the warnings being in it. So it's only tested that the places,
   plates and cases that are printed are the ones that were found.
 
 The tests use examples that were worked by hand, and a slow model of a small conveyor, which varies
-every setting and tries each half of each run empty and full. They read the printed report back, and
+every number and tries each half of each run empty and full. They read the printed report back, and
 compare its figures and cases with the model's. Nothing has been compared with a real conveyor.
 
 It isn't proved that the command always reaches an answer. Its arithmetic is checked for overflow as

@@ -136,6 +136,22 @@ test "a heavy enough carriage needs no plates" with scenarios {
   expect run_on(ramp.replace("30kg", "610kg")).stdout.contains(" 1 plate, 630.0 kg with")
 }
 
+// The loaded span needs 60 kg/m * 1.5 m / (8 * 3%) = 375 kg on each of the take-up's two strands,
+// which is exactly 30 plates. They lead to 4777 N at the head.
+test "plates that hold the sag exactly at its limit are enough" with scenarios {
+  result = run_on("""
+    belt speed=1m/s mass=10kg/m strength={each("20kN", "4.8kN")} sag=3% start=10s brake=10s friction=0.03 rollers=5kg/m spacing=1.5m
+    pulley tail wrap=180deg
+    pulley head wrap=180deg
+    run tail head length=20m rise=1m bags=50kg/m
+    run head tail length=20m rise=-1m
+    drive main at=head grip=0.35 efficiency=80%
+    takeup at=tail plate=25kg
+    """)
+  expect result.stdout.contains("Counterweight   30 plates, 750.0 kg with the carriage\n")
+  expect result.exit_code == 0
+}
+
 test "hold says how much of the friction is trusted" with scenarios {
   expect run_on(ramp.replace("brake=", "hold=100% brake=")).stdout.contains("brake of 1718 N")
 }

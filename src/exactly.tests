@@ -1,0 +1,96 @@
+// Belts that are built to sit exactly at a limit, so that the right answer is known. The slow model
+// can't judge these, since it allows for rounding either way.
+//
+// They are worked out in exact decimals, with forces in kilograms. Each belt starts and stops at a
+// tenth of gravity, so that inertia comes out in kilograms too.
+import ./counterweight { Sizing }
+import ./description
+import ./layouts
+import ./model { Small }
+import ./route { Amount }
+
+const motion = "speed=0.980665m/s start=1s brake=1s"
+
+// Missing a limit by this many kilograms isn't rounding.
+const hair: Amount = 0.01
+
+fn times(a: Amount, b: Amount) -> Amount {
+  product = a.mul(b, :down) else panic("too large")
+  if a.mul(b, :up) != product { panic("{a} * {b} isn't exact") }
+  product
+}
+
+// A level belt, which goes from the take-up along a slider bed, and then over a metre of loaded
+// span to the drive. Its way back is too short to matter.
+data Level {
+  mass: Small,
+  bags: Small,
+  length: Small,
+  friction: Small,
+  sag: Small,
+  spacing: Small,
+  plate: Small,
+  wrap: Wrap,
+}
+
+// A strand's tension is only a round share of the counterweight at these wraps.
+table Wrap | degrees: Int | strands: Int {
+  narrow   | 60           | 1
+  half     | 180          | 2
+  wide     | 300          | 1
+}
+
+fn Level.belt_mass(self) -> Amount { Amount(0.7) * (6 + @mass) }
+fn Level.loaded_mass(self) -> Amount { @belt_mass() + Amount(5) * @bags }
+fn Level.metres(self) -> Int { 10 + 3 * @length }
+fn Level.bed_friction(self) -> Amount { Amount(0.005) * @friction }
+fn Level.plate_mass(self) -> Amount { Amount(1.25) * (1 + @plate) }
+
+// What the bed adds to the tension, at an acceleration that's a share of gravity.
+fn Level.bed_drag(self, acceleration: Amount) -> Amount {
+  times(@belt_mass() * @metres(), @bed_friction() + acceleration)
+}
+
+// The whole plates and the carriage that give this pull, with at least a hair in the carriage.
+fn Level.counterweight(self, pull: Amount) -> (Int, Amount) {
+  hanging = pull * @wrap.strands
+  plates = (hanging - hair).units / @plate_mass().units
+  (plates, hanging - @plate_mass() * plates)
+}
+
+// The spacing is chosen so that the span needs the weight of `@spacing` metres of itself.
+fn Level.sizing(self, carriage: Amount, kilonewtons: Amount) -> Sizing {
+  percent = Amount(0.5) * (1 + @sag)
+  conveyor = description.parse("""
+    belt {motion} mass={@belt_mass()}kg/m strength={kilonewtons}kN sag={percent}% rollers=0kg/m spacing=0m
+    pulley tail wrap={@wrap.degrees}deg
+    pulley head wrap=359deg
+    run tail span length={@metres()}m friction={@bed_friction()}
+    run span head length=1m friction=0.3 bags={5 * @bags}kg/m spacing={times(percent, 0.08) * @spacing}m
+    run head tail length=0.001m friction=0
+    drive main at=head grip=1 efficiency=90%
+    takeup at=tail plate={@plate_mass()}kg carriage={carriage}kg
+    """)
+  layouts.compare(conveyor)[0].sizing
+}
+
+// The belt is slackest where the span begins, while it brakes.
+test "a belt exactly at its sag limit passes, and a hair past it doesn't" (level: Level) {
+  (plates, carriage) =
+    level.counterweight(level.loaded_mass() * level.spacing - level.bed_drag(-0.1))
+  expect level.sizing(carriage, 100).fewest == plates
+  expect level.sizing(carriage - hair, 100).fewest == plates + 1
+}
+
+// It is tightest where the span ends, while it starts full. 20 kg weigh 0.196133 kN.
+test "a belt exactly at its strength passes, and a hair past it doesn't" (
+  level: Level,
+  strength: Small,
+) {
+  twenties = 10 + 7 * strength
+  drag = level.bed_drag(0.1) + times(level.loaded_mass(), 0.4)
+  (plates, carriage) = level.counterweight(Amount(20) * twenties - drag)
+  kilonewtons = Amount(0.196133) * twenties
+  expect level.sizing(carriage, kilonewtons).most == plates
+  expect level.sizing(carriage + hair, kilonewtons).most == plates - 1
+}

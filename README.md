@@ -75,6 +75,8 @@ Every combination of the `at` lists is tried, as long as no pulley has two jobs.
 - **Grip:** the tight side is at most e^(grip × wrap) times the slack side, whichever side is tight.
 - **Sag:** tension is at least weight × spacing / (8 × sag). The weight always includes the run's
   bags, since one bag is enough to load the span between two rollers.
+- Sag and strength may be missed by 0.01 N, the weight of a gram, so that rounding can't fail a belt
+  that's exactly at its limit.
 - The belt doesn't stretch, and starts and stops at a steady rate. Shock waves, emergency stops, a
   belt held still by its brake, and the counterweight's own inertia aren't covered.
 
@@ -88,7 +90,8 @@ Of the description, it's proved that:
 
 Each part's drag and its push without power, each limit for grip, sag and strength, and the pull of
 the carriage and of a plate are then worked out in floating point, and rounded to a micronewton (for
-grip, down to a millionth). From those numbers, it's proved that:
+grip, down to a millionth). The limits for sag and strength include the 0.01 N. From those numbers,
+it's proved that:
 
 - Every layout that the conveyor's places allow is tried, and no other. The comparison is only
   refused if they allow none.

@@ -8,6 +8,11 @@ import ./tension { Ends }
 
 const gravity = 9.80665
 
+// Sag and strength may be missed by this many newtons, so that rounding can't fail a belt that's
+// exactly at its limit. Each part and each plate can be out by half a micronewton, so this is
+// enough for nearly 20,000 of them.
+const leeway = 0.01
+
 // Starting and braking change the speed at a steady rate, whatever the load.
 pub type Motion = running | starting | braking
 
@@ -73,12 +78,14 @@ pub fn pushes(conveyor: Conveyor, direction: Direction) -> List<Effect> {
 
 // The tension that keeps a run's sag within the limit. It doesn't depend on the loading, because
 // one bag between two rollers is enough to load that span.
-pub fn sag_tension(run: Run, belt: Belt) -> Tension {
+pub fn sag_tension(run: Run, belt: Belt) -> Int {
   newtons = (belt.mass + run.bags) * gravity * run.spacing / (8.0 * belt.sag)
-  Tension(whole((newtons * per_newton).ceil()))
+  whole(((newtons - leeway) * per_newton).round())
 }
 
-pub fn strength(belt: Belt) -> Tension { Tension(whole((belt.strength * per_newton).round())) }
+pub fn strength(belt: Belt) -> Tension {
+  Tension(whole(((belt.strength + leeway) * per_newton).round()))
+}
 
 // The capstan equation.
 pub fn grip(friction: F64, pulley: Pulley) -> Grip {

@@ -10,8 +10,9 @@ pub type Grip = Int where it > grip_unit
 
 pub type Tension = Int where it >= 0  // In micronewtons.
 
-// What a step asks of the tension at both of its ends. A span asks for at least some tension.
-pub type Demand = span(Tension) | driven(Grip) | idle
+// What a step asks of the tension at both of its ends. A span asks for at least some
+// micronewtons, which on a slider bed is just below 0.
+pub type Demand = span(Int) | driven(Grip) | idle
 
 // One layout, with a circuit for each motion.
 pub type Rig {
@@ -69,8 +70,8 @@ fn Rig.check(self, case: Case) -> Check? {
   require case.step < @demands.size
 
   (entering, leaving, least) = match (case.rule, @demands[case.step]) {
-    (:sag_entering, :span(tension)) => (1, 0, Int(tension))
-    (:sag_leaving, :span(tension)) => (0, 1, Int(tension))
+    (:sag_entering, :span(tension)) => (1, 0, tension)
+    (:sag_leaving, :span(tension)) => (0, 1, tension)
     (:grip_pulling, :driven(grip)) => (-grip_unit, Int(grip), 0)
     (:grip_holding, :driven(grip)) => (Int(grip), -grip_unit, 0)
     (:strength, _) => (-1, 0, -@strength)

@@ -156,6 +156,23 @@ test "hold says how much of the friction is trusted" with scenarios {
   expect run_on(ramp.replace("brake=", "hold=100% brake=")).stdout.contains("brake of 1718 N")
 }
 
+// The bags on the lift weigh 4.05 kg, and half of the friction is 0.03 * 9 kg/m * 30 m / 2.
+test "a belt that its friction exactly holds isn't flagged" with scenarios {
+  report = run_on("""
+    belt speed=1m/s mass=9kg/m strength=20kN start=10s brake=10s friction=0.03 rollers=0kg/m spacing=1m
+    pulley a wrap=180deg
+    pulley b wrap=180deg
+    run a b length=1m rise=1m bags=4.05kg/m
+    run b c length=10m
+    run c d length=1m rise=-1m
+    run d a length=20m
+    drive main at=b grip=0.35 efficiency=80%
+    takeup at=a plate=20kg
+    """).stdout
+  expect report.contains("  No loading runs backward.\n")
+  expect not report.contains("RUNS")
+}
+
 test "a frictionless belt with no bags isn't moved by its own weight" with scenarios {
   text = ramp
     .replace("bags=40kg/m", "")

@@ -3,10 +3,12 @@
 //
 // They are worked out in exact decimals, with forces in kilograms. Each belt starts and stops at a
 // tenth of gravity, so that inertia comes out in kilograms too.
+import ./coasting
 import ./counterweight { Sizing }
 import ./description
 import ./layouts
 import ./model { Small }
+import ./physics { Direction }
 import ./route { Amount }
 
 const motion = "speed=0.980665m/s start=1s brake=1s"
@@ -93,4 +95,31 @@ test "a belt exactly at its strength passes, and a hair past it doesn't" (
   kilonewtons = Amount(0.196133) * twenties
   expect level.sizing(carriage, kilonewtons).most == plates
   expect level.sizing(carriage + hair, kilonewtons).most == plates - 1
+}
+
+// Whether a level belt slides when it has bags on a vertical metre, which has no friction itself.
+fn Level.slides(self, direction: Direction, hold: Amount, bags: Amount) -> Bool {
+  rise = if direction is :backward { 1 } else { -1 }
+  conveyor = description.parse("""
+    belt {motion} mass={@belt_mass()}kg/m strength=9kN hold={hold * 100}% friction={@bed_friction()} rollers=0kg/m spacing=0m
+    pulley a wrap=180deg
+    run a b length=1m rise={rise}m bags={bags}kg/m
+    run b c length={@metres()}m
+    run c d length=1m rise={-rise}m
+    run d a length={2 * @metres()}m
+    drive main at=a grip=1 efficiency=90%
+    takeup at=a plate=1kg
+    """)
+  coasting.worst_slide(physics.pushes(conveyor, direction)) is not none
+}
+
+test "a belt that its friction exactly holds stays, and with a hair more it slides" (
+  level: Level,
+  direction: Direction,
+  trust: Small,
+) {
+  hold = Amount(0.1) * (1 + trust)
+  held = times(level.bed_drag(0) * 3, hold)
+  expect not level.slides(direction, hold, held)
+  expect level.slides(direction, hold, held + hair)
 }

@@ -45,11 +45,8 @@ fn resistance(part: Part, belt: Belt, is_full: Bool) -> Resistance {
   }
 }
 
-fn effect(part: Part, belt: Belt, force: fn(Resistance) -> F64) -> Effect {
-  Effect {
-    empty: whole((force(resistance(part, belt, false)) * per_newton).round()),
-    full: whole((force(resistance(part, belt, true)) * per_newton).round()),
-  }
+fn effect(part: Part, belt: Belt, force: fn(Resistance) -> Int) -> Effect {
+  Effect { empty: force(resistance(part, belt, false)), full: force(resistance(part, belt, true)) }
 }
 
 // How much the tension rises across a part.
@@ -58,7 +55,7 @@ pub fn drag(part: Part, belt: Belt, motion: Motion) -> Effect {
   effect(
     part,
     belt,
-    each => each.friction + each.belt_lift + each.bag_lift + each.mass * acceleration,
+    each => nearest(each.friction + each.belt_lift + each.bag_lift + each.mass * acceleration),
   )
 }
 
@@ -68,11 +65,12 @@ pub table Direction | sign: F64 {
 }
 
 // How hard each part pushes a belt that has no power, beyond what its friction holds. The belt's
-// own weight is left out, since it cancels around the loop and would only add rounding.
+// own weight is left out, since it cancels around the loop and would only add rounding. The
+// pushes are rounded down, so that those that exactly cancel can't add up to more than 0.
 pub fn pushes(conveyor: Conveyor, direction: Direction) -> List<Effect> {
   belt = conveyor.belt
   conveyor.parts.map(part => {
-    effect(part, belt, each => direction.sign * each.bag_lift - belt.hold * each.friction)
+    effect(part, belt, each => at_most(direction.sign * each.bag_lift - belt.hold * each.friction))
   })
 }
 
@@ -80,12 +78,10 @@ pub fn pushes(conveyor: Conveyor, direction: Direction) -> List<Effect> {
 // one bag between two rollers is enough to load that span.
 pub fn sag_tension(run: Run, belt: Belt) -> Int {
   newtons = (belt.mass + run.bags) * gravity * run.spacing / (8.0 * belt.sag)
-  whole(((newtons - leeway) * per_newton).round())
+  nearest(newtons - leeway)
 }
 
-pub fn strength(belt: Belt) -> Tension {
-  Tension(whole(((belt.strength + leeway) * per_newton).round()))
-}
+pub fn strength(belt: Belt) -> Tension { Tension(nearest(belt.strength + leeway)) }
 
 // The capstan equation.
 pub fn grip(friction: F64, pulley: Pulley) -> Grip {
@@ -100,12 +96,16 @@ pub fn pulley_load(pulley: Pulley, ends: Ends) -> F64 {
 
 // The counterweight hangs along the line that halves the wrap, and both strands hold it up.
 pub fn stack(take_up: TakeUp, pulley: Pulley) -> Stack {
-  per_kilogram = per_newton * gravity / (2.0 * (pulley.wrap / 2.0).sin())
+  per_kilogram = gravity / (2.0 * (pulley.wrap / 2.0).sin())
   Stack {
-    carriage: Tension(whole((take_up.carriage * per_kilogram).round())),
-    plate: Tension(whole((take_up.plate * per_kilogram).round())),
+    carriage: Tension(nearest(take_up.carriage * per_kilogram)),
+    plate: Tension(nearest(take_up.plate * per_kilogram)),
   }
 }
+
+// These two give whole micronewtons.
+fn nearest(newtons: F64) -> Int { whole((newtons * per_newton).round()) }
+fn at_most(newtons: F64) -> Int { whole((newtons * per_newton).floor()) }
 
 fn whole(number: F64) -> Int {
   number.to_int() else panic("a description's ranges bound its forces")

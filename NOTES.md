@@ -3,6 +3,26 @@
 ## Open questions
 SPEC.md is a brief, so these were decided without the owner.
 
+- **Is a belt that is held still by its brake a case?** No. SPEC.md's cases are taken to be steady
+  running, steady starting and steady braking. So a stopped belt can slide over a drive whose brake
+  holds. This descent gets 17 plates and is told that it takes a brake of 1523 N, but with the
+  friction that's trusted at rest, the drive needs 31 plates to grip that hard. The alternative is
+  a fourth case, which would add plates to some belts that are warned of running without power.
+
+      belt speed=1m/s mass=10kg/m strength=20kN start=5s brake=5s
+      pulley top wrap=180deg
+      pulley foot wrap=180deg
+      run top foot length=25m rise=-7m bags=40kg/m friction=0.2 rollers=0kg/m spacing=0m
+      run foot top length=25m rise=7m friction=0.03 rollers=3kg/m spacing=1m
+      drive main at=foot grip=0.35 efficiency=80%
+      takeup at=top plate=20kg
+
+- **Should the counterweight allow for friction that varies?** It doesn't: a moving belt has just
+  the friction that's given. A high estimate isn't always safe, as examples/terminal.belt gets 32
+  plates at 0.035 and needs 37 at 0.025. The alternative is to take a range, and to meet both ends.
+- **Should every layout be listed, however many there are?** They are. Four drives and a take-up
+  that could each go on any of 10 pulleys take under a second, but on any of 20 they take a minute
+  and 2.5 GB, for a report of 1.9 million lines. The alternative is to list only the best.
 - **Which part loadings are awkward?** All of them are covered: each check is made under the
   loading that is worst for it, and not under a fixed list.
 - **How much friction holds a belt that has no power?** Half of the running friction, as is usual
@@ -10,8 +30,6 @@ SPEC.md is a brief, so these were decided without the owner.
   belt near the line is flagged. A description can give another share.
 - **Does a loading that runs backward rule out a design?** No. It is flagged, and the counterweight
   is still given, since the cure is a backstop and no counterweight changes it.
-- **Is a belt that is held still by its brake a case?** No. SPEC.md's cases are taken to be steady
-  running, steady starting and steady braking.
 
 ## Rules that must always hold
 1. With the counterweight that I'm given, the belt doesn't slip, sag or exceed its strength, however

@@ -74,11 +74,16 @@ Every combination of the `at` lists is tried, as long as no pulley has two jobs.
   total back out by their shares. The counterweight is held up by the take-up's two strands.
 - **Grip:** the tight side is at most e^(grip × wrap) times the slack side, whichever side is tight.
 - **Sag:** tension is at least weight × spacing / (8 × sag). The weight always includes the run's
-  bags, since one bag is enough to load the span between two rollers.
+  bags, since one bag is enough to load the span between two rollers. So a sag case has that one bag
+  even if its loading is called empty.
 - Sag and strength may be missed by 0.01 N, the weight of a gram, so that rounding can't fail a belt
   that's exactly at its limit.
-- The belt doesn't stretch, and starts and stops at a steady rate. Shock waves, emergency stops, a
-  belt held still by its brake, and the counterweight's own inertia aren't covered.
+- The belt doesn't stretch, and starts and stops at a steady rate. Shock waves, emergency stops and
+  the counterweight's own inertia aren't covered.
+- **A stopped belt isn't covered.** The warning gives the force that holds it, but the counterweight
+  may be too light for a braked drive to grip the belt with that force.
+- **A moving belt has just the friction that you give.** Less friction can need more plates, as on a
+  descent or while braking, so try your lowest estimate as well as your highest.
 
 ## What's proved, and what's only tested
 
@@ -120,7 +125,8 @@ The proofs stop there. These are only tested:
 
 The tests use examples that were worked by hand, and a slow model of a small conveyor, which varies
 every number and tries each half of each run empty and full. They read the printed report back, and
-compare its figures and cases with the model's. Nothing has been compared with a real conveyor.
+compare its figures and cases with the model's. Other belts are built to sit exactly at a limit, or
+just past it. Nothing has been compared with a real conveyor.
 
 It isn't proved that the command always reaches an answer. Its arithmetic is checked for overflow as
 it runs, so it would stop and not give a wrong answer, and it's tested at the ends of every range.

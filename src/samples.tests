@@ -11,3 +11,15 @@ pub const ramp = """
 
 // The same, but carrying its bags downhill.
 pub const descent: Text = ramp.replace("7m bags", "-7m bags").replace("-7m spacing", "7m spacing")
+
+// A descent on a slider bed. Its friction does much of the braking, but only half of that is
+// trusted once the belt has stopped.
+pub const chute = """
+  belt speed=1m/s mass=10kg/m strength=20kN start=5s brake=5s
+  pulley top wrap=180deg
+  pulley foot wrap=180deg
+  run top foot length=25m rise=-7m bags=40kg/m friction=0.2 rollers=0kg/m spacing=0m
+  run foot top length=25m rise=7m friction=0.03 rollers=3kg/m spacing=1m
+  drive main at=foot grip=0.35 efficiency=80%
+  takeup at=top plate=20kg
+  """

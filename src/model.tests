@@ -15,6 +15,7 @@ pub data Station {
   extra: Small,
   bags: Small,
   friction: Small,
+  is_rough: Bool,
   rollers: Small?,
   spacing: Small?,
   wrap: Small,
@@ -28,6 +29,7 @@ pub data BeltLine {
   strength: Small,
   start: Small,
   brake: Small,
+  is_abrupt: Bool,
   rollers: Small,
   spacing: Small,
   sag: Small?,
@@ -51,12 +53,23 @@ pub data Placing { take_up: Int, drives: List<Int> }
 fn Station.length(self) -> Int { 10 + 7 * @extra }
 fn Station.degrees(self) -> Int { 90 + 20 * @wrap }
 fn Station.radians(self) -> F64 { F64(@degrees()).to_radians() }
+
+fn Station.resistance(self) -> F64 {
+  F64(@friction * if @is_rough { 5 } else { 1 }) / 100.0
+}
+
 pub fn Sample.rise(self, at: Int) -> Int { @stations[(at + 1) % 4].height - @stations[at].height }
 fn Sample.kilonewtons(self) -> Int { 5 + 6 * @belt.strength }
 fn Sample.belt_mass(self) -> F64 { F64(4 + 2 * @belt.mass) }
+
+fn Sample.seconds(self, ramp: Small) -> Int {
+  (2 + ramp) * if @belt.is_abrupt { 1 } else { 10 }
+}
+
 fn DriveLine.friction(self) -> F64 { F64(25 + 5 * @grip) / 100.0 }
 pub fn DriveLine.percent(self) -> F64 { F64(55 + 5 * @efficiency) }
 pub fn Sample.speed(self) -> F64 { 0.5 + 0.25 * F64(@belt.speed) }
+fn Sample.trusted(self) -> F64 { F64(@belt.hold.map(hold => 11 * hold) else 50) / 100.0 }
 pub fn Sample.kilograms(self, plates: F64) -> F64 { F64(5 * @carriage) + plates * F64(5 + @plate) }
 
 pub fn Sample.drives(self) -> List<DriveLine> {
@@ -71,7 +84,7 @@ pub fn Sample.share(self, drive: Int) -> F64 {
 
 pub fn Sample.description(self) -> Text {
   var text = "belt speed={@speed()}m/s mass={@belt_mass()}kg/m strength={@kilonewtons()}kN"
-  text.add(" start={2 + @belt.start}s brake={2 + @belt.brake}s")
+  text.add(" start={@seconds(@belt.start)}s brake={@seconds(@belt.brake)}s")
   text.add(" rollers={@belt.rollers}kg/m spacing=0.{@belt.spacing}m")
   if @belt.sag is some(sag) { text.add(" sag={1 + sag}%") }
   if @belt.hold is some(hold) { text.add(" hold={11 * hold}%") }
@@ -82,7 +95,7 @@ pub fn Sample.description(self) -> Text {
     }
 
     text.add("\nrun {at} {(at + 1) % 4} length={station.length()}m rise={@rise(at)}m")
-    text.add(" bags={6 * station.bags}kg/m friction=0.{station.friction}e-1")
+    text.add(" bags={6 * station.bags}kg/m friction={station.resistance()}")
     if station.rollers is some(rollers) { text.add(" rollers={rollers}kg/m") }
     if station.spacing is some(spacing) { text.add(" spacing=0.{spacing}m") }
   }
@@ -108,7 +121,7 @@ fn Sample.half(self, index: Int, loading: Int) -> Half {
   weight = @belt_mass() + F64(((loading >> index) & 1) * 6 * station.bags)
   rollers = F64(station.rollers else @belt.rollers)
   Half {
-    friction: F64(station.friction) / 100.0 * g * length * (rollers + weight * slope.cos()),
+    friction: station.resistance() * g * length * (rollers + weight * slope.cos()),
     lift: g * length * weight * slope.sin(),
     mass: length * (weight + rollers),
   }
@@ -123,8 +136,7 @@ pub fn Sample.push(self, is_backward: Bool, loading: Int) -> F64 {
     friction += half.friction
   }
 
-  trusted = if @belt.hold is some(hold) { 0.11 * F64(hold) } else { 0.5 }
-  (if is_backward { lift } else { -lift }) - trusted * friction
+  (if is_backward { lift } else { -lift }) - @trusted() * friction
 }
 
 pub fn Sample.hardest_push(self, is_backward: Bool) -> F64 {
@@ -132,6 +144,9 @@ pub fn Sample.hardest_push(self, is_backward: Bool) -> F64 {
   for loading in 0..256 { most = max(most, @push(is_backward, loading)) }
   most
 }
+
+// Forces that cancel can leave a trace in floats, which isn't a push.
+pub fn Sample.can_run(self, is_backward: Bool) -> Bool { @hardest_push(is_backward) > 1e-6 }
 
 pub type Pace = running | starting | braking
 
@@ -142,18 +157,42 @@ pub data Walk { entering: [F64; 4], leaving: [F64; 4], halfway: [F64; 4], force:
 pub fn Sample.walk(self, placing: Placing, plates: F64, pace: Pace, loading: Int) -> Walk {
   acceleration = match pace {
     :running => 0.0
-    :starting => @speed() / F64(2 + @belt.start)
-    :braking => -@speed() / F64(2 + @belt.brake)
+    :starting => @speed() / F64(@seconds(@belt.start))
+    :braking => -@speed() / F64(@seconds(@belt.brake))
   }
 
+  @walk_with(placing, plates, acceleration, 1.0, loading)
+}
+
+// The belt is still, and the friction that's trusted acts against a slide.
+pub fn Sample.stopped(
+  self,
+  placing: Placing,
+  plates: F64,
+  is_backward: Bool,
+  loading: Int,
+) -> Walk {
+  @walk_with(placing, plates, 0.0, if is_backward { -@trusted() } else { @trusted() }, loading)
+}
+
+// Every friction is multiplied by `friction`.
+fn Sample.walk_with(
+  self,
+  placing: Placing,
+  plates: F64,
+  acceleration: F64,
+  friction: F64,
+  loading: Int,
+) -> Walk {
   var pulleys = [0.0; 4], halves = [0.0; 8]
   for at in 0..3 {
-    pulleys[at] = F64(20 * @stations[at].drag) + F64(10 * @stations[at].mass) * acceleration
+    pulleys[at] =
+      friction * F64(20 * @stations[at].drag) + F64(10 * @stations[at].mass) * acceleration
   }
 
   for index in 0..8 {
     half = @half(index, loading)
-    halves[index] = half.friction + half.lift + half.mass * acceleration
+    halves[index] = friction * half.friction + half.lift + half.mass * acceleration
   }
 
   force = pulleys.sum() + halves.sum()
@@ -193,7 +232,8 @@ pub fn Sample.pulley_load(self, at: Int, entering: F64, leaving: F64) -> F64 {
   (entering * entering + leaving * leaving - cross).sqrt()
 }
 
-// The worst of every motion and loading. The drives' forces are for each pace.
+// The worst of every motion and loading. The drives' forces are for each pace. Only grip counts a
+// stopped belt too.
 pub data Worst {
   grip_or_sag: F64 = F64.infinity(),
   strength: F64 = F64.infinity(),
@@ -225,6 +265,18 @@ pub fn Sample.worst(self, placing: Placing, plates: F64) -> Worst {
           worst.grip_or_sag = min(worst.grip_or_sag, @sag_margin(run, tension))
           worst.strength = min(worst.strength, @strength_margin(tension))
         }
+      }
+    }
+  }
+
+  for is_backward in [true, false] {
+    if not @can_run(is_backward) { continue }
+    for loading in 0..256 {
+      walk = @stopped(placing, plates, is_backward, loading)
+      for drive, at in placing.drives {
+        (entering, leaving) = (walk.entering[at], walk.leaving[at])
+        (slack, tight) = if is_backward { (leaving, entering) } else { (entering, leaving) }
+        worst.grip_or_sag = min(worst.grip_or_sag, @grip_margin(drive, at, slack, tight))
       }
     }
   }

@@ -42,8 +42,15 @@ fn loading_of(text: Str) -> Int {
 // The model's margin in a case such as "sag before 2, braking, bags on 0>2".
 fn margin(sample: Sample, placing: Placing, plates: F64, case: Str) -> F64 {
   [check, pace_name, bags] = case.split_text(", ").list() else panic("'{case}' isn't a case")
-  pace = Pace.from_name(pace_name) else panic("'{case}' has no motion")
-  walk = sample.walk(placing, plates, pace, loading_of(bags))
+  walk = if pace_name == "stopped" {
+    is_backward = not check.ends_with("holding back")
+    expect check.starts_with("grip") and sample.can_run(is_backward)
+    sample.stopped(placing, plates, is_backward, loading_of(bags))
+  } else {
+    pace = Pace.from_name(pace_name) else panic("'{case}' has no motion")
+    sample.walk(placing, plates, pace, loading_of(bags))
+  }
+
   words = check.words().list()
   at = whole(words[2])
   (entering, leaving) = (walk.entering[at], walk.leaving[at])
@@ -157,6 +164,31 @@ test "the warnings are true of the model" (sample: Sample) {
 
   expect next == lines.size
   expect report.contains("trusting {sample.belt.hold.map(hold => 11 * hold) else 50}% of")
+}
+
+// This doesn't ask how the plates were found. It does as the report says, stops the belt under each
+// loading that would move it, and looks for a slide in either direction.
+test "with the plates and the brake that are given, a stopped belt stays put" (sample: Sample) {
+  set_time_limit(120s)
+  report = report_of(sample.description())
+  for cells in section(report, "Without power") {
+    warning = cells[0].strip_prefix("WARNING: the belt runs ") else continue
+    is_backward = warning.starts_with("backward")
+    brake = number(warning.trim_suffix(" N to hold it.").cut_last(' ').1 else "")
+    for row in section(report, "Lightest counterweight")[1..] {
+      plates = row.get(2)?.to_float() else continue
+      placing = placing_of(row)
+      for loading in 0..256 {
+        if sample.push(is_backward, loading) <= 0.0 { continue }
+        walk = sample.stopped(placing, plates, is_backward, loading)
+        expect walk.force.abs() < brake + 0.001
+        for drive, at in placing.drives {
+          expect sample.grip_margin(drive, at, walk.leaving[at], walk.entering[at]) > -rounding
+          expect sample.grip_margin(drive, at, walk.entering[at], walk.leaving[at]) > -rounding
+        }
+      }
+    }
+  }
 }
 
 // The layout that's listed first and its plates, which are none if it doesn't work.

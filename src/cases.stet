@@ -4,8 +4,9 @@ import ./coasting
 import ./conveyor { Conveyor, Part }
 import ./layouts { Design }
 import ./loading { Loading, newtons, total_under }
-import ./physics { Direction, Motion }
+import ./physics
 import ./safety { Rig }
+import ./state { Direction, Motion }
 import ./wording { carries, columns, fixed }
 
 // Each loading is by part, and no two are the same.

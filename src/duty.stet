@@ -1,8 +1,9 @@
 // The most that any loading asks of each motor and each pulley.
 import ./conveyor { Conveyor, Drive, Pulley }
 import ./loading { Force, newtons }
-import ./physics { Motion }
+import ./physics
 import ./safety { Rig }
+import ./state { Motion }
 import ./tension { Ends }
 
 // `running` and `starting` are the watts that the motor has to give. `holding_back` is the watts

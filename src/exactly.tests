@@ -8,8 +8,9 @@ import ./counterweight { Sizing }
 import ./description
 import ./layouts
 import ./model { Small }
-import ./physics { Direction }
+import ./physics
 import ./route { Amount }
+import ./state { Direction }
 
 const motion = "speed=0.980665m/s start=1s brake=1s"
 

@@ -2,8 +2,9 @@
 import ./conveyor { Conveyor, Drive, Place, TakeUp }
 import ./counterweight { Sizing, Stack }
 import ./loading { Force }
-import ./physics { Motion }
+import ./physics
 import ./safety { Demand, Rig }
+import ./state { Motion }
 import ./statement { Problem }
 import ./tension { Circuit, Share }
 

@@ -4,6 +4,7 @@ import ./duty
 import ./loading { newtons }
 import ./model { Pace, Placing, Sample, rounding }
 import ./samples { ramp }
+import ./state { Direction }
 
 // Gives each design's drives, take-up and plates.
 fn summary(text: Str) -> List<Text> {
@@ -121,7 +122,7 @@ fn point_of(place: Place) -> Int {
 }
 
 test "the warning for each direction agrees with the model" (sample: Sample) {
-  for direction in [physics.Direction.backward, :forward] {
+  for direction in Direction.all {
     pushes = physics.pushes(description.parse(sample.description()), direction)
     excess = newtons(coasting.worst_slide(pushes)?.excess else 0)
     expect excess.is_near(max(sample.hardest_push(direction == :backward), 0.0), rounding)

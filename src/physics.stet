@@ -3,6 +3,7 @@ import ./conveyor { Belt, Conveyor, Part, Pulley, Run, TakeUp }
 import ./counterweight { Stack }
 import ./loading { Effect, per_newton }
 import ./safety { Grip, Tension, grip_unit }
+import ./state { Direction, Motion }
 import ./statement { float }
 import ./tension { Ends }
 
@@ -13,11 +14,8 @@ const gravity = 9.80665
 // enough for nearly 20,000 of them.
 const leeway = 0.01
 
-// Starting and braking change the speed at a steady rate, whatever the load.
-pub type Motion = running | starting | braking
-
-fn Motion.acceleration(self, belt: Belt) -> F64 {
-  match self {
+fn acceleration(motion: Motion, belt: Belt) -> F64 {
+  match motion {
     :running => 0.0
     :starting => belt.speed / belt.start_time
     :braking => -belt.speed / belt.brake_time
@@ -51,17 +49,12 @@ fn effect(part: Part, belt: Belt, force: fn(Resistance) -> Int) -> Effect {
 
 // How much the tension rises across a part.
 pub fn drag(part: Part, belt: Belt, motion: Motion) -> Effect {
-  acceleration = motion.acceleration(belt)
+  rate = acceleration(motion, belt)
   effect(
     part,
     belt,
-    each => nearest(each.friction + each.belt_lift + each.bag_lift + each.mass * acceleration),
+    each => nearest(each.friction + each.belt_lift + each.bag_lift + each.mass * rate),
   )
-}
-
-pub table Direction | sign: F64 {
-  backward          | 1.0
-  forward           | -1.0
 }
 
 // How hard each part pushes a belt that has no power, beyond what its friction holds. The belt's

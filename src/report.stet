@@ -5,8 +5,9 @@ import ./conveyor { Conveyor }
 import ./duty
 import ./layouts { Design }
 import ./loading { Force, is_possible, newtons }
-import ./physics { Direction }
+import ./physics
 import ./safety { Rig }
+import ./state { Direction }
 import ./wording { columns, fixed }
 
 // The designs come with the best first.

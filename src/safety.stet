@@ -31,10 +31,10 @@ pub fn Rig.new(take circuits: List<Circuit>, take demands: List<Demand>, strengt
 }
 
 // Whether the belt neither breaks, sags nor slips at a step, in one motion under one loading.
-pub spec fn Rig.holds_at(self, motion: Int, step: Int, drags: [Force], pull: Int) -> Bool {
-  require 0 <= motion < @circuits.size, 0 <= step < @demands.size, drags.size == @demands.size
+pub spec fn Rig.holds_at(self, state: Int, step: Int, drags: [Force], pull: Int) -> Bool {
+  require 0 <= state < @circuits.size, 0 <= step < @demands.size, drags.size == @demands.size
 
-  circuit = @circuits[motion]
+  circuit = @circuits[state]
   entering = circuit.tension_at(step, drags, pull)
   leaving = circuit.tension_at(step + 1, drags, pull)
   entering <= @strength * circuit.scale and match @demands[step] {
@@ -48,10 +48,10 @@ pub spec fn Rig.holds_at(self, motion: Int, step: Int, drags: [Force], pull: Int
 // Whether it holds at every step, in every motion, however the bags lie. `never_breaks` and
 // `holds_partway` show that this covers the rest of the belt too.
 pub spec fn Rig.is_safe(self, pull: Int) -> Bool {
-  every motion in 0..@circuits.size {
+  every state in 0..@circuits.size {
     every step in 0..@demands.size {
       every drags: List<Force> {
-        if is_possible(@circuits[motion].drags, drags) { @holds_at(motion, step, drags, pull) }
+        if is_possible(@circuits[state].drags, drags) { @holds_at(state, step, drags, pull) }
       }
     }
   }
@@ -60,7 +60,7 @@ pub spec fn Rig.is_safe(self, pull: Int) -> Bool {
 // A drive can slip while it pulls the belt, or while it holds the belt back.
 pub type Rule = sag_entering | sag_leaving | grip_pulling | grip_holding | strength
 
-pub data Case { motion: Size, step: Size, rule: Rule }
+pub data Case { state: Size, step: Size, rule: Rule }
 
 // A rule is met when its gauge reads at least this, before scaling.
 data Check { gauge: Gauge, least: Int }
@@ -85,13 +85,13 @@ fn Rig.check(self, case: Case) -> Check? {
 data Bound { case: Case, gauge: Gauge, pull: Force }
 
 fn Rig.bound(self, case: Case) -> Bound? {
-  require case.motion < @circuits.size, case.step < @demands.size
+  require case.state < @circuits.size, case.step < @demands.size
 
   claim (result is none) == (@check(case) is none)
   claim if result is some(bound) { bound.case == case and @is_exact(bound) }
 
   Check { gauge, least } = try @check(case)
-  circuit = @circuits[case.motion]
+  circuit = @circuits[case.state]
   spare = circuit.lowest(gauge) - i128(least) * circuit.scale
   slope = (gauge.entering + gauge.leaving) * circuit.scale
   pull = if case.rule is :strength { spare.floor_div(-slope) } else { -spare.floor_div(slope) }
@@ -100,28 +100,28 @@ fn Rig.bound(self, case: Case) -> Bound? {
 
 fn Rig.bounds(self) -> List<Bound> {
   claim every bound in result { @is_exact(bound) }
-  claim every motion in 0..@circuits.size { @covers_steps(result, motion, @demands.size) }
+  claim every state in 0..@circuits.size { @covers_steps(result, state, @demands.size) }
 
   var bounds = List<Bound>()
-  for motion in 0..@circuits.size {
+  for state in 0..@circuits.size {
     for step in 0..@demands.size {
-      invariant every done in 0..motion { @covers_steps(bounds, done, @demands.size) }
-      invariant @covers_steps(bounds, motion, step)
+      invariant every done in 0..state { @covers_steps(bounds, done, @demands.size) }
+      invariant @covers_steps(bounds, state, step)
 
-      bounds.append(@bounds_at(motion, step))
+      bounds.append(@bounds_at(state, step))
     }
   }
 
   bounds
 }
 
-fn Rig.bounds_at(self, motion: Size, step: Size) -> List<Bound> {
-  require motion < @circuits.size, step < @demands.size
+fn Rig.bounds_at(self, state: Size, step: Size) -> List<Bound> {
+  require state < @circuits.size, step < @demands.size
 
   claim every bound in result { @is_exact(bound) }
-  claim every rule: Rule { @covers(result, Case { motion, step, rule }) }
+  claim every rule: Rule { @covers(result, Case { state, step, rule }) }
 
-  Rule.all.filter_map(rule => @bound(Case { motion, step, rule }))
+  Rule.all.filter_map(rule => @bound(Case { state, step, rule }))
 }
 
 // One end of the range of safe pulls, with the case and the loading that fail first beyond it.
@@ -131,11 +131,11 @@ pub data Limit { pull: Force, case: Case, loading: Loading }
 pub data Window { least: Limit, most: Limit }
 
 pub spec fn Rig.fails_as(self, limit: Limit, pull: Int) -> Bool {
-  Case { motion, step, .. } = limit.case
-  motion < @circuits.size
+  Case { state, step, .. } = limit.case
+  state < @circuits.size
     and step < @demands.size
     and limit.loading.size == @demands.size
-    and not @holds_at(motion, step, under(@circuits[motion].drags, limit.loading), pull)
+    and not @holds_at(state, step, under(@circuits[state].drags, limit.loading), pull)
 }
 
 pub proof fn a_failure_is_unsafe(rig: Rig, limit: Limit, pull: Int) {
@@ -177,7 +177,7 @@ fn Rig.limit(self, bound: Bound) -> Limit {
     if not allows(bound, pull) { @fails_as(result, pull) }
   }
 
-  loading = @circuits[bound.case.motion].worst_loading(bound.gauge)
+  loading = @circuits[bound.case.state].worst_loading(bound.gauge)
   limit = Limit { pull: bound.pull, case: bound.case, loading }
   prove every pull: Force {
     if not allows(bound, pull) { @fails_as(limit, pull) }

@@ -16,14 +16,14 @@ test "grip governs when the belt is stiff" {
   // The tight side is pull + 900 and the slack side is pull - 100, so the pull has to be 600.
   least = rig_of([climbing()], 50).window().least
   expect least.pull == 600_000
-  expect least.case == Case { motion: 0, step: 1, rule: :grip_pulling }
+  expect least.case == Case { state: 0, step: 1, rule: :grip_pulling }
   expect least.loading[0]
 }
 
 test "sag governs when a span needs more than grip does" {
   least = rig_of([climbing()], 700).window().least
   expect least.pull == 700_000
-  expect least.case == Case { motion: 0, step: 0, rule: :sag_entering }
+  expect least.case == Case { state: 0, step: 0, rule: :sag_entering }
 }
 
 test "a drive can also slip while it brakes" {
@@ -31,11 +31,11 @@ test "a drive can also slip while it brakes" {
   braking = circuit_of([(-500, -2000), (0, 0), (-200, -200), (0, 0)])
   least = rig_of([climbing(), braking], 50).window().least
   expect least.pull == 3_100_000
-  expect least.case == Case { motion: 1, step: 1, rule: :grip_holding }
+  expect least.case == Case { state: 1, step: 1, rule: :grip_holding }
 }
 
 test "strength is used up first where the tension is highest" {
   most = rig_of([climbing()], 50).window().most
   expect most.pull == 4_100_000
-  expect most.case == Case { motion: 0, step: 1, rule: :strength }
+  expect most.case == Case { state: 0, step: 1, rule: :strength }
 }

@@ -2,8 +2,8 @@
 import unicode { Align }
 import ./conveyor { Conveyor, Part }
 import ./layouts { Layout }
-import ./physics { Motion }
 import ./safety { Limit }
+import ./state { Motion }
 
 // As in "grip at head, starting, with bags on foot>top".
 pub fn case(conveyor: Conveyor, layout: Layout, limit: Limit) -> Text {
@@ -20,7 +20,7 @@ pub fn case(conveyor: Conveyor, layout: Layout, limit: Limit) -> Text {
     :strength => "strength at {entry}"
   }
 
-  motion = Motion.all[limit.case.motion]
+  motion = Motion.all[limit.case.state]
   "{check}, {motion.name}, {loading(conveyor.parts, layout.by_part(limit.loading))}"
 }
 

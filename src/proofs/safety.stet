@@ -6,17 +6,17 @@ spec fn allows(bound: Bound, pull: Int) -> Bool {
 
 // Whether a case is met under its worst loading.
 spec fn Rig.passes(self, case: Case, pull: Int) -> Bool {
-  require case.motion < @circuits.size, case.step < @demands.size
+  require case.state < @circuits.size, case.step < @demands.size
 
   check = @check(case) else return true
-  circuit = @circuits[case.motion]
+  circuit = @circuits[case.state]
   circuit.floor(check.gauge, pull) >= check.least * circuit.scale
 }
 
 // Whether a bound is the last pull at which its case is met.
 spec fn Rig.is_exact(self, bound: Bound) -> Bool {
   case = bound.case
-  case.motion < @circuits.size
+  case.state < @circuits.size
     and case.step < @demands.size
     and @check(case) is some(check)
     and check.gauge == bound.gauge
@@ -28,9 +28,9 @@ spec fn Rig.covers(self, bounds: [Bound], case: Case) -> Bool {
   case.step < @demands.size and (@check(case) is none or any bound in bounds { bound.case == case })
 }
 
-spec fn Rig.covers_steps(self, bounds: [Bound], motion: Size, steps: Size) -> Bool {
+spec fn Rig.covers_steps(self, bounds: [Bound], state: Size, steps: Size) -> Bool {
   every step in 0..steps {
-    every rule: Rule { @covers(bounds, Case { motion, step, rule }) }
+    every rule: Rule { @covers(bounds, Case { state, step, rule }) }
   }
 }
 
@@ -42,91 +42,80 @@ proof fn passes_if_allowed(rig: Rig, bound: Bound, pull: Int) {
 
 proof fn fails_beyond(rig: Rig, bound: Bound, limit: Limit, pull: Int) {
   require rig.is_exact(bound), not allows(bound, pull), limit.case == bound.case
-  require rig.circuits[bound.case.motion].is_worst(bound.gauge, limit.loading)
+  require rig.circuits[bound.case.state].is_worst(bound.gauge, limit.loading)
 
   claim rig.fails_as(limit, pull)
 
   passes_if_allowed(rig, bound, pull)
-  worst_reads_floor(rig.circuits[bound.case.motion], bound.gauge, limit.loading, pull)
+  worst_reads_floor(rig.circuits[bound.case.state], bound.gauge, limit.loading, pull)
 }
 
 proof fn is_met(rig: Rig, bounds: [Bound], case: Case, drags: [Force], pull: Int) {
-  require case.motion < rig.circuits.size, rig.covers(bounds, case)
-  require is_possible(rig.circuits[case.motion].drags, drags)
+  require case.state < rig.circuits.size, rig.covers(bounds, case)
+  require is_possible(rig.circuits[case.state].drags, drags)
   require every bound in bounds { rig.is_exact(bound) and allows(bound, pull) }
 
   claim if rig.check(case) is some(check) {
-    rig.circuits[case.motion].reading(check.gauge, drags, pull)
-      >= check.least * rig.circuits[case.motion].scale
+    rig.circuits[case.state].reading(check.gauge, drags, pull)
+      >= check.least * rig.circuits[case.state].scale
   }
 
   if bounds.find_where(bound => bound.case == case) is some(at) {
     passes_if_allowed(rig, bounds[at], pull)
-    never_below_floor(rig.circuits[case.motion], bounds[at].gauge, drags, pull)
+    never_below_floor(rig.circuits[case.state], bounds[at].gauge, drags, pull)
   }
 }
 
-proof fn step_holds(
-  rig: Rig,
-  bounds: [Bound],
-  motion: Size,
-  step: Size,
-  drags: [Force],
-  pull: Int,
-) {
-  require motion < rig.circuits.size, step < rig.demands.size
-  require rig.covers_steps(bounds, motion, rig.demands.size)
-  require is_possible(rig.circuits[motion].drags, drags)
+proof fn step_holds(rig: Rig, bounds: [Bound], state: Size, step: Size, drags: [Force], pull: Int) {
+  require state < rig.circuits.size, step < rig.demands.size
+  require rig.covers_steps(bounds, state, rig.demands.size)
+  require is_possible(rig.circuits[state].drags, drags)
   require every bound in bounds { rig.is_exact(bound) and allows(bound, pull) }
 
-  claim rig.holds_at(motion, step, drags, pull)
+  claim rig.holds_at(state, step, drags, pull)
 
-  is_met(rig, bounds, Case { motion, step, rule: :sag_entering }, drags, pull)
-  is_met(rig, bounds, Case { motion, step, rule: :sag_leaving }, drags, pull)
-  is_met(rig, bounds, Case { motion, step, rule: :grip_pulling }, drags, pull)
-  is_met(rig, bounds, Case { motion, step, rule: :grip_holding }, drags, pull)
-  is_met(rig, bounds, Case { motion, step, rule: :strength }, drags, pull)
+  is_met(rig, bounds, Case { state, step, rule: :sag_entering }, drags, pull)
+  is_met(rig, bounds, Case { state, step, rule: :sag_leaving }, drags, pull)
+  is_met(rig, bounds, Case { state, step, rule: :grip_pulling }, drags, pull)
+  is_met(rig, bounds, Case { state, step, rule: :grip_holding }, drags, pull)
+  is_met(rig, bounds, Case { state, step, rule: :strength }, drags, pull)
 }
 
 proof fn safe_within(rig: Rig, bounds: [Bound], pull: Int) {
-  require every motion in 0..rig.circuits.size {
-    rig.covers_steps(bounds, motion, rig.demands.size)
-  }
+  require every state in 0..rig.circuits.size { rig.covers_steps(bounds, state, rig.demands.size) }
 
   require every bound in bounds { rig.is_exact(bound) and allows(bound, pull) }
 
   claim rig.is_safe(pull)
 
-  prove every motion in 0..rig.circuits.size {
+  prove every state in 0..rig.circuits.size {
     every step in 0..rig.demands.size {
       every drags: List<Force> {
-        if is_possible(rig.circuits[motion].drags, drags) {
-          rig.holds_at(motion, step, drags, pull)
-        }
+        if is_possible(rig.circuits[state].drags, drags) { rig.holds_at(state, step, drags, pull) }
       }
     }
   } by {
-    step_holds(rig, bounds, motion, step, drags, pull)
+    step_holds(rig, bounds, state, step, drags, pull)
   }
 }
 
 // `holds_at` only checks strength where a step begins. That covers where it ends too, even for the
 // last step, since the tension comes back to where it began.
-pub proof fn never_breaks(rig: Rig, motion: Size, point: Size, drags: [Force], pull: Int) {
-  require rig.is_safe(pull), motion < rig.circuits.size, point <= rig.demands.size
-  require is_possible(rig.circuits[motion].drags, drags)
+pub proof fn never_breaks(rig: Rig, state: Size, point: Size, drags: [Force], pull: Int) {
+  require rig.is_safe(pull), state < rig.circuits.size, point <= rig.demands.size
+  require is_possible(rig.circuits[state].drags, drags)
 
-  claim rig.circuits[motion].tension_at(point, drags, pull)
-    <= rig.strength * rig.circuits[motion].scale
+  claim rig.circuits[state].tension_at(point, drags, pull)
+    <= rig.strength * rig.circuits[state].scale
 
-  prove rig.holds_at(motion, if point < rig.demands.size { point } else { 0 }, drags, pull)
+  prove rig.holds_at(state, if point < rig.demands.size { point } else { 0 }, drags, pull)
 }
 
 // Nor does a run sag or break between its ends, however its bags are spread along it. The point is
 // `gone / length` of the way along, and `behind` is the drag of the stretch that leads up to it.
 pub proof fn holds_partway(
   rig: Rig,
-  motion: Size,
+  state: Size,
   step: Size,
   drags: [Force],
   pull: Int,
@@ -134,9 +123,9 @@ pub proof fn holds_partway(
   length: Size,
   behind: Int,
 ) {
-  require rig.is_safe(pull), motion < rig.circuits.size, step < rig.demands.size
+  require rig.is_safe(pull), state < rig.circuits.size, step < rig.demands.size
 
-  spec circuit = rig.circuits[motion]
+  spec circuit = rig.circuits[state]
 
   require is_possible(circuit.drags, drags), circuit.shares[step] == 0, gone <= length, length > 0
   require fits_stretch(circuit.drags[step], behind, gone, length)
@@ -149,8 +138,8 @@ pub proof fn holds_partway(
 
   :span(least) = rig.demands[step] else return
   (low, high) = (circuit.drags[step].least(), circuit.drags[step].most())
-  ends_hold(rig, motion, step, drags, pull, low)
-  ends_hold(rig, motion, step, drags, pull, high)
+  ends_hold(rig, state, step, drags, pull, low)
+  ends_hold(rig, state, step, drags, pull, high)
   driven = circuit.shares[..step].sum()
   base = circuit.tension_at(step, drags, pull) + driven * drags[step]
   above_both(
@@ -183,10 +172,10 @@ pub spec fn fits_stretch(run: Effect, drag: Int, stretch: Int, length: Int) -> B
 }
 
 // What safety says of a span's two ends, if its own drag were `own` and the others stayed the same.
-proof fn ends_hold(rig: Rig, motion: Size, step: Size, drags: [Force], pull: Int, own: Force) {
-  require rig.is_safe(pull), motion < rig.circuits.size, step < rig.demands.size
+proof fn ends_hold(rig: Rig, state: Size, step: Size, drags: [Force], pull: Int, own: Force) {
+  require rig.is_safe(pull), state < rig.circuits.size, step < rig.demands.size
 
-  spec circuit = rig.circuits[motion]
+  spec circuit = rig.circuits[state]
 
   require is_possible(circuit.drags, drags), circuit.shares[step] == 0
   require circuit.drags[step].least() <= own <= circuit.drags[step].most()
@@ -200,8 +189,8 @@ proof fn ends_hold(rig: Rig, motion: Size, step: Size, drags: [Force], pull: Int
   changed = drags.with_item_at(step, own)
   prove is_possible(circuit.drags, changed)
   prove changed[..step] == drags[..step]
-  prove rig.holds_at(motion, step, changed, pull)
-  never_breaks(rig, motion, step + 1, changed, pull)
+  prove rig.holds_at(state, step, changed, pull)
+  never_breaks(rig, state, step + 1, changed, pull)
 }
 
 // A margin partway along a run is at least a weighted mean of the worst margins at its two ends.

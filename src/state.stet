@@ -1,0 +1,10 @@
+// What the belt can be doing when it's checked.
+
+// Starting and braking change the speed at a steady rate, whatever the load.
+pub type Motion = running | starting | braking
+
+// The way that a belt could slide without power.
+pub table Direction | sign: F64 {
+  backward          | 1.0
+  forward           | -1.0
+}

@@ -3,20 +3,6 @@
 ## Open questions
 SPEC.md is a brief, so these were decided without the owner.
 
-- **Is a belt that is held still by its brake a case?** No. SPEC.md's cases are taken to be steady
-  running, steady starting and steady braking. So a stopped belt can slide over a drive whose brake
-  holds. This descent gets 17 plates and is told that it takes a brake of 1523 N, but with the
-  friction that's trusted at rest, the drive needs 31 plates to grip that hard. The alternative is
-  a fourth case, which would add plates to some belts that are warned of running without power.
-
-      belt speed=1m/s mass=10kg/m strength=20kN start=5s brake=5s
-      pulley top wrap=180deg
-      pulley foot wrap=180deg
-      run top foot length=25m rise=-7m bags=40kg/m friction=0.2 rollers=0kg/m spacing=0m
-      run foot top length=25m rise=7m friction=0.03 rollers=3kg/m spacing=1m
-      drive main at=foot grip=0.35 efficiency=80%
-      takeup at=top plate=20kg
-
 - **Should the counterweight allow for friction that varies?** It doesn't: a moving belt has just
   the friction that's given. A high estimate isn't always safe, as examples/terminal.belt gets 32
   plates at 0.035 and needs 37 at 0.025. The alternative is to take a range, and to meet both ends.
@@ -34,13 +20,18 @@ SPEC.md is a brief, so these were decided without the owner.
 ## Rules that must always hold
 1. With the counterweight that I'm given, the belt doesn't slip, sag or exceed its strength, however
    the bags lie, whether it is running, starting or braking.
-2. The counterweight is a whole number of plates, and one plate fewer wouldn't do.
+2. The counterweight is a whole number of plates, and one plate fewer would fail a check, moving or
+   stopped.
 3. I'm only told that a layout can't work if no number of plates would do.
 4. No other place that I offered for the drives and the take-up needs fewer plates than the one
    that is recommended.
 5. If any loading would run the belt backward without power, I'm warned.
 6. I get no answer for a belt that isn't one closed loop with exactly one tensioning device.
 7. The tension comes back to where it began after one trip around the loop.
+8. With the plates that I'm given and the brake or backstop that I'm told to fit, the stopped belt
+   doesn't slide over any drive, however the bags lie.
+9. The check of a stopped belt never takes plates away from a layout, and adds none to a belt that
+   has no warning.
 
 ## Other rules
 - A number has at most 6 decimals, and a range that's far wider than any real belt needs. The

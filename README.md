@@ -2,7 +2,7 @@
 
 Follows the tension around a conveyor's closed loop, and finds where to put the drives and the
 counterweight so that the belt doesn't slip, sag or break under any loading, whether it is running,
-starting or braking.
+starting or braking, and so that it doesn't slide over its brake once it has stopped.
 
     stet release -o out/belt
     out/belt examples/terminal.belt
@@ -80,8 +80,16 @@ Every combination of the `at` lists is tried, as long as no pulley has two jobs.
   that's exactly at its limit.
 - The belt doesn't stretch, and starts and stops at a steady rate. Shock waves, emergency stops and
   the counterweight's own inertia aren't covered.
-- **A stopped belt isn't covered.** The warning gives the force that holds it, but the counterweight
-  may be too light for a braked drive to grip the belt with that force.
+- **A stopped belt** has to grip against a slide in each direction that the report warns of, and no
+  other. The brake or backstop is at the drives, which hold the total by their shares. Every
+  friction, including the pulleys' drag, is cut to the `hold` share and acts against the slide.
+  Every loading counts, even one that wouldn't move the belt. The case is named as in `grip at foot,
+  stopped, full` against a backward slide, and `grip at foot holding back, stopped, full` against a
+  forward one.
+- **Only grip is checked at rest.** A stopped belt may droop, and its tension isn't compared with
+  `strength`, so your safety factor has to cover it. "At most", peak tension, motor power, pulley
+  loads, the load cases' forces and the `--tensions` tables cover just running, starting and
+  braking, with the plates that were found.
 - **A moving belt has just the friction that you give.** Less friction can need more plates, as on a
   descent or while braking, so try your lowest estimate as well as your highest.
 
@@ -100,11 +108,15 @@ it's proved that:
 
 - Every layout that the conveyor's places allow is tried, and no other. The comparison is only
   refused if they allow none.
+- Each layout is checked in all three motions, and stopped against each direction in which some
+  loading would move the belt without power, and no other.
 - Each layout is checked with its own numbers: every part's drag in the order of travel, every run's
   sag, and each drive's grip and share at the pulley that it has in that layout.
 - The tension comes back to where it began after one trip around the loop.
 - With the plates that are found for a layout, grip, sag and strength hold in every motion, with
   each run anywhere from empty to full. Sag and strength hold partway along a run too.
+- With those plates and any loading, the stopped belt grips at every drive, against each slide that
+  it's checked for.
 - No fewer plates would do, and the governing case and loading really fail with fewer.
 - A layout is ruled out only if no number of plates would do.
 - If any layout works, the one that's ranked first does, and none works with fewer plates. Those
@@ -119,6 +131,7 @@ The proofs stop there. These are only tested:
 - Reading each name, setting and `at` list, and accepting a good description.
 - The formulas that give the numbers above, including which way is backward, and that a plate's pull
   uses the wrap of the take-up's own pulley.
+- That the force in a warning covers what the drives have to hold at rest.
 - Peak tension, motor power, pulley loads, the load cases, and the order of layouts that tie.
 - The report's text, apart from the warnings being in it. So it's only tested that the places,
   plates and cases that are printed are the ones that were found.

@@ -43,9 +43,10 @@ pub fn summary(conveyor: Conveyor, design: Design, rig: Rig, cases: [Loading]) -
     ["Case", "Running", "Starting", "Braking", "Without power", "Loading"],
   ]
   for index, case in cases {
-    forces = rig.circuits.map(
-      circuit => fixed(newtons(total_under(circuit.drags, design.layout.by_step(case))), 0)
-    )
+    forces = Motion.all.map(motion => {
+      fixed(newtons(total_under(rig.circuits[Int(motion)].drags, design.layout.by_step(case))), 0)
+    })
+
     rows.push(
       [letter(index)] + forces + [unpowered(conveyor, case), wording.loading(conveyor.parts, case)]
     )

@@ -5,7 +5,7 @@ import ./tension { Circuit }
 fn rig_of(strength: Tension) -> Rig {
   drags = [(300, 900), (0, 0), (100, 100), (0, 0)].map(((empty, full)) => Effect { empty, full })
   circuit = Circuit(drags, [0, 1, 0, 0], 0)
-  Rig([circuit], [:span(50), :driven(3_000_000), :span(10), :idle], strength)
+  Rig([:moving(:running)], [circuit], [:span(50), :driven(3_000_000), :span(10), :idle], strength)
 }
 
 fn plates(strength: Tension, carriage: Tension, plate: Tension) -> (i128, i128) {

@@ -4,7 +4,7 @@ import ./samples { descent, ramp }
 
 fn motors_of(text: Str) -> List<[F64; 4]> {
   conveyor = description.parse(text)
-  rig = layouts.compare(conveyor)[0].layout.rig(conveyor)
+  rig = layouts.compare(conveyor)[0].layout.rig(conveyor, layouts.states_of(conveyor))
   conveyor.drives.map(drive => {
     found = motor(conveyor, drive, rig)
     [

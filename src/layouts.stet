@@ -1,10 +1,11 @@
 // Tries each way to place the drives and the take-up, and ranks them.
+import ./coasting
 import ./conveyor { Conveyor, Drive, Place, TakeUp }
 import ./counterweight { Sizing, Stack }
-import ./loading { Force }
+import ./loading { Force, is_possible }
 import ./physics
 import ./safety { Demand, Rig }
-import ./state { Motion }
+import ./state { Direction, Motion, State }
 import ./statement { Problem }
 import ./tension { Circuit, Share }
 
@@ -92,16 +93,39 @@ pub fn Layout.by_part<T: Copy>(self, by_step: [T]) -> List<T> {
   by_step[first..] + by_step[..first]
 }
 
-// Its circuits are in the order of `Motion.all`.
-pub fn Layout.rig(self, conveyor: Conveyor) -> Rig {
+// Whether some loading pushes the belt this way harder than its friction holds it.
+pub spec fn can_slide(conveyor: Conveyor, direction: Direction) -> Bool {
+  any forces: List<Force> {
+    is_possible(physics.pushes(conveyor, direction), forces) and forces.sum() > 0
+  }
+}
+
+// The states that each layout is checked in. The motions come first, in the order of `Motion.all`.
+pub fn states_of(conveyor: Conveyor) -> List<State> {
+  claim every motion: Motion { result.get(Int(motion)) == State.moving(motion) }
+  claim every direction: Direction {
+    result.has(:stopped(direction)) == can_slide(conveyor, direction)
+  }
+
+  var found = Motion.all.map(motion => State.moving(motion))
+  for direction in Direction.all {
+    if coasting.worst_slide(physics.pushes(conveyor, direction)) is not none {
+      found.push(:stopped(direction))
+    }
+  }
+
+  found
+}
+
+pub fn Layout.rig(self, conveyor: Conveyor, states: [State]) -> Rig {
   spec count = conveyor.parts.size
   claim result.strength == physics.strength(conveyor.belt)
-  claim result.circuits.size == Motion.all.size and result.demands.size == count
+  claim result.states == states and result.demands.size == count
 
-  // Each step has the drag of its own part, in its circuit's motion.
-  claim every motion, circuit in result.circuits {
+  // Each step has the drag of its own part, in its circuit's state.
+  claim every index, circuit in result.circuits {
     every step, drag in circuit.drags {
-      drag == physics.drag(conveyor.parts[@part_at(step, count)], conveyor.belt, Motion.all[motion])
+      drag == physics.drag(conveyor.parts[@part_at(step, count)], conveyor.belt, states[index])
     }
   }
 
@@ -168,14 +192,14 @@ pub fn Layout.rig(self, conveyor: Conveyor) -> Rig {
     demands[place.at] = :driven(physics.grip(drive.grip, place.pulley))
   }
 
-  circuits = Motion.all.map(motion => {
-    drags = conveyor.parts.map(part => physics.drag(part, belt, motion))
+  circuits = states.map(state => {
+    drags = conveyor.parts.map(part => physics.drag(part, belt, state))
 
     // The pull is the mean of the take-up's two strands, which differ by that pulley's own drag.
     Circuit(@by_step(drags), @by_step(shares), drags[@take_up.at].empty / 2)
   })
 
-  Rig(circuits, @by_step(demands), physics.strength(belt))
+  Rig(states, circuits, @by_step(demands), physics.strength(belt))
 }
 
 // A layout with the fewest plates that stop it slipping and sagging, their pull, and the highest
@@ -188,19 +212,22 @@ pub fn Layout.stack(self, conveyor: Conveyor) -> Stack {
 
 // Whether the belt never slips, sags or breaks in this layout, with this many plates.
 pub spec fn Layout.is_safe(self, conveyor: Conveyor, plates: Int) -> Bool {
-  @rig(conveyor).is_safe(@stack(conveyor).pull_of(plates))
+  @rig(conveyor, states_of(conveyor)).is_safe(@stack(conveyor).pull_of(plates))
 }
 
 // Whether its plates, its governing cases and its pull are those of its own layout.
 pub spec fn Design.is_sized_for(self, conveyor: Conveyor) -> Bool {
   stack = @layout.stack(conveyor)
-  @sizing.is_exact(@layout.rig(conveyor), stack) and @pull == stack.pull_of(@sizing.fewest)
+  @sizing.is_exact(@layout.rig(conveyor, states_of(conveyor)), stack)
+    and @pull == stack.pull_of(@sizing.fewest)
 }
 
-fn design(conveyor: Conveyor, layout: Layout) -> Design {
+fn design(conveyor: Conveyor, states: [State], layout: Layout) -> Design {
+  proved require states == states_of(conveyor)
+
   claim identical(result.layout, layout) and result.is_sized_for(conveyor)
 
-  rig = layout.rig(conveyor)
+  rig = layout.rig(conveyor, states)
   stack = layout.stack(conveyor)
   sizing = counterweight.size(rig, stack)
   pull = stack.pull(sizing.fewest)
@@ -248,7 +275,8 @@ pub fn compare(conveyor: Conveyor) -> List<Design> {
     }
   }
 
-  rank(layouts.map(layout => design(conveyor, layout)))
+  states = states_of(conveyor)
+  rank(layouts.map(layout => design(conveyor, states, layout)))
 }
 
 // If any design works, the first does, and none that works has fewer plates.

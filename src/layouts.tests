@@ -93,7 +93,7 @@ test "every layout agrees with a slow model that tries each loading" (sample: Sa
     expect if each.sizing.works() { worst.strength > -rounding } else { worst.strength < rounding }
     expect (conveyor.belt.strength - newtons(each.peak)).is_near(worst.strength, rounding)
 
-    rig = each.layout.rig(conveyor)
+    rig = each.layout.rig(conveyor, states_of(conveyor))
     steps = each.layout.by_part(List.filled_by(conveyor.parts.size, step => step))
     for place in conveyor.take_up.places {
       peak = duty.peak_load(place.pulley, steps[place.at], rig, each.pull)

@@ -3,7 +3,7 @@ import ./conveyor { Belt, Conveyor, Part, Pulley, Run, TakeUp }
 import ./counterweight { Stack }
 import ./loading { Effect, per_newton }
 import ./safety { Grip, Tension, grip_unit }
-import ./state { Direction, Motion }
+import ./state { Direction, Motion, State }
 import ./statement { float }
 import ./tension { Ends }
 
@@ -47,13 +47,18 @@ fn effect(part: Part, belt: Belt, force: fn(Resistance) -> Int) -> Effect {
   Effect { empty: force(resistance(part, belt, false)), full: force(resistance(part, belt, true)) }
 }
 
-// How much the tension rises across a part.
-pub fn drag(part: Part, belt: Belt, motion: Motion) -> Effect {
-  rate = acceleration(motion, belt)
+// How much the tension rises across a part. At rest, only the friction that's trusted counts, and
+// it acts against the slide.
+pub fn drag(part: Part, belt: Belt, state: State) -> Effect {
+  (acting, rate) = match state {
+    :moving(motion) => (1.0, acceleration(motion, belt))
+    :stopped(direction) => (-direction.sign * belt.hold, 0.0)
+  }
+
   effect(
     part,
     belt,
-    each => nearest(each.friction + each.belt_lift + each.bag_lift + each.mass * rate),
+    each => nearest(acting * each.friction + each.belt_lift + each.bag_lift + each.mass * rate),
   )
 }
 

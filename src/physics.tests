@@ -3,9 +3,9 @@ import ./loading { newtons }
 import ./samples { ramp }
 
 // Whether a part of the ramp has these drags in newtons, to the nearest micronewton.
-fn has_drag(at: Size, motion: Motion, empty: F64, full: F64) -> Bool {
+fn has_drag(at: Size, state: State, empty: F64, full: F64) -> Bool {
   conveyor = description.parse(ramp)
-  found = drag(conveyor.parts[at], conveyor.belt, motion)
+  found = drag(conveyor.parts[at], conveyor.belt, state)
   newtons(found.empty).is_near(empty, 0.51e-6) and newtons(found.full).is_near(full, 0.51e-6)
 }
 
@@ -15,15 +15,20 @@ fn pulley_of(degrees: F64) -> Pulley {
 
 // The climb is 25 m long, 24 m on the level and 7 m high. Empty, its drag is
 // g * (0.05 * (5 * 25 + 10 * 24) + 10 * 7) = 88.25 g, and full it is 416.25 g.
-expect has_drag(1, :running, 865.4368625, 4082.0180625)
+expect has_drag(1, :moving(:running), 865.4368625, 4082.0180625)
 
 // It moves 375 kg empty and 1,375 kg full, and gains 0.5 m/s or loses 1 m/s each second.
-expect has_drag(1, :starting, 1052.9368625, 4769.5180625)
-expect has_drag(1, :braking, 490.4368625, 2707.0180625)
+expect has_drag(1, :moving(:starting), 1052.9368625, 4769.5180625)
+expect has_drag(1, :moving(:braking), 490.4368625, 2707.0180625)
 
 // The way down is (18.25 - 70) g, and a pulley has 100 N and 40 kg.
-expect has_drag(3, :running, -507.4941375, -507.4941375)
-expect has_drag(0, :starting, 120.0, 120.0)
+expect has_drag(3, :moving(:running), -507.4941375, -507.4941375)
+expect has_drag(0, :moving(:starting), 120.0, 120.0)
+
+// At rest, the climb lifts 70 g or 350 g, and half of its friction is 9.125 g or 33.125 g.
+expect has_drag(1, :stopped(:backward), 596.97981875, 3107.48221875)
+expect has_drag(1, :stopped(:forward), 775.95118125, 3757.17278125)
+expect has_drag(0, :stopped(:backward), -50.0, -50.0)
 
 test "2% of sag needs 6.25 times the weight between two rollers, less the leeway" {
   conveyor = description.parse(ramp)

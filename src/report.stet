@@ -3,11 +3,11 @@ import ./cases
 import ./coasting
 import ./conveyor { Conveyor }
 import ./duty
-import ./layouts { Design }
-import ./loading { Force, is_possible, newtons }
+import ./layouts { Design, can_slide, states_of }
+import ./loading { newtons }
 import ./physics
 import ./safety { Rig }
-import ./state { Direction }
+import ./state { Direction, State }
 import ./wording { columns, fixed }
 
 // The designs come with the best first.
@@ -17,11 +17,12 @@ pub fn write(conveyor: Conveyor, designs: [Design], shows_tensions: Bool) -> Tex
 
   best = designs[0]
   works = best.sizing.works()
-  rig = best.layout.rig(conveyor)
+  states = states_of(conveyor)
+  rig = best.layout.rig(conveyor, states)
   var sections: List<Text> = [
-    if works { recommendation(conveyor, best) } else { "No layout works.\n" },
+    if works { recommendation(conveyor, states, best) } else { "No layout works.\n" },
     without_power(conveyor),
-    comparison(conveyor, designs),
+    comparison(conveyor, states, designs),
     motors(conveyor, rig),
   ]
   if works { sections.push(pulley_loads(conveyor, best, rig)) }
@@ -29,13 +30,6 @@ pub fn write(conveyor: Conveyor, designs: [Design], shows_tensions: Bool) -> Tex
   sections.push(cases.summary(conveyor, best, rig, loadings))
   if works and shows_tensions { sections.push(cases.tensions(conveyor, best, rig, loadings)) }
   sections.join("\n")
-}
-
-// Whether some loading pushes the belt this way harder than its friction holds it.
-pub spec fn can_slide(conveyor: Conveyor, direction: Direction) -> Bool {
-  any forces: List<Force> {
-    is_possible(physics.pushes(conveyor, direction), forces) and forces.sum() > 0
-  }
 }
 
 fn without_power(conveyor: Conveyor) -> Text {
@@ -63,7 +57,7 @@ fn verdict(conveyor: Conveyor, direction: Direction) -> Text {
     + "    Worst loading: {wording.loading(conveyor.parts, slide.loading)}\n"
 }
 
-fn recommendation(conveyor: Conveyor, best: Design) -> Text {
+fn recommendation(conveyor: Conveyor, states: [State], best: Design) -> Text {
   (layout, sizing) = (best.layout, best.sizing)
   var rows = List<List<Text>>()
   for index, drive in conveyor.drives {
@@ -75,10 +69,10 @@ fn recommendation(conveyor: Conveyor, best: Design) -> Text {
     "Counterweight",
     "{plates(sizing.fewest)}, {mass(conveyor, best)} kg with the carriage",
   ])
-  rows.push(["Governing case", wording.case(conveyor, layout, sizing.window.least)])
+  rows.push(["Governing case", wording.case(conveyor, states, layout, sizing.window.least)])
   rows.push([
     "At most",
-    "{plates(sizing.most)}, for {wording.case(conveyor, layout, sizing.window.most)}",
+    "{plates(sizing.most)}, for {wording.case(conveyor, states, layout, sizing.window.most)}",
   ])
   "Best layout\n" + columns(rows, "ll")
 }
@@ -91,14 +85,14 @@ fn mass(conveyor: Conveyor, design: Design) -> Text {
   fixed(conveyor.take_up.carriage + F64(design.sizing.fewest) * conveyor.take_up.plate, 1)
 }
 
-fn comparison(conveyor: Conveyor, designs: [Design]) -> Text {
+fn comparison(conveyor: Conveyor, states: [State], designs: [Design]) -> Text {
   var rows: List<List<Text>> = [
     ["Drive at", "Take-up at", "Plates", "Mass kg", "Peak N", "Governing case"],
   ]
   for design in designs {
     (layout, sizing) = (design.layout, design.sizing)
     drives = layout.drives.map(place => place.pulley.name).join(",")
-    needs = wording.case(conveyor, layout, sizing.window.least)
+    needs = wording.case(conveyor, states, layout, sizing.window.least)
     peak = fixed(newtons(design.peak), 0)
     if sizing.works() {
       rows.push([
@@ -116,7 +110,7 @@ fn comparison(conveyor: Conveyor, designs: [Design]) -> Text {
         "over {plates(sizing.most)} is"
       }
 
-      breaks = wording.case(conveyor, layout, sizing.window.most)
+      breaks = wording.case(conveyor, states, layout, sizing.window.most)
       rows.push([
         drives,
         layout.take_up.pulley.name,

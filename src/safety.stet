@@ -1,5 +1,6 @@
 // Finds how hard the counterweight may pull for grip, sag and strength to hold in every case.
 import ./loading { Effect, Force, Loading, is_possible, under }
+import ./state { State }
 import ./tension { Circuit, Gauge, never_below_floor, worst_reads_floor }
 
 part proofs/safety
@@ -14,29 +15,46 @@ pub type Tension = Int where it >= 0  // In micronewtons.
 // micronewtons, which on a slider bed is just below 0.
 pub type Demand = span(Int) | driven(Grip) | idle
 
-// One layout, with a circuit for each motion.
+// One layout, with a circuit for each state.
 pub type Rig {
+  pub readonly states: List<State>,
   pub readonly circuits: List<Circuit>,
   pub readonly demands: List<Demand>,
   pub readonly strength: Tension,
 }
-  claim @circuits.size > 0 and @demands.any(demand => demand is not :idle)
+  claim @states.size == @circuits.size
+  claim @states.any(state => state is :moving(_)) and @demands.any(demand => demand is not :idle)
   claim every circuit in @circuits { circuit.drags.size == @demands.size }
 
-pub fn Rig.new(take circuits: List<Circuit>, take demands: List<Demand>, strength: Tension) -> Rig {
-  require circuits.size > 0, demands.any(demand => demand is not :idle)
+pub fn Rig.new(
+  take states: List<State>,
+  take circuits: List<Circuit>,
+  take demands: List<Demand>,
+  strength: Tension,
+) -> Rig {
+  require states.size == circuits.size
+  require states.any(state => state is :moving(_)), demands.any(demand => demand is not :idle)
   require circuits.all(circuit => circuit.drags.size == demands.size)
 
-  Rig { circuits, demands, strength }
+  Rig { states, circuits, demands, strength }
 }
 
-// Whether the belt neither breaks, sags nor slips at a step, in one motion under one loading.
+// Whether the belt neither breaks, sags nor slips at a step, in one state under one loading. A
+// stopped belt only has to grip, and only against its own slide.
 pub spec fn Rig.holds_at(self, state: Int, step: Int, drags: [Force], pull: Int) -> Bool {
   require 0 <= state < @circuits.size, 0 <= step < @demands.size, drags.size == @demands.size
 
   circuit = @circuits[state]
   entering = circuit.tension_at(step, drags, pull)
   leaving = circuit.tension_at(step + 1, drags, pull)
+  if @states[state] is :stopped(direction) {
+    :driven(grip) = @demands[step] else return true
+    return match direction {
+      :backward => entering * grip_unit <= leaving * grip
+      :forward => leaving * grip_unit <= entering * grip
+    }
+  }
+
   entering <= @strength * circuit.scale and match @demands[step] {
     :span(least) => entering >= least * circuit.scale and leaving >= least * circuit.scale
     :driven(grip) =>
@@ -45,7 +63,7 @@ pub spec fn Rig.holds_at(self, state: Int, step: Int, drags: [Force], pull: Int)
   }
 }
 
-// Whether it holds at every step, in every motion, however the bags lie. `never_breaks` and
+// Whether it holds at every step, in every state, however the bags lie. `never_breaks` and
 // `holds_partway` show that this covers the rest of the belt too.
 pub spec fn Rig.is_safe(self, pull: Int) -> Bool {
   every state in 0..@circuits.size {
@@ -60,15 +78,24 @@ pub spec fn Rig.is_safe(self, pull: Int) -> Bool {
 // A drive can slip while it pulls the belt, or while it holds the belt back.
 pub type Rule = sag_entering | sag_leaving | grip_pulling | grip_holding | strength
 
+table applies(rule: Rule, state: State) -> Bool {
+  _             | :moving(_)          => true
+  :grip_pulling | :stopped(:backward) => true
+  :grip_holding | :stopped(:forward)  => true
+  _             | :stopped(_)         => false
+}
+
+// `state` is a position among the rig's states.
 pub data Case { state: Size, step: Size, rule: Rule }
 
 // A rule is met when its gauge reads at least this, before scaling.
 data Check { gauge: Gauge, least: Int }
 
-// Returns none if the rule doesn't apply to the step.
+// Returns none if the rule doesn't apply to the state or the step.
 fn Rig.check(self, case: Case) -> Check? {
-  require case.step < @demands.size
+  require case.state < @states.size, case.step < @demands.size
 
+  if not applies(case.rule, @states[case.state]) { return none }
   (entering, leaving, least) = match (case.rule, @demands[case.step]) {
     (:sag_entering, :span(tension)) => (1, 0, tension)
     (:sag_leaving, :span(tension)) => (0, 1, tension)
@@ -159,7 +186,7 @@ pub fn Rig.window(self) -> Window {
   least = bounds.filter(bound => bound.case.rule is not :strength).max_by(bound => bound.pull)
     else panic("some step has a demand")
   most = bounds.filter(bound => bound.case.rule is :strength).min_by(bound => bound.pull)
-    else panic("every step has a strength")
+    else panic("a moving belt has a strength")
   prove every pull: Force {
     if least.pull <= pull <= most.pull { @is_safe(pull) }
   } by {

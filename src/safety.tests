@@ -6,8 +6,15 @@ fn circuit_of(newtons: [(Int, Int)]) -> Circuit {
 }
 
 // A carrying run, a drive whose tight side may be 3 times its slack side, a return and a take-up.
-fn rig_of(circuits: [Circuit], sag: Int) -> Rig {
-  Rig(circuits, [:span(sag * 1000), :driven(3 * grip_unit), :span(10_000), :idle], 5_000_000)
+// The first circuit is that of a running belt, and any second one is in the other state.
+fn rig_of(circuits: [Circuit], sag: Int, other: State = :moving(:braking)) -> Rig {
+  states = List.filled_by(circuits.size, at => if at == 0 { State.moving(:running) } else { other })
+  Rig(
+    states,
+    circuits,
+    [:span(sag * 1000), :driven(3 * grip_unit), :span(10_000), :idle],
+    5_000_000,
+  )
 }
 
 fn climbing() -> Circuit { circuit_of([(300, 900), (0, 0), (100, 100), (0, 0)]) }
@@ -38,4 +45,26 @@ test "strength is used up first where the tension is highest" {
   most = rig_of([climbing()], 50).window().most
   expect most.pull == 4_100_000
   expect most.case == Case { state: 0, step: 1, rule: :strength }
+}
+
+test "a stopped belt has to grip against its own slide, and not against the other" {
+  // These need a pull of 3100 to grip against a forward slide, and 1300 against a backward one.
+  descent = circuit_of([(-500, -2000), (0, 0), (-200, -200), (0, 0)])
+  climb = circuit_of([(500, 2000), (0, 0), (200, 200), (0, 0)])
+  forward = rig_of([climbing(), descent], 50, :stopped(:forward)).window().least
+  expect (forward.pull, forward.case)
+    == (3_100_000, Case { state: 1, step: 1, rule: :grip_holding })
+  backward = rig_of([climbing(), climb], 50, :stopped(:backward)).window().least
+  expect (backward.pull, backward.case)
+    == (1_300_000, Case { state: 1, step: 1, rule: :grip_pulling })
+  expect rig_of([climbing(), climb], 50, :stopped(:forward)).window().least.pull == 600_000
+}
+
+test "a stopped belt may droop, and may be tighter than its strength" {
+  // The carrying run ends 1000 below the pull, or 4000 above it.
+  slack = circuit_of([(-1000, -1000), (0, 0), (0, 0), (0, 0)])
+  tight = circuit_of([(4000, 4000), (0, 0), (0, 0), (0, 0)])
+  moving = rig_of([climbing()], 50).window()
+  expect rig_of([climbing(), slack], 50, :stopped(:backward)).window() == moving
+  expect rig_of([climbing(), tight], 50, :stopped(:forward)).window() == moving
 }

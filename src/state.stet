@@ -8,3 +8,6 @@ pub table Direction | sign: F64 {
   backward          | 1.0
   forward           | -1.0
 }
+
+// A stopped belt is held by a brake or a backstop at its drives, against a slide in one direction.
+pub type State = moving(Motion) | stopped(Direction)

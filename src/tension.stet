@@ -1,4 +1,4 @@
-// Adds up tension around the loop, for one layout in one motion.
+// Adds up tension around the loop, for one layout in one state.
 //
 // The loop is a list of steps in the direction of travel, which begins just after the take-up,
 // where the counterweight's *pull* sets the tension. Each step's drag raises the tension, and the

@@ -3,10 +3,10 @@ import unicode { Align }
 import ./conveyor { Conveyor, Part }
 import ./layouts { Layout }
 import ./safety { Limit }
-import ./state { Motion }
+import ./state { State }
 
 // As in "grip at head, starting, with bags on foot>top".
-pub fn case(conveyor: Conveyor, layout: Layout, limit: Limit) -> Text {
+pub fn case(conveyor: Conveyor, states: [State], layout: Layout, limit: Limit) -> Text {
   (entry, exit) = match layout.by_step(conveyor.parts)[limit.case.step] {
     :pulley(pulley) => (pulley.name, pulley.name)
     :run(run) => (run.from, run.to)
@@ -20,8 +20,12 @@ pub fn case(conveyor: Conveyor, layout: Layout, limit: Limit) -> Text {
     :strength => "strength at {entry}"
   }
 
-  motion = Motion.all[limit.case.state]
-  "{check}, {motion.name}, {loading(conveyor.parts, layout.by_part(limit.loading))}"
+  state = match states[limit.case.state] {
+    :moving(motion) => motion.name
+    :stopped(_) => "stopped"
+  }
+
+  "{check}, {state}, {loading(conveyor.parts, layout.by_part(limit.loading))}"
 }
 
 pub fn carries(part: Part) -> Bool { part is :run(run) and run.bags > 0.0 }

@@ -25,7 +25,9 @@ spec fn Rig.is_exact(self, bound: Bound) -> Bool {
 }
 
 spec fn Rig.covers(self, bounds: [Bound], case: Case) -> Bool {
-  case.step < @demands.size and (@check(case) is none or any bound in bounds { bound.case == case })
+  case.state < @states.size
+    and case.step < @demands.size
+    and (@check(case) is none or any bound in bounds { bound.case == case })
 }
 
 spec fn Rig.covers_steps(self, bounds: [Bound], state: Size, steps: Size) -> Bool {
@@ -103,6 +105,7 @@ proof fn safe_within(rig: Rig, bounds: [Bound], pull: Int) {
 // last step, since the tension comes back to where it began.
 pub proof fn never_breaks(rig: Rig, state: Size, point: Size, drags: [Force], pull: Int) {
   require rig.is_safe(pull), state < rig.circuits.size, point <= rig.demands.size
+  require rig.states[state] is :moving(_)
   require is_possible(rig.circuits[state].drags, drags)
 
   claim rig.circuits[state].tension_at(point, drags, pull)
@@ -124,6 +127,7 @@ pub proof fn holds_partway(
   behind: Int,
 ) {
   require rig.is_safe(pull), state < rig.circuits.size, step < rig.demands.size
+  require rig.states[state] is :moving(_)
 
   spec circuit = rig.circuits[state]
 
@@ -174,6 +178,7 @@ pub spec fn fits_stretch(run: Effect, drag: Int, stretch: Int, length: Int) -> B
 // What safety says of a span's two ends, if its own drag were `own` and the others stayed the same.
 proof fn ends_hold(rig: Rig, state: Size, step: Size, drags: [Force], pull: Int, own: Force) {
   require rig.is_safe(pull), state < rig.circuits.size, step < rig.demands.size
+  require rig.states[state] is :moving(_)
 
   spec circuit = rig.circuits[state]
 

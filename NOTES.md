@@ -39,6 +39,8 @@ SPEC.md is a brief, so these were decided without the owner.
 - A belt that's exactly at a limit passes, and one whose friction exactly holds it isn't flagged.
 - Zero plates is an answer, if the bare carriage is heavy enough.
 - Where bags make no difference to a governing case, it names them only on the run that fails.
+- A moving case asks for exactly as much as a stopped one if their pulls are within 0.001 N, which
+  allows for rounding, and they need the same plates. Needing the same plates isn't a tie by itself.
 - Layouts that tie on plates and peak tension keep the order of the `at` lists, the take-up's first.
 - A loading that would run forward without power is flagged too.
 - Motor power is at the shaft, and while starting it's the peak at the end of the ramp. The power

@@ -85,7 +85,7 @@ Every combination of the `at` lists is tried, as long as no pulley has two jobs.
   friction, including the pulleys' drag, is cut to the `hold` share and acts against the slide.
   Every loading counts, even one that wouldn't move the belt. The case is named as in `grip at foot,
   stopped, full` against a backward slide, and `grip at foot holding back, stopped, full` against a
-  forward one.
+  forward one. If a moving case asks for exactly as much, the moving one is named.
 - **Only grip is checked at rest.** A stopped belt may droop, and its tension isn't compared with
   `strength`, so your safety factor has to cover it. "At most", peak tension, motor power, pulley
   loads, the load cases' forces and the `--tensions` tables cover just running, starting and
@@ -132,7 +132,8 @@ The proofs stop there. These are only tested:
 - The formulas that give the numbers above, including which way is backward, and that a plate's pull
   uses the wrap of the take-up's own pulley.
 - That the force in a warning covers what the drives have to hold at rest.
-- Peak tension, motor power, pulley loads, the load cases, and the order of layouts that tie.
+- Peak tension, motor power, pulley loads, the load cases, and the order of layouts or cases that
+  tie.
 - The report's text, apart from the warnings being in it. So it's only tested that the places,
   plates and cases that are printed are the ones that were found.
 

@@ -12,14 +12,13 @@ import ./wording { carries, columns, fixed }
 // Each loading is by part, and no two are the same.
 pub fn choose(conveyor: Conveyor, design: Design) -> List<Loading> {
   parts = conveyor.parts
-  window = design.sizing.window
   var candidates: List<Loading> = [
     parts.map(_ => false),
     parts.map(_ => true),
     parts.map(part => part is :run(run) and run.rise > 0),
     parts.map(part => part is :run(run) and run.rise < 0),
-    design.layout.by_part(window.least.loading),
-    design.layout.by_part(window.most.loading),
+    design.layout.by_part(design.sizing.governing.loading),
+    design.layout.by_part(design.sizing.breaking.loading),
   ]
 
   for direction in Direction.all {

@@ -1,6 +1,6 @@
 // Turns the range of safe pulls into whole plates.
 import ./loading { Force }
-import ./safety { Rig, Tension, Window, a_failure_is_unsafe }
+import ./safety { Limit, Rig, Tension, a_failure_is_unsafe }
 
 // The pull of the bare carriage, and what each plate adds to it.
 pub data Stack { carriage: Tension, plate: Tension } where plate > 0
@@ -14,8 +14,9 @@ pub fn Stack.pull(self, plates: i128) -> Force {
 }
 
 // The numbers of plates that work are `fewest..=most`, which may be empty. `most` is negative if
-// the bare carriage is already too heavy.
-pub data Sizing { fewest: i128, most: i128, window: Window }
+// the bare carriage is already too heavy. `governing` fails with fewer plates, and `breaking` with
+// more.
+pub data Sizing { fewest: i128, most: i128, governing: Limit, breaking: Limit }
 
 pub fn Sizing.works(self) -> Bool { @fewest <= @most }
 
@@ -26,8 +27,8 @@ pub spec fn Sizing.is_exact(self, rig: Rig, stack: Stack) -> Bool {
     and every plates: Size {
       pull = stack.pull_of(plates)
       rig.is_safe(pull) == (@fewest <= plates <= @most)
-        and (plates >= @fewest or rig.fails_as(@window.least, pull))
-        and (plates <= @most or rig.fails_as(@window.most, pull))
+        and (plates >= @fewest or rig.fails_as(@governing, pull))
+        and (plates <= @most or rig.fails_as(@breaking, pull))
     }
 }
 
@@ -42,11 +43,11 @@ pub fn size(rig: Rig, stack: Stack) -> Sizing {
 
   // With too few plates or too many, the case and loading that are reported really do fail.
   claim every plates: Size {
-    if plates < result.fewest { rig.fails_as(result.window.least, stack.pull_of(plates)) }
+    if plates < result.fewest { rig.fails_as(result.governing, stack.pull_of(plates)) }
   }
 
   claim every plates: Size {
-    if plates > result.most { rig.fails_as(result.window.most, stack.pull_of(plates)) }
+    if plates > result.most { rig.fails_as(result.breaking, stack.pull_of(plates)) }
   }
 
   window = rig.window()
@@ -63,5 +64,11 @@ pub fn size(rig: Rig, stack: Stack) -> Sizing {
     a_failure_is_unsafe(rig, window.most, stack.pull_of(plates))
   }
 
-  Sizing { fewest, most, window }
+  // A moving case is named ahead of a stopped one that it ties with, if it needs every plate too.
+  governing = match window.tied {
+    some(tied) if fewest == 0 or stack.pull(fewest - 1) < tied.pull => tied
+    else => window.least
+  }
+
+  Sizing { fewest, most, governing, breaking: window.most }
 }

@@ -24,6 +24,21 @@ test "a heavy carriage needs no plates, and a heavier one can't be used" {
   expect plates(2000, 1101, 100) == (0, -1)
 }
 
+// Whether the stopped case governs, when it asks for a pull of 600 + `more` and the moving one 600.
+fn is_stopped_named(more: Int, carriage: Tension) -> Bool {
+  moving = rig_of(9000)
+  circuit = moving.circuits[0]
+  stopped = Circuit(circuit.drags, circuit.shares, -more)
+  rig = Rig([:moving(:running), :stopped(:backward)], [circuit, stopped], moving.demands, 9000)
+  size(rig, Stack { carriage, plate: 5000 }).governing.case.state == 1
+}
+
+test "a stopped case that's ahead only by rounding isn't named, unless it alone needs a plate" {
+  expect not is_stopped_named(each(0, 1, 1000), each(0, 7000))
+  expect is_stopped_named(1001, 0)
+  expect is_stopped_named(1, 600)
+}
+
 test "a range of safe pulls can fall between two whole plates" {
   expect size(rig_of(1600), Stack { carriage: 0, plate: 350 }).works()
   expect not size(rig_of(1600), Stack { carriage: 0, plate: 400 }).works()

@@ -10,7 +10,7 @@ import ./layouts
 import ./model { Small }
 import ./physics
 import ./route { Amount }
-import ./state { Direction }
+import ./state { Direction, State }
 
 const motion = "speed=0.980665m/s start=1s brake=1s"
 
@@ -123,4 +123,25 @@ test "a belt that its friction exactly holds stays, and with a hair more it slid
   held = times(level.bed_drag(0) * 3, hold)
   expect not level.slides(direction, hold, held)
   expect level.slides(direction, hold, held + hair)
+}
+
+// The state that governs a descent whose slope is 7 in 25. Its friction is 0.192 of its weight, and
+// it brakes at 0.096 of gravity, which takes away as much as trusting half of the friction does.
+fn Level.governing_state(self, hold: Amount) -> State {
+  (length, rise) = (Amount(1.25) * @metres(), Amount(0.35) * @metres())
+  conveyor = description.parse("""
+    belt speed=9.414384m/s start=1000s brake=10s mass={@belt_mass()}kg/m strength=100kN hold={hold}% friction=0.2 rollers=0kg/m spacing=0m
+    pulley top wrap={@wrap.degrees}deg
+    pulley foot wrap=180deg
+    run top foot length={length}m rise={-rise}m bags={@loaded_mass() * 3}kg/m
+    run foot top length={length}m rise={rise}m
+    drive main at=foot grip=0.35 efficiency=90%
+    takeup at=top plate={@plate_mass()}kg
+    """)
+  layouts.states_of(conveyor)[layouts.compare(conveyor)[0].sizing.governing.case.state]
+}
+
+test "a moving case that asks for exactly as much as a stopped one is named" (level: Level) {
+  expect level.governing_state(50) == :moving(:braking)
+  expect level.governing_state(50 - hair) == :stopped(:forward)
 }

@@ -231,7 +231,7 @@ fn design(conveyor: Conveyor, states: [State], layout: Layout) -> Design {
   stack = layout.stack(conveyor)
   sizing = counterweight.size(rig, stack)
   pull = stack.pull(sizing.fewest)
-  Design { layout, sizing, pull, peak: pull - sizing.window.most.pull + rig.strength }
+  Design { layout, sizing, pull, peak: pull - sizing.breaking.pull + rig.strength }
 }
 
 // Gives a design for every layout, with the best first.

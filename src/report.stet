@@ -69,10 +69,10 @@ fn recommendation(conveyor: Conveyor, states: [State], best: Design) -> Text {
     "Counterweight",
     "{plates(sizing.fewest)}, {mass(conveyor, best)} kg with the carriage",
   ])
-  rows.push(["Governing case", wording.case(conveyor, states, layout, sizing.window.least)])
+  rows.push(["Governing case", wording.case(conveyor, states, layout, sizing.governing)])
   rows.push([
     "At most",
-    "{plates(sizing.most)}, for {wording.case(conveyor, states, layout, sizing.window.most)}",
+    "{plates(sizing.most)}, for {wording.case(conveyor, states, layout, sizing.breaking)}",
   ])
   "Best layout\n" + columns(rows, "ll")
 }
@@ -92,7 +92,7 @@ fn comparison(conveyor: Conveyor, states: [State], designs: [Design]) -> Text {
   for design in designs {
     (layout, sizing) = (design.layout, design.sizing)
     drives = layout.drives.map(place => place.pulley.name).join(",")
-    needs = wording.case(conveyor, states, layout, sizing.window.least)
+    needs = wording.case(conveyor, states, layout, sizing.governing)
     peak = fixed(newtons(design.peak), 0)
     if sizing.works() {
       rows.push([
@@ -110,7 +110,7 @@ fn comparison(conveyor: Conveyor, states: [State], designs: [Design]) -> Text {
         "over {plates(sizing.most)} is"
       }
 
-      breaks = wording.case(conveyor, states, layout, sizing.window.most)
+      breaks = wording.case(conveyor, states, layout, sizing.breaking)
       rows.push([
         drives,
         layout.take_up.pulley.name,

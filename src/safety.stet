@@ -154,8 +154,12 @@ fn Rig.bounds_at(self, state: Size, step: Size) -> List<Bound> {
 // One end of the range of safe pulls, with the case and the loading that fail first beyond it.
 pub data Limit { pull: Force, case: Case, loading: Loading }
 
-// If `least` is above `most`, no pull is safe.
-pub data Window { least: Limit, most: Limit }
+// If `least` is above `most`, no pull is safe. If `least` is a stopped case, `tied` is any moving
+// one that asks for as much, but for rounding.
+pub data Window { least: Limit, most: Limit, tied: Limit? }
+
+// Two cases that ask for exactly the same pull can differ by about a micronewton for each part.
+const tie_margin = 1000
 
 pub spec fn Rig.fails_as(self, limit: Limit, pull: Int) -> Bool {
   Case { state, step, .. } = limit.case
@@ -182,9 +186,13 @@ pub fn Rig.window(self) -> Window {
     if pull > result.most.pull { @fails_as(result.most, pull) }
   }
 
+  claim every pull: Force {
+    if result.tied is some(tied) and pull < tied.pull { @fails_as(tied, pull) }
+  }
+
   bounds = @bounds()
-  least = bounds.filter(bound => bound.case.rule is not :strength).max_by(bound => bound.pull)
-    else panic("some step has a demand")
+  needs = bounds.filter(bound => bound.case.rule is not :strength)
+  least = needs.max_by(bound => bound.pull) else panic("some step has a demand")
   most = bounds.filter(bound => bound.case.rule is :strength).min_by(bound => bound.pull)
     else panic("a moving belt has a strength")
   prove every pull: Force {
@@ -193,8 +201,17 @@ pub fn Rig.window(self) -> Window {
     safe_within(self, bounds, pull)
   }
 
-  Window { least: @limit(least), most: @limit(most) }
+  var tied: Limit? = none
+  if @is_stopped(least) {
+    moving = needs.filter(bound => not @is_stopped(bound)).max_by(bound => bound.pull)
+      else panic("some state is moving")
+    if least.pull - moving.pull <= tie_margin { tied = @limit(moving) }
+  }
+
+  Window { least: @limit(least), most: @limit(most), tied }
 }
+
+fn Rig.is_stopped(self, bound: Bound) -> Bool { @states[bound.case.state] is :stopped(_) }
 
 fn Rig.limit(self, bound: Bound) -> Limit {
   proved require @is_exact(bound)

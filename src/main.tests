@@ -156,6 +156,19 @@ test "hold says how much of the friction is trusted" with scenarios {
   expect run_on(ramp.replace("brake=", "hold=100% brake=")).stdout.contains("brake of 1718 N")
 }
 
+test "the report gives hold as it is, with no trailing zeros" with scenarios {
+  (given, shown) = each(
+    ("99.5", "99.5"),
+    ("12.5", "12.5"),
+    ("50.0", "50"),
+    ("100", "100"),
+    ("0", "0"),
+    ("0.000001", "0.000001"),
+  )
+  expect run_on(chute.replace("brake=", "hold={given}% brake=")).stdout
+    .contains("Without power, trusting {shown}% of the friction\n")
+}
+
 // The bags on the lift weigh 4.05 kg, and half of the friction is 0.03 * 9 kg/m * 30 m / 2.
 test "a belt that its friction exactly holds isn't flagged" with scenarios {
   report = run_on("""

@@ -2,6 +2,7 @@
 import ./description
 import ./layouts
 import ./model { Pace, Placing, Sample, Walk, rounding }
+import ./samples { ramp }
 
 // A force is printed to the nearest newton.
 const printing = rounding + 0.5
@@ -164,6 +165,17 @@ test "the warnings are true of the model" (sample: Sample) {
 
   expect next == lines.size
   expect report.contains("trusting {sample.belt.hold.map(hold => 11 * hold) else 50}% of")
+}
+
+type Percent = Int where 0 <= it <= 99
+type Millionths = Int where 0 <= it <= 999_999
+
+test "any hold that's accepted is printed digit for digit" (percent: Percent, part: Millionths) {
+  given = "{percent}.{part.zero_pad(6)}"
+  var shown = copy given
+  while shown.ends_with("0") { _ = shown.pop() }
+  report = report_of(ramp.replace("brake=", "hold={given}% brake="))
+  expect report.contains("trusting {shown.trim_suffix(".")}% of")
 }
 
 // This doesn't ask how the plates were found. It does as the report says, stops the belt under each

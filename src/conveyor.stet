@@ -1,6 +1,7 @@
 // A conveyor as the engineer describes it, in metres, kilograms, seconds, newtons and radians.
-// A percentage is held as a fraction.
+// A percentage is held as a fraction, unless its name says otherwise.
 import ./route { Amount, Link, is_closed }
+import ./statement { float }
 import ./tension { Share }
 
 pub data Belt {
@@ -10,8 +11,11 @@ pub data Belt {
   sag: F64,       // The most that it may sag, as a fraction of the rollers' spacing.
   start_time: F64,
   brake_time: F64,
-  hold: F64,  // How much of the friction is trusted to hold it still without power.
+  // How much of the friction is trusted to hold it still without power. It's exact, for the report.
+  hold_percent: Amount,
 }
+
+pub fn Belt.hold(self) -> F64 { float(@hold_percent) / 100.0 }
 
 pub data Pulley { name: Text, wrap: F64, drag: F64, mass: F64 }
 

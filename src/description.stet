@@ -106,7 +106,7 @@ fn read_belt(belt: Statement) -> Belt {
     sag: belt.number(:sag, 2) / 100.0,
     start_time: belt.number(:start),
     brake_time: belt.number(:brake),
-    hold: belt.number(:hold, 50) / 100.0,
+    hold_percent: belt.amount(:hold, 50),
   }
 }
 

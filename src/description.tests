@@ -17,7 +17,7 @@ test "the parts are in the order of travel, and a run falls back on the belt's s
   expect (tail.name, head.name) == ("tail", "head")
   expect (up.spacing, up.bags, down.spacing, down.bags) == (1.0, 40.0, 2.0, 0.0)
   expect conveyor.drives[0].places.map(place => place.at) == [2, 0]
-  expect (conveyor.belt.strength, conveyor.belt.sag, conveyor.belt.hold) == (20_000.0, 0.02, 0.5)
+  expect (conveyor.belt.strength, conveyor.belt.sag, conveyor.belt.hold()) == (20_000.0, 0.02, 0.5)
 }
 
 // No two numbers are the same, and none is a default, so that none can stand in for another.
@@ -40,7 +40,7 @@ expect parse(every_setting).belt == Belt {
   sag: 0.01,
   start_time: 6.0,
   brake_time: 7.0,
-  hold: 0.8,
+  hold_percent: 80,
 }
 
 test "a run's own settings come before the belt line's, even if they are 0" {

@@ -52,7 +52,7 @@ fn effect(part: Part, belt: Belt, force: fn(Resistance) -> Int) -> Effect {
 pub fn drag(part: Part, belt: Belt, state: State) -> Effect {
   (acting, rate) = match state {
     :moving(motion) => (1.0, acceleration(motion, belt))
-    :stopped(direction) => (-direction.sign * belt.hold, 0.0)
+    :stopped(direction) => (-direction.sign * belt.hold(), 0.0)
   }
 
   effect(
@@ -68,7 +68,11 @@ pub fn drag(part: Part, belt: Belt, state: State) -> Effect {
 pub fn pushes(conveyor: Conveyor, direction: Direction) -> List<Effect> {
   belt = conveyor.belt
   conveyor.parts.map(part => {
-    effect(part, belt, each => at_most(direction.sign * each.bag_lift - belt.hold * each.friction))
+    effect(
+      part,
+      belt,
+      each => at_most(direction.sign * each.bag_lift - belt.hold() * each.friction),
+    )
   })
 }
 

@@ -8,6 +8,7 @@ import ./loading { newtons }
 import ./physics
 import ./safety { Rig }
 import ./state { Direction, State }
+import ./statement { plain }
 import ./wording { columns, fixed }
 
 // The designs come with the best first.
@@ -36,7 +37,7 @@ fn without_power(conveyor: Conveyor) -> Text {
   claim if can_slide(conveyor, :backward) { result.contains("WARNING: the belt runs backward") }
   claim if can_slide(conveyor, :forward) { result.contains("WARNING: the belt runs forward") }
 
-  "Without power, trusting {fixed(conveyor.belt.hold * 100.0, 0)}% of the friction\n"
+  "Without power, trusting {plain(conveyor.belt.hold_percent)}% of the friction\n"
     + verdict(conveyor, :backward)
     + verdict(conveyor, :forward)
 }

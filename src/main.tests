@@ -64,6 +64,13 @@ test "so does a mistake that isn't on one line" with scenarios {
   expect run_on(input) == CommandResult { exit_code: 2, stderr: "belt: {message}\n" }
 }
 
+test "so does a carriage return that would hide a line in a comment" with scenarios {
+  expect run_on(chute + "\n# the spare\rtakeup at=foot plate=5kg\n") == CommandResult {
+    exit_code: 2,
+    stderr: "belt: line 8: a carriage return can only be at the end of a line\n",
+  }
+}
+
 test "so does a missing file" with scenarios {
   expect run_on("", "x")
     == CommandResult { exit_code: 2, stderr: "belt: \"x\": no such file or folder\n" }

@@ -14,6 +14,9 @@ pub fn parse(text: Str) -> Conveyor {
   // No run is left off the loop.
   claim if succeeds { count_lines(text, "run") == links_of(result.parts).size }
 
+  // No line is hidden in another, where an editor would show two.
+  claim if succeeds { has_plain_line_ends(text) }
+
   var statements = List<Statement>()
   lines = text.trim_prefix("\u{feff}").lines()
   for index, line in lines {
@@ -26,6 +29,13 @@ pub fn parse(text: Str) -> Conveyor {
   }
 
   assemble(statements)
+}
+
+// Whether each carriage return is the last thing on its line.
+pub spec fn has_plain_line_ends(text: [u8]) -> Bool {
+  every at in 1..text.size {
+    if text[at - 1] == '\r' { text[at] == '\n' }
+  }
 }
 
 pub spec fn count_lines(text: Str, keyword: Str) -> Int {

@@ -68,6 +68,30 @@ test "a file that was saved on Windows reads the same" {
   expect parse("\u{feff}" + ramp.replace("\n", "\r\n")) == parse(ramp)
 }
 
+test "a carriage return is refused with its line's number, unless it ends that line" {
+  var lines = ramp.lines().map(line => line + " # a comment")
+  lines.insert(3, "")
+  index = each(0..lines.size)
+  at = each(0..=lines[index].size)
+  is_at_end = at == lines[index].size
+  lines[index].insert(at, "\r")
+  text = lines.join("\n") + each("", "\n")
+  if is_at_end {
+    expect parse(text) == parse(ramp)
+  } else {
+    expect parse(text) fails Problem {
+      line: index + 1,
+      message: "a carriage return can only be at the end of a line",
+    }
+  }
+}
+
+test "only one carriage return can end a line" {
+  windows = ramp.replace("\n", "\r\n")
+  expect parse(windows + each("\r\r", "\r\r\n")) fails Problem { line: 7, .. }
+  expect parse(ramp.replace("\n", "\r")) fails Problem { line: 1, .. }
+}
+
 test "there has to be exactly one tensioning device" {
   rule = "there has to be exactly one tensioning device (a takeup line)"
   expect refusal("takeup", "# takeup") == "0: {rule}, but there's none"

@@ -37,6 +37,8 @@ SPEC.md is a brief, so these were decided without the owner.
 - A number has at most 6 decimals, and a range that's far wider than any real belt needs. The
   message for one that's outside it gives the range. A grip is at most 1, and a wrap under 360deg.
 - A belt that's exactly at a limit passes, and one whose friction exactly holds it isn't flagged.
+- The last line can end with a carriage return and no LF. Of two carriage returns in a row, the first
+  isn't at the end of its line, so it's refused.
 - Zero plates is an answer, if the bare carriage is heavy enough.
 - Where bags make no difference to a governing case, it names them only on the run that fails.
 - A moving case asks for exactly as much as a stopped one if their pulls are within 0.001 N, which

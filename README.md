@@ -41,7 +41,8 @@ the report couldn't be written. A FILE of `-` is standard input.
 
 Lines can be in any order. Each number is written with the unit that's shown, and with no space.
 The runs go in the direction of travel, and have to form one loop whose rises add up to 0. A point
-that has no `pulley` line is just a change of slope.
+that has no `pulley` line is just a change of slope. A line ends with LF or CRLF, and a carriage
+return anywhere but at the end of a line is bad input, even in a comment.
 
 | Line | Setting | Meaning | Default |
 |-|-|-|-|
@@ -97,7 +98,7 @@ Every combination of the `at` lists is tried, as long as no pulley has two jobs.
 
 Of the description, it's proved that:
 
-- It's only accepted if it has exactly one `takeup` line.
+- It's only accepted if it has exactly one `takeup` line, and each carriage return ends a line.
 - The conveyor that's read from it is one closed loop whose rises add up to 0, with as many runs as
   there are `run` lines. Every place for a drive or the take-up is a pulley on that loop.
 

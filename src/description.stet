@@ -17,6 +17,7 @@ pub fn parse(text: Str) -> Conveyor {
   // No line is hidden in another, where an editor would show two.
   claim if succeeds { has_plain_line_ends(text) }
 
+  check_line_ends(text)
   var statements = List<Statement>()
   lines = text.trim_prefix("\u{feff}").lines()
   for index, line in lines {
@@ -29,6 +30,17 @@ pub fn parse(text: Str) -> Conveyor {
   }
 
   assemble(statements)
+}
+
+fn check_line_ends(text: [u8]) {
+  claim succeeds == has_plain_line_ends(text)
+
+  for at in 1..text.size {
+    if text[at - 1] == '\r' and text[at] != '\n' {
+      line = 1 + text[..at].count(byte => byte == '\n')
+      fail Problem { line, message: "a carriage return can only be at the end of a line" }
+    }
+  }
 }
 
 // Whether each carriage return is the last thing on its line.

@@ -20,6 +20,7 @@ expect_text() {
 
 examples=$(dirname "$0")/../examples
 expect_exit 0 "$PROGRAM" "$examples/terminal.belt"
+diff "$(dirname "$0")/terminal.report" out
 
 # README.md shows how this report begins.
 sed -n '/^    Best layout/,/Worst loading/s/^    //p' "$examples/../README.md" > shown

@@ -1,21 +1,9 @@
 # Notes
 
 ## Open questions
-SPEC.md is a brief, so these were decided without the owner.
-
-- **Should the counterweight allow for friction that varies?** It doesn't: a moving belt has just
-  the friction that's given. A high estimate isn't always safe, as examples/terminal.belt gets 32
-  plates at 0.035 and needs 37 at 0.025. The alternative is to take a range, and to meet both ends.
-- **Should every layout be listed, however many there are?** They are. Four drives and a take-up
-  that could each go on any of 10 pulleys take under a second, but on any of 20 they take a minute
-  and 2.5 GB, for a report of 1.9 million lines. The alternative is to list only the best.
-- **Which part loadings are awkward?** All of them are covered: each check is made under the
-  loading that is worst for it, and not under a fixed list.
-- **How much friction holds a belt that has no power?** Half of the running friction, as is usual
-  when sizing a backstop, since friction is estimated high and here that is the unsafe side. So a
-  belt near the line is flagged. A description can give another share.
-- **Does a loading that runs backward rule out a design?** No. It is flagged, and the counterweight
-  is still given, since the cure is a backstop and no counterweight changes it.
+- **Should a comment be refused for holding another kind of line break?** Only a carriage return is.
+  A form feed, a vertical tab, U+0085, U+2028 or U+2029 in a comment is part of that comment, though
+  a few editors start a new line there, so what follows it could be taken for a line of its own.
 
 ## Rules that must always hold
 1. With the counterweight that I'm given, the belt doesn't slip, sag or exceed its strength, however
@@ -34,6 +22,9 @@ SPEC.md is a brief, so these were decided without the owner.
    has no warning.
 
 ## Other rules
+- Every part loading counts: each check is made under the loading that is worst for it.
+- A loading that runs backward is a warning, and rules no design out.
+- Every layout is listed, however many there are.
 - A number has at most 6 decimals, and a range that's far wider than any real belt needs. The
   message for one that's outside it gives the range. A grip is at most 1, and a wrap under 360deg.
 - A belt that's exactly at a limit passes, and one whose friction exactly holds it isn't flagged.

@@ -67,7 +67,9 @@ return anywhere but at the end of a line is bad input, even in a comment.
 | | `plate` kg | One plate | |
 | | `carriage` kg | All that hangs there with no plates | 0kg |
 
-Every combination of the `at` lists is tried, as long as no pulley has two jobs.
+Every combination of the `at` lists is tried, as long as no pulley has two jobs. The report
+lists them all, so four drives and a take-up that could each go on any of 20 pulleys take about a
+minute and 2.5 GB.
 
 ## The model
 
@@ -109,8 +111,8 @@ it's proved that:
 
 - Every layout that the conveyor's places allow is tried, and no other. The comparison is only
   refused if they allow none.
-- Each layout is checked in all three motions, and stopped against each direction in which some
-  loading would move the belt without power, and no other.
+- Each layout is checked running, starting and braking. It's also checked stopped, against a slide
+  in each direction that some loading would move the belt without power, and no other.
 - Each layout is checked with its own numbers: every part's drag in the order of travel, every run's
   sag, and each drive's grip and share at the pulley that it has in that layout.
 - The tension comes back to where it began after one trip around the loop.

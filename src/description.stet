@@ -14,7 +14,7 @@ pub fn parse(text: Str) -> Conveyor {
   // No run is left off the loop.
   claim if succeeds { count_lines(text, "run") == links_of(result.parts).size }
 
-  // No line is hidden in another, where an editor would show two.
+  // No carriage return hides one line in another.
   claim if succeeds { has_plain_line_ends(text) }
 
   check_line_ends(text)

@@ -117,6 +117,7 @@ pub fn states_of(conveyor: Conveyor) -> List<State> {
   found
 }
 
+// The states are those of `states_of`, which are found once for all of the layouts.
 pub fn Layout.rig(self, conveyor: Conveyor, states: [State]) -> Rig {
   spec count = conveyor.parts.size
   claim result.strength == physics.strength(conveyor.belt)

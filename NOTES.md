@@ -1,25 +1,29 @@
 # Notes
 
 ## Open questions
-- **Should a comment be refused for holding another kind of line break?** Only a carriage return is.
-  A form feed, a vertical tab, U+0085, U+2028 or U+2029 in a comment is part of that comment, though
-  a few editors start a new line there, so what follows it could be taken for a line of its own.
+- **Should the first of two tied conditions be named even if it isn't the one that sets the plates?**
+  Today it isn't. Two pulls within 0.001 N can lie on either side of a whole plate, and naming the
+  first would then say "needs 38 plates for" a case that passes with 37.
 
 ## Rules that must always hold
-1. With the counterweight that I'm given, the belt doesn't slip, sag or exceed its strength, however
-   the bags lie, whether it is running, starting or braking.
-2. The counterweight is a whole number of plates, and one plate fewer would fail a check, moving or
-   stopped.
+1. With the counterweight that I'm given, the belt doesn't slip, sag or exceed its strength in any
+   condition, however the bags lie, whether it is running, starting or braking.
+2. The counterweight is a whole number of plates, and one plate fewer would fail a check in some
+   condition, moving or stopped.
 3. I'm only told that a layout can't work if no number of plates would do.
 4. No other place that I offered for the drives and the take-up needs fewer plates than the one
    that is recommended.
-5. If any loading would run the belt backward without power, I'm warned.
+5. If any loading would run the belt backward without power in any condition, I'm warned.
 6. I get no answer for a belt that isn't one closed loop with exactly one tensioning device.
 7. The tension comes back to where it began after one trip around the loop.
 8. With the plates that I'm given and the brake or backstop that I'm told to fit, the stopped belt
-   doesn't slide over any drive, however the bags lie.
+   doesn't slide over any drive in any condition, however the bags lie.
 9. The check of a stopped belt never takes plates away from a layout, and adds none to a belt that
    has no warning.
+10. A layout passes with a number of plates exactly when it would pass with them in every condition
+    written out as a description of its own.
+11. A description with no condition line gets the report of `usual` alone, which names no condition
+    and has no section on them.
 
 ## Other rules
 - Every part loading counts: each check is made under the loading that is worst for it.
@@ -30,10 +34,17 @@
 - A belt that's exactly at a limit passes, and one whose friction exactly holds it isn't flagged.
 - The last line can end with a carriage return and no LF. Of two carriage returns in a row, the first
   isn't at the end of its line, so it's refused.
+- Only LF and CRLF end a line. A form feed, a vertical tab, U+0085, U+2028 or U+2029 in a comment is
+  part of that comment.
+- A scaled friction, drag or grip is compared with its range exactly, and may have more than 6
+  decimals. The belt line's `friction` only counts where a run falls back on it.
 - Zero plates is an answer, if the bare carriage is heavy enough.
 - Where bags make no difference to a governing case, it names them only on the run that fails.
 - A moving case asks for exactly as much as a stopped one if their pulls are within 0.001 N, which
   allows for rounding, and they need the same plates. Needing the same plates isn't a tie by itself.
+- A tie is measured from the case that asks for the most, or allows the least. A condition that ties
+  is only named if its case really fails with a plate fewer, or a plate more, and for a warning, if
+  it really slides. A tie picks the name, and never changes the plates, a peak or a force.
 - Layouts that tie on plates and peak tension keep the order of the `at` lists, the take-up's first.
 - A loading that would run forward without power is flagged too.
 - Motor power is at the shaft, and while starting it's the peak at the end of the ramp. The power

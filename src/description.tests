@@ -92,6 +92,11 @@ test "only one carriage return can end a line" {
   expect parse(ramp.replace("\n", "\r")) fails Problem { line: 1, .. }
 }
 
+test "any other kind of line break in a comment is part of that comment" {
+  mark = each("\u{b}", "\u{c}", "\u{85}", "\u{2028}", "\u{2029}")
+  expect parse(ramp + "\n# the spare{mark}takeup at=head plate=5kg") == parse(ramp)
+}
+
 test "there has to be exactly one tensioning device" {
   rule = "there has to be exactly one tensioning device (a takeup line)"
   expect refusal("takeup", "# takeup") == "0: {rule}, but there's none"

@@ -1,6 +1,7 @@
 // The report's load cases: the usual ones, and those that turned out to be the worst for something.
 // They only illustrate the answer, which is worked out for every loading.
 import ./coasting
+import ./condition { usual }
 import ./conveyor { Conveyor, Part }
 import ./layouts { Design }
 import ./loading { Loading, newtons, total_under }
@@ -22,7 +23,7 @@ pub fn choose(conveyor: Conveyor, design: Design) -> List<Loading> {
   ]
 
   for direction in Direction.all {
-    if coasting.worst_slide(physics.pushes(conveyor, direction)) is some(slide) {
+    if coasting.worst_slide(physics.pushes(conveyor, usual, direction)) is some(slide) {
       candidates.push(slide.loading)
     }
   }
@@ -56,7 +57,7 @@ pub fn summary(conveyor: Conveyor, design: Design, rig: Rig, cases: [Loading]) -
 
 fn unpowered(conveyor: Conveyor, case: Loading) -> Text {
   for direction in Direction.all {
-    if total_under(physics.pushes(conveyor, direction), case) > 0 {
+    if total_under(physics.pushes(conveyor, usual, direction), case) > 0 {
       return "runs {direction.name}".upper_ascii()
     }
   }

@@ -1,5 +1,6 @@
 // A conveyor as the engineer describes it, in metres, kilograms, seconds, newtons and radians.
-// A percentage is held as a fraction, unless its name says otherwise.
+// A percentage is held as a fraction, unless its name says otherwise. The numbers that a condition
+// scales are exact.
 import ./route { Amount, Link, is_closed }
 import ./statement { float }
 import ./tension { Share }
@@ -17,7 +18,7 @@ pub data Belt {
 
 pub fn Belt.hold(self) -> F64 { float(@hold_percent) / 100.0 }
 
-pub data Pulley { name: Text, wrap: F64, drag: F64, mass: F64 }
+pub data Pulley { name: Text, wrap: F64, drag: Amount, mass: F64 }
 
 // A stretch of belt with one slope. The masses of its bags and rollers are per metre.
 pub data Run {
@@ -26,7 +27,7 @@ pub data Run {
   length: F64,   // Along the belt.
   rise: Amount,  // Exact, so that the rises can add up to 0.
   bags: F64,
-  friction: F64,
+  friction: Amount,
   rollers: F64,
   spacing: F64,
 }
@@ -36,7 +37,7 @@ pub type Part = pulley(Pulley) | run(Run)
 // A pulley that a drive or the take-up could go on, and its position among the conveyor's parts.
 pub data Place { at: Size, pulley: Pulley }
 
-pub data Drive { name: Text, places: List<Place>, grip: F64, efficiency: F64, share: Share }
+pub data Drive { name: Text, places: List<Place>, grip: Amount, efficiency: F64, share: Share }
 pub data TakeUp { places: List<Place>, plate: F64, carriage: F64 }
 
 // The parts are in the order of travel.

@@ -176,7 +176,7 @@ fn read_pulley(pulley: Statement) -> Pulley {
   Pulley {
     name: pulley.names[0],
     wrap: pulley.number(:wrap).to_radians(),
-    drag: pulley.number(:drag, 0),
+    drag: pulley.amount(:drag, 0),
     mass: pulley.number(:pulley_mass, 0),
   }
 }
@@ -194,14 +194,14 @@ fn read_run(run: Statement, belt: Statement) -> Run {
     rise,
     bags: run.number(:bags, 0),
     friction: inherited(run, belt, :friction),
-    rollers: inherited(run, belt, :rollers),
-    spacing: inherited(run, belt, :spacing),
+    rollers: float(inherited(run, belt, :rollers)),
+    spacing: float(inherited(run, belt, :spacing)),
   }
 }
 
-fn inherited(run: Statement, belt: Statement, quantity: Quantity) -> F64 {
-  if run.has(quantity) { return run.number(quantity) }
-  if belt.has(quantity) { return belt.number(quantity) }
+fn inherited(run: Statement, belt: Statement, quantity: Quantity) -> Amount {
+  if run.has(quantity) { return run.amount(quantity) }
+  if belt.has(quantity) { return belt.amount(quantity) }
   fail run.problem("this run needs {quantity.key}=, since the belt line has none")
 }
 
@@ -213,7 +213,7 @@ fn read_drive(drive: Statement, places: Map<Text, Place>) -> Drive {
   Drive {
     name: drive.names[0],
     places: read_places(drive, places),
-    grip: drive.number(:grip),
+    grip: drive.amount(:grip),
     efficiency: drive.number(:efficiency) / 100.0,
     share: Share(share.to_int(:down)),
   }

@@ -1,10 +1,11 @@
+import ./condition { usual }
 import ./description
 import ./layouts
 import ./samples { descent, ramp }
 
 fn motors_of(text: Str) -> List<[F64; 4]> {
   conveyor = description.parse(text)
-  rig = layouts.compare(conveyor)[0].layout.rig(conveyor, layouts.states_of(conveyor))
+  rig = layouts.compare(conveyor)[0].layout.rig(conveyor, usual, layouts.states_of(conveyor, usual))
   conveyor.drives.map(drive => {
     found = motor(conveyor, drive, rig)
     [

@@ -4,6 +4,7 @@
 // They are worked out in exact decimals, with forces in kilograms. Each belt starts and stops at a
 // tenth of gravity, so that inertia comes out in kilograms too.
 import ./coasting
+import ./condition { usual }
 import ./counterweight { Sizing }
 import ./description
 import ./layouts
@@ -111,7 +112,7 @@ fn Level.slides(self, direction: Direction, hold: Amount, bags: Amount) -> Bool 
     drive main at=a grip=1 efficiency=90%
     takeup at=a plate=1kg
     """)
-  coasting.worst_slide(physics.pushes(conveyor, direction)) is not none
+  coasting.worst_slide(physics.pushes(conveyor, usual, direction)) is not none
 }
 
 test "a belt that its friction exactly holds stays, and with a hair more it slides" (
@@ -138,7 +139,7 @@ fn Level.governing_state(self, hold: Amount) -> State {
     drive main at=foot grip=0.35 efficiency=90%
     takeup at=top plate={@plate_mass()}kg
     """)
-  layouts.states_of(conveyor)[layouts.compare(conveyor)[0].sizing.governing.case.state]
+  layouts.states_of(conveyor, usual)[layouts.compare(conveyor)[0].sizing.governing.case.state]
 }
 
 test "a moving case that asks for exactly as much as a stopped one is named" (level: Level) {

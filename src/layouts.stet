@@ -1,5 +1,6 @@
 // Tries each way to place the drives and the take-up, and ranks them.
 import ./coasting
+import ./condition { Condition, usual }
 import ./conveyor { Conveyor, Drive, Place, TakeUp }
 import ./counterweight { Sizing, Stack }
 import ./loading { Force, is_possible }
@@ -94,22 +95,22 @@ pub fn Layout.by_part<T: Copy>(self, by_step: [T]) -> List<T> {
 }
 
 // Whether some loading pushes the belt this way harder than its friction holds it.
-pub spec fn can_slide(conveyor: Conveyor, direction: Direction) -> Bool {
+pub spec fn can_slide(conveyor: Conveyor, condition: Condition, direction: Direction) -> Bool {
   any forces: List<Force> {
-    is_possible(physics.pushes(conveyor, direction), forces) and forces.sum() > 0
+    is_possible(physics.pushes(conveyor, condition, direction), forces) and forces.sum() > 0
   }
 }
 
 // The states that each layout is checked in. The motions come first, in the order of `Motion.all`.
-pub fn states_of(conveyor: Conveyor) -> List<State> {
+pub fn states_of(conveyor: Conveyor, condition: Condition) -> List<State> {
   claim every motion: Motion { result.get(Int(motion)) == State.moving(motion) }
   claim every direction: Direction {
-    result.has(:stopped(direction)) == can_slide(conveyor, direction)
+    result.has(:stopped(direction)) == can_slide(conveyor, condition, direction)
   }
 
   var found = Motion.all.map(motion => State.moving(motion))
   for direction in Direction.all {
-    if coasting.worst_slide(physics.pushes(conveyor, direction)) is not none {
+    if coasting.worst_slide(physics.pushes(conveyor, condition, direction)) is not none {
       found.push(:stopped(direction))
     }
   }
@@ -118,7 +119,7 @@ pub fn states_of(conveyor: Conveyor) -> List<State> {
 }
 
 // The states are those of `states_of`, which are found once for all of the layouts.
-pub fn Layout.rig(self, conveyor: Conveyor, states: [State]) -> Rig {
+pub fn Layout.rig(self, conveyor: Conveyor, condition: Condition, states: [State]) -> Rig {
   spec count = conveyor.parts.size
   claim result.strength == physics.strength(conveyor.belt)
   claim result.states == states and result.demands.size == count
@@ -126,7 +127,12 @@ pub fn Layout.rig(self, conveyor: Conveyor, states: [State]) -> Rig {
   // Each step has the drag of its own part, in its circuit's state.
   claim every index, circuit in result.circuits {
     every step, drag in circuit.drags {
-      drag == physics.drag(conveyor.parts[@part_at(step, count)], conveyor.belt, states[index])
+      drag == physics.drag(
+        conveyor.parts[@part_at(step, count)],
+        conveyor.belt,
+        condition,
+        states[index],
+      )
     }
   }
 
@@ -145,7 +151,7 @@ pub fn Layout.rig(self, conveyor: Conveyor, states: [State]) -> Rig {
     every index, drive in conveyor.drives {
       if is_offered and @drives[index].at == @part_at(step, count) {
         demand is :driven(grip)
-          and grip == physics.grip(drive.grip, @drives[index].pulley)
+          and grip == physics.grip(condition.grip(drive.grip), @drives[index].pulley)
           and every circuit in result.circuits { circuit.shares[step] == drive.share }
       }
     }
@@ -178,7 +184,7 @@ pub fn Layout.rig(self, conveyor: Conveyor, states: [State]) -> Rig {
     invariant every done in 0..index {
       if is_offered {
         demands[@drives[done].at] is :driven(grip)
-          and grip == physics.grip(conveyor.drives[done].grip, @drives[done].pulley)
+          and grip == physics.grip(condition.grip(conveyor.drives[done].grip), @drives[done].pulley)
           and shares[@drives[done].at] == conveyor.drives[done].share
       }
     }
@@ -190,11 +196,11 @@ pub fn Layout.rig(self, conveyor: Conveyor, states: [State]) -> Rig {
 
     place = @drives[index]
     shares[place.at] = drive.share
-    demands[place.at] = :driven(physics.grip(drive.grip, place.pulley))
+    demands[place.at] = :driven(physics.grip(condition.grip(drive.grip), place.pulley))
   }
 
   circuits = states.map(state => {
-    drags = conveyor.parts.map(part => physics.drag(part, belt, state))
+    drags = conveyor.parts.map(part => physics.drag(part, belt, condition, state))
 
     // The pull is the mean of the take-up's two strands, which differ by that pulley's own drag.
     Circuit(@by_step(drags), @by_step(shares), drags[@take_up.at].empty / 2)
@@ -213,22 +219,22 @@ pub fn Layout.stack(self, conveyor: Conveyor) -> Stack {
 
 // Whether the belt never slips, sags or breaks in this layout, with this many plates.
 pub spec fn Layout.is_safe(self, conveyor: Conveyor, plates: Int) -> Bool {
-  @rig(conveyor, states_of(conveyor)).is_safe(@stack(conveyor).pull_of(plates))
+  @rig(conveyor, usual, states_of(conveyor, usual)).is_safe(@stack(conveyor).pull_of(plates))
 }
 
 // Whether its plates, its governing cases and its pull are those of its own layout.
 pub spec fn Design.is_sized_for(self, conveyor: Conveyor) -> Bool {
   stack = @layout.stack(conveyor)
-  @sizing.is_exact(@layout.rig(conveyor, states_of(conveyor)), stack)
+  @sizing.is_exact(@layout.rig(conveyor, usual, states_of(conveyor, usual)), stack)
     and @pull == stack.pull_of(@sizing.fewest)
 }
 
 fn design(conveyor: Conveyor, states: [State], layout: Layout) -> Design {
-  proved require states == states_of(conveyor)
+  proved require states == states_of(conveyor, usual)
 
   claim identical(result.layout, layout) and result.is_sized_for(conveyor)
 
-  rig = layout.rig(conveyor, states)
+  rig = layout.rig(conveyor, usual, states)
   stack = layout.stack(conveyor)
   sizing = counterweight.size(rig, stack)
   pull = stack.pull(sizing.fewest)
@@ -276,7 +282,7 @@ pub fn compare(conveyor: Conveyor) -> List<Design> {
     }
   }
 
-  states = states_of(conveyor)
+  states = states_of(conveyor, usual)
   rank(layouts.map(layout => design(conveyor, states, layout)))
 }
 

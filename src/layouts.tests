@@ -93,7 +93,7 @@ test "every layout agrees with a slow model that tries each loading" (sample: Sa
     expect if each.sizing.works() { worst.strength > -rounding } else { worst.strength < rounding }
     expect (conveyor.belt.strength - newtons(each.peak)).is_near(worst.strength, rounding)
 
-    rig = each.layout.rig(conveyor, states_of(conveyor))
+    rig = each.layout.rig(conveyor, usual, states_of(conveyor, usual))
     steps = each.layout.by_part(List.filled_by(conveyor.parts.size, step => step))
     for place in conveyor.take_up.places {
       peak = duty.peak_load(place.pulley, steps[place.at], rig, each.pull)
@@ -123,7 +123,7 @@ fn point_of(place: Place) -> Int {
 
 test "the warning for each direction agrees with the model" (sample: Sample) {
   for direction in Direction.all {
-    pushes = physics.pushes(description.parse(sample.description()), direction)
+    pushes = physics.pushes(description.parse(sample.description()), usual, direction)
     excess = newtons(coasting.worst_slide(pushes)?.excess else 0)
     expect excess.is_near(max(sample.hardest_push(direction == :backward), 0.0), rounding)
   }

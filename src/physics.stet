@@ -1,4 +1,5 @@
 // The formulas that turn a conveyor's parts into forces. This is where floats become whole numbers.
+import ./condition { Condition }
 import ./conveyor { Belt, Conveyor, Part, Pulley, Run, TakeUp }
 import ./counterweight { Stack }
 import ./loading { Effect, per_newton }
@@ -25,16 +26,17 @@ fn acceleration(motion: Motion, belt: Belt) -> F64 {
 // What a part's forces are made of, in newtons and kilograms.
 data Resistance { friction: F64, belt_lift: F64 = 0.0, bag_lift: F64 = 0.0, mass: F64 }
 
-fn resistance(part: Part, belt: Belt, is_full: Bool) -> Resistance {
+fn resistance(part: Part, belt: Belt, condition: Condition, is_full: Bool) -> Resistance {
   match part {
-    :pulley(pulley) => Resistance { friction: pulley.drag, mass: pulley.mass }
+    :pulley(pulley) => Resistance { friction: condition.friction(pulley.drag), mass: pulley.mass }
     :run(run) => {
       bags = if is_full { run.bags } else { 0.0 }
       carried = belt.mass + bags
       rise = float(run.rise)
       level_length = ((run.length - rise) * (run.length + rise)).sqrt()
       Resistance {
-        friction: run.friction * gravity * (run.rollers * run.length + carried * level_length),
+        friction: condition.friction(run.friction) * gravity
+          * (run.rollers * run.length + carried * level_length),
         belt_lift: gravity * belt.mass * rise,
         bag_lift: gravity * bags * rise,
         mass: (carried + run.rollers) * run.length,
@@ -43,13 +45,16 @@ fn resistance(part: Part, belt: Belt, is_full: Bool) -> Resistance {
   }
 }
 
-fn effect(part: Part, belt: Belt, force: fn(Resistance) -> Int) -> Effect {
-  Effect { empty: force(resistance(part, belt, false)), full: force(resistance(part, belt, true)) }
+fn effect(part: Part, belt: Belt, condition: Condition, force: fn(Resistance) -> Int) -> Effect {
+  Effect {
+    empty: force(resistance(part, belt, condition, false)),
+    full: force(resistance(part, belt, condition, true)),
+  }
 }
 
 // How much the tension rises across a part. At rest, only the friction that's trusted counts, and
 // it acts against the slide.
-pub fn drag(part: Part, belt: Belt, state: State) -> Effect {
+pub fn drag(part: Part, belt: Belt, condition: Condition, state: State) -> Effect {
   (acting, rate) = match state {
     :moving(motion) => (1.0, acceleration(motion, belt))
     :stopped(direction) => (-direction.sign * belt.hold(), 0.0)
@@ -58,6 +63,7 @@ pub fn drag(part: Part, belt: Belt, state: State) -> Effect {
   effect(
     part,
     belt,
+    condition,
     each => nearest(acting * each.friction + each.belt_lift + each.bag_lift + each.mass * rate),
   )
 }
@@ -65,12 +71,13 @@ pub fn drag(part: Part, belt: Belt, state: State) -> Effect {
 // How hard each part pushes a belt that has no power, beyond what its friction holds. The belt's
 // own weight is left out, since it cancels around the loop and would only add rounding. The
 // pushes are rounded down, so that those that exactly cancel can't add up to more than 0.
-pub fn pushes(conveyor: Conveyor, direction: Direction) -> List<Effect> {
+pub fn pushes(conveyor: Conveyor, condition: Condition, direction: Direction) -> List<Effect> {
   belt = conveyor.belt
   conveyor.parts.map(part => {
     effect(
       part,
       belt,
+      condition,
       each => at_most(direction.sign * each.bag_lift - belt.hold() * each.friction),
     )
   })

@@ -1,11 +1,12 @@
+import ./condition { usual }
 import ./description
 import ./loading { newtons }
 import ./samples { ramp }
 
 // Whether a part of the ramp has these drags in newtons, to the nearest micronewton.
-fn has_drag(at: Size, state: State, empty: F64, full: F64) -> Bool {
+fn has_drag(at: Size, state: State, empty: F64, full: F64, condition: Condition = usual) -> Bool {
   conveyor = description.parse(ramp)
-  found = drag(conveyor.parts[at], conveyor.belt, state)
+  found = drag(conveyor.parts[at], conveyor.belt, condition, state)
   newtons(found.empty).is_near(empty, 0.51e-6) and newtons(found.full).is_near(full, 0.51e-6)
 }
 
@@ -29,6 +30,15 @@ expect has_drag(0, :moving(:starting), 120.0, 120.0)
 expect has_drag(1, :stopped(:backward), 596.97981875, 3107.48221875)
 expect has_drag(1, :stopped(:forward), 775.95118125, 3757.17278125)
 expect has_drag(0, :stopped(:backward), -50.0, -50.0)
+
+// Twice the friction adds 18.25 g or 66.25 g to the climb, and `hold` takes its share of that too.
+// Lift and inertia stay as they were.
+test "a condition scales a run's friction and a pulley's drag" {
+  stiff = Condition { name: "stiff", friction_percent: 200, grip_percent: 50 }
+  expect has_drag(1, :moving(:starting), 1231.908225, 5419.208625, stiff)
+  expect has_drag(1, :stopped(:backward), 507.4941375, 2782.6369375, stiff)
+  expect has_drag(0, :moving(:starting), 220.0, 220.0, stiff)
+}
 
 test "2% of sag needs 6.25 times the weight between two rollers, less the leeway" {
   conveyor = description.parse(ramp)

@@ -1,6 +1,7 @@
 // Writes the report, a section at a time.
 import ./cases
 import ./coasting
+import ./condition { usual }
 import ./conveyor { Conveyor }
 import ./duty
 import ./layouts { Design, can_slide, states_of }
@@ -13,13 +14,18 @@ import ./wording { columns, fixed }
 
 // The designs come with the best first.
 pub fn write(conveyor: Conveyor, designs: [Design], shows_tensions: Bool) -> Text {
-  claim if can_slide(conveyor, :backward) { result.contains("WARNING: the belt runs backward") }
-  claim if can_slide(conveyor, :forward) { result.contains("WARNING: the belt runs forward") }
+  claim if can_slide(conveyor, usual, :backward) {
+    result.contains("WARNING: the belt runs backward")
+  }
+
+  claim if can_slide(conveyor, usual, :forward) {
+    result.contains("WARNING: the belt runs forward")
+  }
 
   best = designs[0]
   works = best.sizing.works()
-  states = states_of(conveyor)
-  rig = best.layout.rig(conveyor, states)
+  states = states_of(conveyor, usual)
+  rig = best.layout.rig(conveyor, usual, states)
   var sections: List<Text> = [
     if works { recommendation(conveyor, states, best) } else { "No layout works.\n" },
     without_power(conveyor),
@@ -34,8 +40,13 @@ pub fn write(conveyor: Conveyor, designs: [Design], shows_tensions: Bool) -> Tex
 }
 
 fn without_power(conveyor: Conveyor) -> Text {
-  claim if can_slide(conveyor, :backward) { result.contains("WARNING: the belt runs backward") }
-  claim if can_slide(conveyor, :forward) { result.contains("WARNING: the belt runs forward") }
+  claim if can_slide(conveyor, usual, :backward) {
+    result.contains("WARNING: the belt runs backward")
+  }
+
+  claim if can_slide(conveyor, usual, :forward) {
+    result.contains("WARNING: the belt runs forward")
+  }
 
   "Without power, trusting {plain(conveyor.belt.hold_percent)}% of the friction\n"
     + verdict(conveyor, :backward)
@@ -43,10 +54,10 @@ fn without_power(conveyor: Conveyor) -> Text {
 }
 
 fn verdict(conveyor: Conveyor, direction: Direction) -> Text {
-  claim can_slide(conveyor, direction)
+  claim can_slide(conveyor, usual, direction)
     == result.starts_with("  WARNING: the belt runs {direction.name}")
 
-  slide = coasting.worst_slide(physics.pushes(conveyor, direction))
+  slide = coasting.worst_slide(physics.pushes(conveyor, usual, direction))
     else return "  No loading runs {direction.name}.\n"
   cure = match direction {
     :backward => "backstop or brake"

@@ -18,8 +18,8 @@ pub fn choose(conveyor: Conveyor, design: Design) -> List<Loading> {
     parts.map(_ => true),
     parts.map(part => part is :run(run) and run.rise > 0),
     parts.map(part => part is :run(run) and run.rise < 0),
-    design.layout.by_part(design.sizing.governing.loading),
-    design.layout.by_part(design.sizing.breaking.loading),
+    design.layout.by_part(design.sizing.governing.limit.loading),
+    design.layout.by_part(design.sizing.breaking.limit.loading),
   ]
 
   for direction in Direction.all {

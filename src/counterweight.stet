@@ -1,6 +1,6 @@
-// Turns the range of safe pulls into whole plates.
-import ./loading { Force }
-import ./safety { Limit, Rig, Tension, a_failure_is_unsafe }
+// Turns the range of safe pulls into whole plates, which have to suit every condition.
+import ./loading { Force, tie_margin }
+import ./safety { Limit, Rig, Tension, Window, a_failure_is_unsafe }
 
 // The pull of the bare carriage, and what each plate adds to it.
 pub data Stack { carriage: Tension, plate: Tension } where plate > 0
@@ -13,62 +13,109 @@ pub fn Stack.pull(self, plates: i128) -> Force {
   plates * @plate + @carriage
 }
 
+// The plates that it takes to reach a pull, which are never below 0.
+pub fn Stack.fewest_for(self, pull: Force) -> i128 {
+  claim result >= 0
+  claim every plates: Size { (result <= plates) == (pull <= @pull_of(plates)) }
+
+  max(-(@carriage - pull).floor_div(@plate), 0)
+}
+
+// The most plates that stay within a pull. It's negative if the bare carriage doesn't.
+pub fn Stack.most_for(self, pull: Force) -> i128 {
+  claim every plates: Size { (plates <= result) == (@pull_of(plates) <= pull) }
+
+  (pull - @carriage).floor_div(@plate)
+}
+
+// A limit of one of the rigs. `condition` is that rig's position.
+pub data Cause { condition: Size, limit: Limit }
+
+pub spec fn Cause.fails_with(self, rigs: [Rig], pull: Int) -> Bool {
+  @condition < rigs.size and rigs[@condition].fails_as(@limit, pull)
+}
+
+pub spec fn are_safe(rigs: [Rig], pull: Int) -> Bool {
+  every rig in rigs { rig.is_safe(pull) }
+}
+
 // The numbers of plates that work are `fewest..=most`, which may be empty. `most` is negative if
 // the bare carriage is already too heavy. `governing` fails with fewer plates, and `breaking` with
-// more.
-pub data Sizing { fewest: i128, most: i128, governing: Limit, breaking: Limit }
+// more. `most_pull` is what strength allows, which a tie can put just below `breaking`'s.
+pub data Sizing { fewest: i128, most: i128, most_pull: Force, governing: Cause, breaking: Cause }
 
 pub fn Sizing.works(self) -> Bool { @fewest <= @most }
 
 // All that `size` claims, for its callers to pass on.
-pub spec fn Sizing.is_exact(self, rig: Rig, stack: Stack) -> Bool {
+pub spec fn Sizing.is_exact(self, rigs: [Rig], stack: Stack) -> Bool {
   @fewest >= 0
-    and (if @fewest <= @most { rig.is_safe(stack.pull_of(@fewest)) })
+    and (if @fewest <= @most { are_safe(rigs, stack.pull_of(@fewest)) })
     and every plates: Size {
       pull = stack.pull_of(plates)
-      rig.is_safe(pull) == (@fewest <= plates <= @most)
-        and (plates >= @fewest or rig.fails_as(@governing, pull))
-        and (plates <= @most or rig.fails_as(@breaking, pull))
+      are_safe(rigs, pull) == (@fewest <= plates <= @most)
+        and (plates >= @fewest or @governing.fails_with(rigs, pull))
+        and (plates <= @most or @breaking.fails_with(rigs, pull))
     }
 }
 
-pub fn size(rig: Rig, stack: Stack) -> Sizing {
+// The rigs are those of one layout, in each condition.
+pub fn size(rigs: [Rig], stack: Stack) -> Sizing {
+  require rigs.size > 0
+
   claim result.fewest >= 0
-  claim if result.works() { rig.is_safe(stack.pull_of(result.fewest)) }
+  claim if result.works() { are_safe(rigs, stack.pull_of(result.fewest)) }
 
   // So nothing lighter would do, and if `works` is false, nothing at all would.
   claim every plates: Size {
-    rig.is_safe(stack.pull_of(plates)) == (result.fewest <= plates <= result.most)
+    are_safe(rigs, stack.pull_of(plates)) == (result.fewest <= plates <= result.most)
   }
 
-  // With too few plates or too many, the case and loading that are reported really do fail.
+  // With too few plates or too many, the case, loading and condition that are reported really do
+  // fail.
   claim every plates: Size {
-    if plates < result.fewest { rig.fails_as(result.governing, stack.pull_of(plates)) }
+    if plates < result.fewest { result.governing.fails_with(rigs, stack.pull_of(plates)) }
   }
 
   claim every plates: Size {
-    if plates > result.most { rig.fails_as(result.breaking, stack.pull_of(plates)) }
+    if plates > result.most { result.breaking.fails_with(rigs, stack.pull_of(plates)) }
   }
 
-  window = rig.window()
-  fewest = max(-(stack.carriage - window.least.pull).floor_div(stack.plate), 0)
-  most = (window.most.pull - stack.carriage).floor_div(stack.plate)
+  windows = rigs.map(rig => rig.window())
+  least_pull = windows.map(window => window.least.pull).max() else panic("there's a rig")
+  most_pull = windows.map(window => window.most.pull).min() else panic("there's a rig")
+  Sizing {
+    fewest: stack.fewest_for(least_pull),
+    most: stack.most_for(most_pull),
+    most_pull,
+    governing: governing(windows, stack, least_pull),
+    breaking: breaking(windows, stack, most_pull),
+  }
+}
 
-  // Each end of the window is rounded inward, and past either end its own case fails.
-  prove every plates: Size {
-    rig.is_safe(stack.pull_of(plates)) == (fewest <= plates <= most)
-  } by {
-    prove (fewest <= plates) == (window.least.pull <= stack.pull_of(plates))
-    prove (plates <= most) == (stack.pull_of(plates) <= window.most.pull)
-    a_failure_is_unsafe(rig, window.least, stack.pull_of(plates))
-    a_failure_is_unsafe(rig, window.most, stack.pull_of(plates))
+// Of the cases that ask for this pull, a moving one is named ahead of a stopped one, and then the
+// first condition's.
+fn governing(windows: [Window], stack: Stack, pull: Force) -> Cause {
+  if windows.find_where(window => stack.asks_as_much(window.moving, pull)) is some(condition) {
+    return Cause { condition, limit: windows[condition].moving }
   }
 
-  // A moving case is named ahead of a stopped one that it ties with, if it needs every plate too.
-  governing = match window.tied {
-    some(tied) if fewest == 0 or stack.pull(fewest - 1) < tied.pull => tied
-    else => window.least
-  }
+  condition = windows.find_where(window => stack.asks_as_much(window.least, pull))
+    else panic("some condition asks for this pull")
+  Cause { condition, limit: windows[condition].least }
+}
 
-  Sizing { fewest, most, governing, breaking: window.most }
+fn breaking(windows: [Window], stack: Stack, pull: Force) -> Cause {
+  condition = windows.find_where(window => stack.allows_as_little(window.most, pull))
+    else panic("some condition allows only this pull")
+  Cause { condition, limit: windows[condition].most }
+}
+
+// A case only ties if it comes to the same plates too, so that the one that's named really fails.
+fn Stack.asks_as_much(self, limit: Limit, pull: Force) -> Bool {
+  pull - limit.pull <= tie_margin and @fewest_for(limit.pull) == @fewest_for(pull)
+}
+
+fn Stack.allows_as_little(self, limit: Limit, pull: Force) -> Bool {
+  limit.pull - pull <= tie_margin
+    and (@most_for(limit.pull) == @most_for(pull) or limit.pull < @carriage)
 }

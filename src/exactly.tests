@@ -139,7 +139,7 @@ fn Level.governing_state(self, hold: Amount) -> State {
     drive main at=foot grip=0.35 efficiency=90%
     takeup at=top plate={@plate_mass()}kg
     """)
-  layouts.states_of(conveyor, usual)[layouts.compare(conveyor)[0].sizing.governing.case.state]
+  layouts.states_of(conveyor, usual)[layouts.compare(conveyor)[0].sizing.governing.limit.case.state]
 }
 
 test "a moving case that asks for exactly as much as a stopped one is named" (level: Level) {

@@ -225,7 +225,7 @@ pub spec fn Layout.is_safe(self, conveyor: Conveyor, plates: Int) -> Bool {
 // Whether its plates, its governing cases and its pull are those of its own layout.
 pub spec fn Design.is_sized_for(self, conveyor: Conveyor) -> Bool {
   stack = @layout.stack(conveyor)
-  @sizing.is_exact(@layout.rig(conveyor, usual, states_of(conveyor, usual)), stack)
+  @sizing.is_exact([@layout.rig(conveyor, usual, states_of(conveyor, usual))], stack)
     and @pull == stack.pull_of(@sizing.fewest)
 }
 
@@ -236,9 +236,9 @@ fn design(conveyor: Conveyor, states: [State], layout: Layout) -> Design {
 
   rig = layout.rig(conveyor, usual, states)
   stack = layout.stack(conveyor)
-  sizing = counterweight.size(rig, stack)
+  sizing = counterweight.size([rig], stack)
   pull = stack.pull(sizing.fewest)
-  Design { layout, sizing, pull, peak: pull - sizing.breaking.pull + rig.strength }
+  Design { layout, sizing, pull, peak: pull - sizing.most_pull + rig.strength }
 }
 
 // Gives a design for every layout, with the best first.

@@ -4,6 +4,10 @@
 pub type Force = i128
 pub const per_newton = 1e6
 
+// Two forces that are really the same can differ by about a micronewton for each part, so those
+// that are within 0.001 N tie.
+pub const tie_margin = 1000
+
 // The force on one part of the loop with no bags on it, and with all that it can carry.
 pub data Effect { empty: Force, full: Force }
 

@@ -81,10 +81,10 @@ fn recommendation(conveyor: Conveyor, states: [State], best: Design) -> Text {
     "Counterweight",
     "{plates(sizing.fewest)}, {mass(conveyor, best)} kg with the carriage",
   ])
-  rows.push(["Governing case", wording.case(conveyor, states, layout, sizing.governing)])
+  rows.push(["Governing case", wording.case(conveyor, states, layout, sizing.governing.limit)])
   rows.push([
     "At most",
-    "{plates(sizing.most)}, for {wording.case(conveyor, states, layout, sizing.breaking)}",
+    "{plates(sizing.most)}, for {wording.case(conveyor, states, layout, sizing.breaking.limit)}",
   ])
   "Best layout\n" + columns(rows, "ll")
 }
@@ -104,7 +104,7 @@ fn comparison(conveyor: Conveyor, states: [State], designs: [Design]) -> Text {
   for design in designs {
     (layout, sizing) = (design.layout, design.sizing)
     drives = layout.drives.map(place => place.pulley.name).join(",")
-    needs = wording.case(conveyor, states, layout, sizing.governing)
+    needs = wording.case(conveyor, states, layout, sizing.governing.limit)
     peak = fixed(newtons(design.peak), 0)
     if sizing.works() {
       rows.push([
@@ -122,7 +122,7 @@ fn comparison(conveyor: Conveyor, states: [State], designs: [Design]) -> Text {
         "over {plates(sizing.most)} is"
       }
 
-      breaks = wording.case(conveyor, states, layout, sizing.breaking)
+      breaks = wording.case(conveyor, states, layout, sizing.breaking.limit)
       rows.push([
         drives,
         layout.take_up.pulley.name,

@@ -154,12 +154,9 @@ fn Rig.bounds_at(self, state: Size, step: Size) -> List<Bound> {
 // One end of the range of safe pulls, with the case and the loading that fail first beyond it.
 pub data Limit { pull: Force, case: Case, loading: Loading }
 
-// If `least` is above `most`, no pull is safe. If `least` is a stopped case, `tied` is any moving
-// one that asks for as much, but for rounding.
-pub data Window { least: Limit, most: Limit, tied: Limit? }
-
-// Two cases that ask for exactly the same pull can differ by about a micronewton for each part.
-const tie_margin = 1000
+// If `least` is above `most`, no pull is safe. `moving` is the moving case that asks for the most,
+// which is `least` unless a stopped one asks for more.
+pub data Window { least: Limit, most: Limit, moving: Limit }
 
 pub spec fn Rig.fails_as(self, limit: Limit, pull: Int) -> Bool {
   Case { state, step, .. } = limit.case
@@ -187,7 +184,7 @@ pub fn Rig.window(self) -> Window {
   }
 
   claim every pull: Force {
-    if result.tied is some(tied) and pull < tied.pull { @fails_as(tied, pull) }
+    if pull < result.moving.pull { @fails_as(result.moving, pull) }
   }
 
   bounds = @bounds()
@@ -201,14 +198,14 @@ pub fn Rig.window(self) -> Window {
     safe_within(self, bounds, pull)
   }
 
-  var tied: Limit? = none
-  if @is_stopped(least) {
-    moving = needs.filter(bound => not @is_stopped(bound)).max_by(bound => bound.pull)
+  moving = if @is_stopped(least) {
+    needs.filter(bound => not @is_stopped(bound)).max_by(bound => bound.pull)
       else panic("some state is moving")
-    if least.pull - moving.pull <= tie_margin { tied = @limit(moving) }
+  } else {
+    least
   }
 
-  Window { least: @limit(least), most: @limit(most), tied }
+  Window { least: @limit(least), most: @limit(most), moving: @limit(moving) }
 }
 
 fn Rig.is_stopped(self, bound: Bound) -> Bool { @states[bound.case.state] is :stopped(_) }

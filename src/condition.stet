@@ -1,5 +1,6 @@
 // A kind of morning, which scales the belt's friction and its drives' grip.
 import ./route { Amount }
+import ./statement { Quantity }
 
 pub data Condition { name: Text, friction_percent: Amount, grip_percent: Amount }
 
@@ -12,6 +13,13 @@ pub fn Condition.friction(self, described: Amount) -> F64 { scaled(described, @f
 pub fn Condition.grip(self, described: Amount) -> F64 { scaled(described, @grip_percent) }
 
 const hundred_percent = Amount(100).units
+
+// Whether a percentage of a setting is still in that setting's range, with no rounding.
+pub fn stays_in_range(quantity: Quantity, amount: Amount, percent: Amount) -> Bool {
+  i128(quantity.low.units) * hundred_percent
+    <= i128(amount.units) * percent.units
+    <= i128(quantity.high.units) * hundred_percent
+}
 
 // The product is exact, so that it gives the same float as it would if it were written out in a
 // description of its own.

@@ -1,6 +1,7 @@
 // A conveyor as the engineer describes it, in metres, kilograms, seconds, newtons and radians.
 // A percentage is held as a fraction, unless its name says otherwise. The numbers that a condition
 // scales are exact.
+import ./condition { Condition, usual }
 import ./route { Amount, Link, is_closed }
 import ./statement { float }
 import ./tension { Share }
@@ -46,21 +47,25 @@ pub type Conveyor {
   pub readonly parts: List<Part>,
   pub readonly drives: List<Drive>,
   pub readonly take_up: TakeUp,
+  pub readonly conditions: List<Condition>,
 }
+  claim @conditions.size > 0 and @conditions[0] == usual
   claim is_closed_loop(@parts)
   claim are_on(@take_up.places, @parts) and every drive in @drives { are_on(drive.places, @parts) }
 
+// `others` are the conditions besides the usual one.
 pub fn Conveyor.new(
   belt: Belt,
   take parts: List<Part>,
   take drives: List<Drive>,
   take take_up: TakeUp,
+  others: [Condition],
 ) -> Conveyor {
   proved require is_closed_loop(parts)
   proved require are_on(take_up.places, parts)
     and every drive in drives { are_on(drive.places, parts) }
 
-  Conveyor { belt, parts, drives, take_up }
+  Conveyor { belt, parts, drives, take_up, conditions: [usual] + others }
 }
 
 // The runs go once around a loop, and each pulley is just before the run that leaves it.

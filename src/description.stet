@@ -1,4 +1,5 @@
 // Reads the engineer's description of a conveyor. README.md gives the format.
+import ./condition { Condition, stays_in_range, usual }
 import ./conveyor {
   Belt, Conveyor, Drive, Part, Place, Pulley, Run, TakeUp, is_closed_loop, links_of,
   pulleys_lead_runs,
@@ -14,6 +15,9 @@ pub fn parse(text: Str) -> Conveyor {
   // No run is left off the loop.
   claim if succeeds { count_lines(text, "run") == links_of(result.parts).size }
 
+  // Nor is a condition left out, and the usual one counts too.
+  claim if succeeds { count_lines(text, "condition") + 1 == result.conditions.size }
+
   // No carriage return hides one line in another.
   claim if succeeds { has_plain_line_ends(text) }
 
@@ -25,6 +29,8 @@ pub fn parse(text: Str) -> Conveyor {
       == lines[..index].count(each => begins_with(each, "takeup"))
     invariant statements.count(each => each.keyword == :run)
       == lines[..index].count(each => begins_with(each, "run"))
+    invariant statements.count(each => each.keyword == :condition)
+      == lines[..index].count(each => begins_with(each, "condition"))
 
     if statement.parse(index + 1, line) is some(found) { statements.push(found) }
   }
@@ -60,21 +66,32 @@ fn assemble(statements: [Statement]) -> Conveyor {
     statements.count(each => each.keyword == :run) == links_of(result.parts).size
   }
 
-  belt = the_only(statements, :belt, "belt line")
-  take_up = the_only(statements, :takeup, "tensioning device (a takeup line)")
-  parts = read_parts(belt, all_of(statements, :run), all_of(statements, :pulley))
+  claim if succeeds {
+    statements.count(each => each.keyword == :condition) + 1 == result.conditions.size
+  }
+
+  belt_line = the_only(statements, :belt, "belt line")
+  take_up_line = the_only(statements, :takeup, "tensioning device (a takeup line)")
+  parts = read_parts(belt_line, all_of(statements, :run), all_of(statements, :pulley))
   places = places_by_name(parts)
-  drives = all_of(statements, :drive)
-  if drives.is_empty() {
+  drive_lines = all_of(statements, :drive)
+  if drive_lines.is_empty() {
     fail Problem { line: none, message: "there has to be a drive line" }
   }
 
-  check_names_differ(drives)
-  Conveyor(read_belt(belt), parts, drives.map(drive => read_drive(drive, places)), TakeUp {
-    places: read_places(take_up, places),
-    plate: take_up.number(:plate),
-    carriage: take_up.number(:carriage, 0),
-  })
+  check_names_differ(drive_lines)
+  belt = read_belt(belt_line)
+  drives = drive_lines.map(drive => read_drive(drive, places))
+  take_up = TakeUp {
+    places: read_places(take_up_line, places),
+    plate: take_up_line.number(:plate),
+    carriage: take_up_line.number(:carriage, 0),
+  }
+
+  condition_lines = all_of(statements, :condition)
+  check_names_differ(condition_lines)
+  conditions = condition_lines.map(line => read_condition(line, parts, drives))
+  Conveyor(belt, parts, drives, take_up, conditions)
 }
 
 fn places_by_name(parts: [Part]) -> Map<Text, Place> {
@@ -217,6 +234,37 @@ fn read_drive(drive: Statement, places: Map<Text, Place>) -> Drive {
     efficiency: drive.number(:efficiency) / 100.0,
     share: Share(share.to_int(:down)),
   }
+}
+
+fn read_condition(line: Statement, parts: [Part], drives: [Drive]) -> Condition {
+  name = line.names[0]
+  if name == usual.name {
+    fail line.problem("a condition can't be named {name}, which is the belt as it's described")
+  }
+
+  (friction, grip) = (line.amount(:friction_scale, 100), line.amount(:grip_scale, 100))
+  for part in parts {
+    match part {
+      :run(run) => if not stays_in_range(:friction, run.friction, friction) {
+        fail out_of_range(line, :friction, "the run from {run.from} to {run.to}")
+      }
+      :pulley(pulley) => if not stays_in_range(:drag, pulley.drag, friction) {
+        fail out_of_range(line, :drag, "the pulley {pulley.name}")
+      }
+    }
+  }
+
+  if drives.first_where(drive => not stays_in_range(:grip, drive.grip, grip)) is some(drive) {
+    fail out_of_range(line, :grip, "the drive {drive.name}")
+  }
+
+  Condition { name, friction_percent: friction, grip_percent: grip }
+}
+
+fn out_of_range(line: Statement, quantity: Quantity, owner: Str) -> Problem {
+  line.problem(
+    "this condition takes the {quantity.key} of {owner} out of its range, {quantity.range()}"
+  )
 }
 
 fn read_places(owner: Statement, places: Map<Text, Place>) -> List<Place> {

@@ -139,3 +139,77 @@ test "a mistake on the belt line is refused even if no run falls back on it" {
   expect parse(text) succeeds
   expect parse(text.replace_first("{key}=", "{key}=-")) fails Problem { line: 1, .. }
 }
+
+test "the usual condition is first, and the others follow in the order of their lines" {
+  text =
+    "condition wet grip=62.5% friction=90%\n{ramp}\ncondition cold friction=130%\ncondition same"
+  expect parse(ramp).conditions == [usual]
+  expect parse(text).conditions.map(each => (each.name, each.friction_percent, each.grip_percent))
+    == [("usual", 100, 100), ("wet", 90, 62.5), ("cold", 130, 100), ("same", 100, 100)]
+}
+
+test "a condition's percentages are from 1% to 1000%" {
+  expect refusal_with("condition c friction={each("1", "1000")}%") == "accepted"
+  (key, value) = (each("friction", "grip"), each("0%", "0.999999%", "1000.000001%", "90", "0.9"))
+  expect refusal_with("condition c {key}={value}")
+    == "8: {key} has to be from 1% to 1000%, with at most 6 decimals, and not '{value}'"
+}
+
+test "a condition can scale a setting to the end of its range, and no further" {
+  (from, to, at_end, past_end, complaint) = each(
+    (
+      "spacing=2m",
+      "spacing=2m friction=0.4",
+      "friction=500",
+      "friction=500.000001",
+      "friction of the run from head to tail out of its range, from 0 to 2",
+    ),
+    (
+      "friction=0.05",
+      "friction=1.6",
+      "friction=125",
+      "friction=125.000001",
+      "friction of the run from tail to head out of its range, from 0 to 2",
+    ),
+    (
+      "drag=100N",
+      "drag=800000N",
+      "friction=125",
+      "friction=125.000001",
+      "drag of the pulley tail out of its range, from 0N to 1000000N",
+    ),
+    (
+      "grip=0.35",
+      "grip=0.1",
+      "grip=1000",
+      "grip=9.999999",
+      "grip of the drive main out of its range, from 0.01 to 1",
+    ),
+    (
+      "grip=0.35",
+      "grip=0.1",
+      "grip=10",
+      "grip=1",
+      "grip of the drive main out of its range, from 0.01 to 1",
+    ),
+    (
+      "grip=0.35",
+      "grip=0.4",
+      "grip=250",
+      "grip=250.000001",
+      "grip of the drive main out of its range, from 0.01 to 1",
+    ),
+  )
+  text = ramp.replace(from, to)
+  expect parse("condition c {at_end}%\n{text}") succeeds
+  expect parse("condition c {past_end}%\n{text}") fails Problem {
+    line: 1,
+    message: "this condition takes the {complaint}",
+  }
+}
+
+test "every drive's grip is scaled, but not a friction that no run falls back on" {
+  expect parse(every_setting + "\ncondition c grip=310%") fails Problem { line: 10, .. }
+  text = ramp.replace("friction=0.05", "friction=2").replace("length=", "friction=0.1 length=")
+  expect parse(text + "\ncondition c friction=200%") succeeds
+}

@@ -1,6 +1,6 @@
 // Tries each way to place the drives and the take-up, and ranks them.
 import ./coasting
-import ./condition { Condition, usual }
+import ./condition { Condition }
 import ./conveyor { Conveyor, Drive, Place, TakeUp }
 import ./counterweight { Sizing, Stack }
 import ./loading { Force, is_possible }
@@ -101,7 +101,8 @@ pub spec fn can_slide(conveyor: Conveyor, condition: Condition, direction: Direc
   }
 }
 
-// The states that each layout is checked in. The motions come first, in the order of `Motion.all`.
+// The states that each layout is checked in, in one condition. The motions come first, in the order
+// of `Motion.all`.
 pub fn states_of(conveyor: Conveyor, condition: Condition) -> List<State> {
   claim every motion: Motion { result.get(Int(motion)) == State.moving(motion) }
   claim every direction: Direction {
@@ -118,7 +119,20 @@ pub fn states_of(conveyor: Conveyor, condition: Condition) -> List<State> {
   found
 }
 
-// The states are those of `states_of`, which are found once for all of the layouts.
+// Each condition's states, which are found once for all of the layouts.
+pub fn all_states(conveyor: Conveyor) -> List<List<State>> {
+  conveyor.conditions.map(condition => states_of(conveyor, condition))
+}
+
+// A rig for each condition. The states are those of `all_states`.
+pub fn Layout.rigs(self, conveyor: Conveyor, states: [List<State>]) -> List<Rig> {
+  List.filled_by(
+    conveyor.conditions.size,
+    at => @rig(conveyor, conveyor.conditions[at], states[at]),
+  )
+}
+
+// The states are those of `states_of`.
 pub fn Layout.rig(self, conveyor: Conveyor, condition: Condition, states: [State]) -> Rig {
   spec count = conveyor.parts.size
   claim result.strength == physics.strength(conveyor.belt)
@@ -217,28 +231,32 @@ pub fn Layout.stack(self, conveyor: Conveyor) -> Stack {
   physics.stack(conveyor.take_up, @take_up.pulley)
 }
 
-// Whether the belt never slips, sags or breaks in this layout, with this many plates.
+// Whether the belt never slips, sags or breaks in this layout, with this many plates, in any
+// condition.
 pub spec fn Layout.is_safe(self, conveyor: Conveyor, plates: Int) -> Bool {
-  @rig(conveyor, usual, states_of(conveyor, usual)).is_safe(@stack(conveyor).pull_of(plates))
+  every condition in conveyor.conditions {
+    @rig(conveyor, condition, states_of(conveyor, condition))
+      .is_safe(@stack(conveyor).pull_of(plates))
+  }
 }
 
 // Whether its plates, its governing cases and its pull are those of its own layout.
 pub spec fn Design.is_sized_for(self, conveyor: Conveyor) -> Bool {
   stack = @layout.stack(conveyor)
-  @sizing.is_exact([@layout.rig(conveyor, usual, states_of(conveyor, usual))], stack)
+  @sizing.is_exact(@layout.rigs(conveyor, all_states(conveyor)), stack)
     and @pull == stack.pull_of(@sizing.fewest)
 }
 
-fn design(conveyor: Conveyor, states: [State], layout: Layout) -> Design {
-  proved require states == states_of(conveyor, usual)
+fn design(conveyor: Conveyor, states: [List<State>], layout: Layout) -> Design {
+  proved require states == all_states(conveyor)
 
   claim identical(result.layout, layout) and result.is_sized_for(conveyor)
 
-  rig = layout.rig(conveyor, usual, states)
+  rigs = layout.rigs(conveyor, states)
   stack = layout.stack(conveyor)
-  sizing = counterweight.size([rig], stack)
+  sizing = counterweight.size(rigs, stack)
   pull = stack.pull(sizing.fewest)
-  Design { layout, sizing, pull, peak: pull - sizing.most_pull + rig.strength }
+  Design { layout, sizing, pull, peak: pull - sizing.most_pull + physics.strength(conveyor.belt) }
 }
 
 // Gives a design for every layout, with the best first.
@@ -282,7 +300,7 @@ pub fn compare(conveyor: Conveyor) -> List<Design> {
     }
   }
 
-  states = states_of(conveyor, usual)
+  states = all_states(conveyor)
   rank(layouts.map(layout => design(conveyor, states, layout)))
 }
 

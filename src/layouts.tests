@@ -1,4 +1,5 @@
 import ./coasting
+import ./condition { usual }
 import ./description
 import ./duty
 import ./loading { newtons }
@@ -56,6 +57,14 @@ test "layouts that also tie on the peak keep the order of the at lists, the take
     takeup at=b,c,a plate=1kg carriage=90kg
     """
   expect summary(text) == ["c b 0", "a b 0", "b c 0", "a c 0", "c a 0", "b a 0"]
+}
+
+// Starting full, the belt enters the head 4829.5 N above the pull and leaves it 260 N above. Wet,
+// it grips at 1.391 to 1, which takes a pull of 11,433 N, or 16.6 plates.
+test "a condition can change which layout is best" {
+  heavy = ramp.replace("30kg", "2000kg")
+  expect summary(heavy) == ["tail head 0", "head tail 0"]
+  expect summary(heavy + "\ncondition wet grip=30%")[0] == "head tail 17"
 }
 
 test "every choice of free pulleys is tried once" {

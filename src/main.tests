@@ -1,6 +1,6 @@
 // These tests run the real main on a simulated machine.
 import server/scenarios { CommandResult, run_command }
-import ./samples { chute, descent, ramp }
+import ./samples { chute, descent, level, ramp, terminal }
 import ./statement { Quantity }
 
 fn run_on(input: Str, arguments: Str = "-") -> CommandResult {
@@ -378,6 +378,38 @@ test "a stopped belt needs no more plates if enough of its friction is trusted" 
     """)
 }
 
+const mornings =
+  "condition cold friction=115%\ncondition wet  grip=90%\ncondition warm friction=70%\n"
+
+test "the plates suit every condition, and each limit names its own" with scenarios {
+  expect run_on(terminal + mornings).stdout.starts_with("""
+    Best layout
+      Drive main      at head
+      Take-up         at low
+      Counterweight   38 plates, 1010.0 kg with the carriage
+      Governing case  grip at head, starting, bags on tail>brow and dip>head (wet)
+      At most         40 plates, for strength at head, starting, bags on tail>brow and dip>head (cold)
+    """)
+}
+
+test "a bad condition is refused with its line's number" with scenarios {
+  (lines, message) = each(
+    (
+      "condition dry grip=120%\ncondition sticky grip=200.1%\n",
+      "line 9: this condition takes the grip of the drive main out of its range, from 0.01 to 1",
+    ),
+    (
+      "condition usual friction=90%\n",
+      "line 8: a condition can't be named usual, which is the belt as it's described",
+    ),
+    (
+      "condition cold friction=130%\n# and again\ncondition cold grip=80%\n",
+      "line 10: there's already a condition named cold",
+    ),
+  )
+  expect run_on(level + "\n" + lines) == CommandResult { exit_code: 2, stderr: "belt: {message}\n" }
+}
+
 // Changes one byte of the ramp, or cuts it short.
 test "damaged input is either refused or answered" (position: u16, new_byte: u8?) {
   var input = copy ramp.bytes
@@ -388,7 +420,7 @@ test "damaged input is either refused or answered" (position: u16, new_byte: u8?
   expect report.write(conveyor, designs, true).contains("Load cases")
 }
 
-test "each number can be at either end of its range" (is_high: [Bool; 21], is_steep: Bool) {
+test "each number can be at either end of its range" (is_high: [Bool; 23], is_steep: Bool) {
   var values = Map<Quantity, Text>()
   for quantity in Quantity.all {
     amount = if is_high[Int(quantity)] { quantity.high } else { quantity.low }

@@ -4,7 +4,7 @@ import ./coasting
 import ./condition { usual }
 import ./conveyor { Conveyor }
 import ./duty
-import ./layouts { Design, can_slide, states_of }
+import ./layouts { Design, all_states, can_slide }
 import ./loading { newtons }
 import ./physics
 import ./safety { Rig }
@@ -24,8 +24,8 @@ pub fn write(conveyor: Conveyor, designs: [Design], shows_tensions: Bool) -> Tex
 
   best = designs[0]
   works = best.sizing.works()
-  states = states_of(conveyor, usual)
-  rig = best.layout.rig(conveyor, usual, states)
+  states = all_states(conveyor)
+  rig = best.layout.rig(conveyor, usual, states[0])
   var sections: List<Text> = [
     if works { recommendation(conveyor, states, best) } else { "No layout works.\n" },
     without_power(conveyor),
@@ -69,7 +69,7 @@ fn verdict(conveyor: Conveyor, direction: Direction) -> Text {
     + "    Worst loading: {wording.loading(conveyor.parts, slide.loading)}\n"
 }
 
-fn recommendation(conveyor: Conveyor, states: [State], best: Design) -> Text {
+fn recommendation(conveyor: Conveyor, states: [List<State>], best: Design) -> Text {
   (layout, sizing) = (best.layout, best.sizing)
   var rows = List<List<Text>>()
   for index, drive in conveyor.drives {
@@ -81,10 +81,10 @@ fn recommendation(conveyor: Conveyor, states: [State], best: Design) -> Text {
     "Counterweight",
     "{plates(sizing.fewest)}, {mass(conveyor, best)} kg with the carriage",
   ])
-  rows.push(["Governing case", wording.case(conveyor, states, layout, sizing.governing.limit)])
+  rows.push(["Governing case", wording.case(conveyor, states, layout, sizing.governing)])
   rows.push([
     "At most",
-    "{plates(sizing.most)}, for {wording.case(conveyor, states, layout, sizing.breaking.limit)}",
+    "{plates(sizing.most)}, for {wording.case(conveyor, states, layout, sizing.breaking)}",
   ])
   "Best layout\n" + columns(rows, "ll")
 }
@@ -97,14 +97,14 @@ fn mass(conveyor: Conveyor, design: Design) -> Text {
   fixed(conveyor.take_up.carriage + F64(design.sizing.fewest) * conveyor.take_up.plate, 1)
 }
 
-fn comparison(conveyor: Conveyor, states: [State], designs: [Design]) -> Text {
+fn comparison(conveyor: Conveyor, states: [List<State>], designs: [Design]) -> Text {
   var rows: List<List<Text>> = [
     ["Drive at", "Take-up at", "Plates", "Mass kg", "Peak N", "Governing case"],
   ]
   for design in designs {
     (layout, sizing) = (design.layout, design.sizing)
     drives = layout.drives.map(place => place.pulley.name).join(",")
-    needs = wording.case(conveyor, states, layout, sizing.governing.limit)
+    needs = wording.case(conveyor, states, layout, sizing.governing)
     peak = fixed(newtons(design.peak), 0)
     if sizing.works() {
       rows.push([
@@ -122,7 +122,7 @@ fn comparison(conveyor: Conveyor, states: [State], designs: [Design]) -> Text {
         "over {plates(sizing.most)} is"
       }
 
-      breaks = wording.case(conveyor, states, layout, sizing.breaking.limit)
+      breaks = wording.case(conveyor, states, layout, sizing.breaking)
       rows.push([
         drives,
         layout.take_up.pulley.name,

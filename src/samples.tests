@@ -23,3 +23,17 @@ pub const chute = """
   drive main at=foot grip=0.35 efficiency=80%
   takeup at=top plate=20kg
   """
+
+// A short slider bed, whose carriage is heavy enough by itself.
+pub const level = """
+  belt speed=1m/s mass=10kg/m strength=3kN start=5s brake=5s friction=0.05 rollers=0kg/m spacing=0m
+  pulley tail wrap=180deg
+  pulley head wrap=180deg
+  run tail head length=30m bags=30kg/m
+  run head tail length=30m
+  drive main at=head grip=0.5 efficiency=80%
+  takeup at=tail plate=10kg carriage=200kg
+  """
+
+// The README's example.
+pub const terminal: Str = embed "../examples/terminal.belt"

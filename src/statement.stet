@@ -10,6 +10,7 @@ pub table Keyword | names: Int | naming: Str                           | setting
   run             | 2          | "two names, where it begins and ends" | "length rise bags friction rollers spacing"
   drive           | 1          | "one name"                            | "at grip efficiency share"
   takeup          | 0          | "no name"                             | "at plate carriage"
+  condition       | 1          | "one name"                            | "friction grip"
 }
 
 // The ranges are far wider than any real belt's. They keep a step's force within 64 bits.
@@ -35,7 +36,11 @@ pub table Quantity | key: Str     | unit: Str | low: Amount | high: Amount {
   share            | "share"      | ""        | 1           | 100
   plate            | "plate"      | "kg"      | 0.1         | 1_000_000
   carriage         | "carriage"   | "kg"      | 0           | 1_000_000
+  friction_scale   | "friction"   | "%"       | 1           | 1000
+  grip_scale       | "grip"       | "%"       | 1           | 1000
 }
+
+pub fn Quantity.range(self) -> Text { "from {plain(@low)}{@unit} to {plain(@high)}{@unit}" }
 
 pub type Statement {
   pub readonly line: Int,
@@ -116,8 +121,9 @@ pub fn Statement.amount(self, quantity: Quantity, default: Amount? = none) -> Am
     return amount
   }
 
-  range = "from {plain(quantity.low)}{quantity.unit} to {plain(quantity.high)}{quantity.unit}"
-  fail @problem("{quantity.key} has to be {range}, with at most 6 decimals, and not '{text}'")
+  fail @problem(
+    "{quantity.key} has to be {quantity.range()}, with at most 6 decimals, and not '{text}'"
+  )
 }
 
 pub fn Statement.number(self, quantity: Quantity, default: Amount? = none) -> F64 {

@@ -9,7 +9,7 @@ expect parse(1, " \t# nothing here") is none
 expect length_in("run a b\trise=1m length=2.5m# a comment") == 2.5
 expect length_in("run a b") fails Problem { line: 7, message: "this run needs length=" }
 
-expect refusal("rum a b") == "'rum' isn't one of: belt, pulley, run, drive, takeup"
+expect refusal("rum a b") == "'rum' isn't one of: belt, pulley, run, drive, takeup, condition"
 expect refusal("run a length=2m") == "a run takes two names, where it begins and ends"
 expect refusal("run a b length=2m length=2m") == "length is given twice"
 expect refusal("run a b lenght=2m").starts_with("a run has no setting 'lenght', only: length rise")

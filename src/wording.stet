@@ -1,12 +1,13 @@
 // How the report names cases and loadings, and writes numbers.
 import unicode { Align }
 import ./conveyor { Conveyor, Part }
+import ./counterweight { Cause }
 import ./layouts { Layout }
-import ./safety { Limit }
 import ./state { State }
 
-// As in "grip at head, starting, with bags on foot>top".
-pub fn case(conveyor: Conveyor, states: [State], layout: Layout, limit: Limit) -> Text {
+// As in "grip at head, starting, bags on foot>top (wet)".
+pub fn case(conveyor: Conveyor, states: [List<State>], layout: Layout, cause: Cause) -> Text {
+  limit = cause.limit
   (entry, exit) = match layout.by_step(conveyor.parts)[limit.case.step] {
     :pulley(pulley) => (pulley.name, pulley.name)
     :run(run) => (run.from, run.to)
@@ -20,12 +21,18 @@ pub fn case(conveyor: Conveyor, states: [State], layout: Layout, limit: Limit) -
     :strength => "strength at {entry}"
   }
 
-  state = match states[limit.case.state] {
+  state = match states[cause.condition][limit.case.state] {
     :moving(motion) => motion.name
     :stopped(_) => "stopped"
   }
 
-  "{check}, {state}, {loading(conveyor.parts, layout.by_part(limit.loading))}"
+  bags = loading(conveyor.parts, layout.by_part(limit.loading))
+  "{check}, {state}, {bags}{ending(conveyor, cause.condition)}"
+}
+
+// Names a condition at the end of a case or a title, unless there's only the usual one.
+pub fn ending(conveyor: Conveyor, condition: Size) -> Text {
+  if conveyor.conditions.size == 1 { "" } else { " ({conveyor.conditions[condition].name})" }
 }
 
 pub fn carries(part: Part) -> Bool { part is :run(run) and run.bags > 0.0 }

@@ -23,8 +23,8 @@ pub fn choose(conveyor: Conveyor, design: Design) -> List<Loading> {
   ]
 
   for direction in Direction.all {
-    if coasting.worst_slide(physics.pushes(conveyor, usual, direction)) is some(slide) {
-      candidates.push(slide.loading)
+    if coasting.warning(physics.all_pushes(conveyor, direction)) is some(warning) {
+      candidates.push(warning.loading)
     }
   }
 

@@ -1,5 +1,5 @@
 // Finds whether some loading would move the belt by itself when the power is off.
-import ./loading { Effect, Force, Loading, is_possible, total_under, under }
+import ./loading { Effect, Force, Loading, is_possible, tie_margin, total_under, under }
 
 // A loading that moves the belt, and the force that it has to spare.
 pub data Slide { loading: Loading, excess: Force }
@@ -26,4 +26,37 @@ pub fn worst_slide(pushes: [Effect]) -> Slide? {
   }
 
   if excess > 0 { Slide { loading, excess } } else { none }
+}
+
+// The most force that any condition has to spare, and the condition and loading that are named.
+pub data Warning { force: Force, condition: Size, loading: Loading }
+
+// Takes each condition's pushes. Of the conditions that slide and tie, the first is named.
+pub fn warning(pushes: [List<Effect>]) -> Warning? {
+  // No loading in any condition takes a stronger brake.
+  claim every each in pushes {
+    every forces: List<Force> {
+      if is_possible(each, forces) and forces.sum() > 0 {
+        result is some(found) and found.force >= forces.sum()
+      }
+    }
+  }
+
+  // The loading that's named really moves the belt in its condition, with about that force.
+  claim if result is some(found) {
+    found.condition < pushes.size
+      and found.loading.size == pushes[found.condition].size
+      and under(pushes[found.condition], found.loading).sum() > 0
+      and under(pushes[found.condition], found.loading).sum() >= found.force - tie_margin
+  }
+
+  slides = pushes.map(each => worst_slide(each))
+  force = try slides.filter_map(slide => slide?.excess).max()
+  for condition, found in slides {
+    if found is some(slide) and force - slide.excess <= tie_margin {
+      return Warning { force, condition, loading: slide.loading }
+    }
+  }
+
+  panic("some condition slides with that force")
 }

@@ -1,6 +1,7 @@
-// The most that any loading asks of each motor and each pulley.
+// The most that any loading asks of each motor and each pulley. The rigs are those of one
+// layout, in each condition.
 import ./conveyor { Conveyor, Drive, Pulley }
-import ./loading { Force, newtons }
+import ./loading { Force, newtons, tie_margin }
 import ./physics
 import ./safety { Rig }
 import ./state { Motion }
@@ -12,36 +13,49 @@ import ./tension { Ends }
 // needed.
 pub data Motor { running: F64, starting: F64, holding_back: F64, braking_force: F64 }
 
-pub fn motor(conveyor: Conveyor, drive: Drive, rig: Rig) -> Motor {
+pub fn motor(conveyor: Conveyor, drive: Drive, rigs: [Rig]) -> Motor {
   speed = conveyor.belt.speed
-  running = rim_forces(drive, rig, :running)
+  running = rim_forces(drive, rigs, :running)
   Motor {
     running: max(running.most, 0.0) * speed / drive.efficiency,
-    starting: max(rim_forces(drive, rig, :starting).most, 0.0) * speed / drive.efficiency,
+    starting: max(rim_forces(drive, rigs, :starting).most, 0.0) * speed / drive.efficiency,
     holding_back: max(-running.least, 0.0) * speed,
-    braking_force: max(-rim_forces(drive, rig, :braking).least, 0.0),
+    braking_force: max(-rim_forces(drive, rigs, :braking).least, 0.0),
   }
 }
 
 // A force that's negative holds the belt back.
 data RimForces { least: F64, most: F64 }
 
-fn rim_forces(drive: Drive, rig: Rig, motion: Motion) -> RimForces {
-  circuit = rig.circuits[Int(motion)]
-  part = F64(drive.share) / F64(circuit.scale)
-  RimForces {
-    least: part * newtons(circuit.drags.sum(drag => drag.least())),
-    most: part * newtons(circuit.drags.sum(drag => drag.most())),
-  }
+fn rim_forces(drive: Drive, rigs: [Rig], motion: Motion) -> RimForces {
+  circuits = rigs.map(rig => rig.circuits[Int(motion)])
+  least = circuits.map(circuit => circuit.drags.sum(drag => drag.least())).min()
+    else panic("there's a rig")
+  most = circuits.map(circuit => circuit.drags.sum(drag => drag.most())).max()
+    else panic("there's a rig")
+  part = F64(drive.share) / F64(circuits[0].scale)
+  RimForces { least: part * newtons(least), most: part * newtons(most) }
 }
 
-pub data PulleyLoad { load: F64, ends: Ends, motion: Motion }
+pub data PulleyLoad { load: F64, ends: Ends, motion: Motion, condition: Size }
 
-pub fn peak_load(pulley: Pulley, step: Size, rig: Rig, pull: Force) -> PulleyLoad {
-  loads = Motion.all.flat_map(motion => {
-    rig.circuits[Int(motion)].corners(step, pull)
-      .map(ends => PulleyLoad { load: physics.pulley_load(pulley, ends), ends, motion })
+// Of conditions that tie, the first is named.
+pub fn peak_load(pulley: Pulley, step: Size, rigs: [Rig], pull: Force) -> PulleyLoad {
+  peaks = List.filled_by(rigs.size, condition => {
+    loads = Motion.all.flat_map(motion => {
+      rigs[condition].circuits[Int(motion)].corners(step, pull).map(ends => PulleyLoad {
+        load: physics.pulley_load(pulley, ends),
+        ends,
+        motion,
+        condition,
+      })
+    })
+
+    loads.max_by(each => each.load) else panic("every step has corners")
   })
 
-  loads.max_by(each => each.load) else panic("every step has corners")
+  load = peaks.max_by(peak => peak.load)?.load else panic("there's a rig")
+  first = peaks.first_where(peak => load - peak.load <= newtons(tie_margin))
+    else panic("some condition has that load")
+  PulleyLoad { ..first, load }
 }

@@ -1,13 +1,12 @@
-import ./condition { usual }
 import ./description
 import ./layouts
 import ./samples { descent, ramp }
 
 fn motors_of(text: Str) -> List<[F64; 4]> {
   conveyor = description.parse(text)
-  rig = layouts.compare(conveyor)[0].layout.rig(conveyor, usual, layouts.states_of(conveyor, usual))
+  rigs = layouts.compare(conveyor)[0].layout.rigs(conveyor, layouts.all_states(conveyor))
   conveyor.drives.map(drive => {
-    found = motor(conveyor, drive, rig)
+    found = motor(conveyor, drive, rigs)
     [
       found.running.round(),
       found.starting.round(),
@@ -24,6 +23,28 @@ expect motors_of(ramp) == [[9436.0, 11724.0, 0.0, 272.0]]
 test "a loaded descent has to be held back" {
   // The bags' 2275.1 N outweigh the 557.9 N of drag, and slowing 1,830 kg takes 1830 N more.
   expect motors_of(descent) == [[1395.0, 2432.0, 3434.0, 3547.0]]
+}
+
+// The friction is 557.9 N empty and 1028.6 N full. Twice that has to be driven, and half of it
+// helps to hold the descent back.
+test "each of a motor's figures comes from the condition that's worst for it" {
+  expect motors_of(descent + "\ncondition stiff friction=200%\ncondition free friction=50%")
+    == [[2790.0, 3827.0, 4463.0, 4062.0]]
+}
+
+fn head_load(lines: Str) -> PulleyLoad {
+  conveyor = description.parse("{ramp}\n{lines}")
+  best = layouts.compare(conveyor)[0]
+  rigs = best.layout.rigs(conveyor, layouts.all_states(conveyor))
+  peak_load(best.layout.drives[0].pulley, 1, rigs, best.pull)
+}
+
+// The climb's 650 N of friction tighten one strand, and the way back's 179 N slacken the other. So
+// each 0.0001% adds 0.00047 N.
+test "a pulley's load names the first condition that's within 0.001 N of the most" {
+  tied = head_load("condition a friction=100.0002%")
+  expect tied.condition == 0 and tied.load > head_load("").load
+  expect head_load("condition a friction=100.0003%").condition == 1
 }
 
 test "a pulley's load is the resultant of its strands" {

@@ -102,15 +102,15 @@ test "every layout agrees with a slow model that tries each loading" (sample: Sa
     expect if each.sizing.works() { worst.strength > -rounding } else { worst.strength < rounding }
     expect (conveyor.belt.strength - newtons(each.peak)).is_near(worst.strength, rounding)
 
-    rig = each.layout.rig(conveyor, usual, states_of(conveyor, usual))
+    rigs = each.layout.rigs(conveyor, all_states(conveyor))
     steps = each.layout.by_part(List.filled_by(conveyor.parts.size, step => step))
     for place in conveyor.take_up.places {
-      peak = duty.peak_load(place.pulley, steps[place.at], rig, each.pull)
+      peak = duty.peak_load(place.pulley, steps[place.at], rigs, each.pull)
       expect peak.load.is_near(worst.pulley_loads[point_of(place)], rounding)
     }
 
     for index, drive in conveyor.drives {
-      motor = duty.motor(conveyor, drive, rig)
+      motor = duty.motor(conveyor, drive, rigs)
       at_rim = sample.drives()[index].percent() / 100.0 / sample.speed()
       share = sample.share(index)
       expect (motor.running * at_rim / share).is_near(worst.driving[Int(Pace.running)], rounding)

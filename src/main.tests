@@ -392,6 +392,18 @@ test "the plates suit every condition, and each limit names its own" with scenar
     """)
 }
 
+test "a direction is warned of if any condition slides that way" with scenarios {
+  expect run_on(
+    chute.replace("rise=-7m", "rise=-3m").replace("rise=7m", "rise=3m").replace("0.2 ", "0.25 ")
+      + "\ncondition wet friction=40%"
+  ).stdout
+    .contains("""
+        No loading runs backward.
+        WARNING: the belt runs forward. It takes a brake of 550 N to hold it.
+          Worst loading: full (wet)
+      """)
+}
+
 test "a bad condition is refused with its line's number" with scenarios {
   (lines, message) = each(
     (

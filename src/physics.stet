@@ -83,6 +83,10 @@ pub fn pushes(conveyor: Conveyor, condition: Condition, direction: Direction) ->
   })
 }
 
+pub fn all_pushes(conveyor: Conveyor, direction: Direction) -> List<List<Effect>> {
+  conveyor.conditions.map(condition => pushes(conveyor, condition, direction))
+}
+
 // The tension that keeps a run's sag within the limit. It doesn't depend on the loading, because
 // one bag between two rollers is enough to load that span.
 pub fn sag_tension(run: Run, belt: Belt) -> Int {

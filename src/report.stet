@@ -1,7 +1,6 @@
 // Writes the report, a section at a time.
 import ./cases
 import ./coasting
-import ./condition { usual }
 import ./conveyor { Conveyor }
 import ./duty
 import ./layouts { Design, all_states, can_slide }
@@ -14,39 +13,36 @@ import ./wording { columns, fixed }
 
 // The designs come with the best first.
 pub fn write(conveyor: Conveyor, designs: [Design], shows_tensions: Bool) -> Text {
-  claim if can_slide(conveyor, usual, :backward) {
-    result.contains("WARNING: the belt runs backward")
-  }
-
-  claim if can_slide(conveyor, usual, :forward) {
-    result.contains("WARNING: the belt runs forward")
-  }
+  claim if ever_slides(conveyor, :backward) { result.contains("WARNING: the belt runs backward") }
+  claim if ever_slides(conveyor, :forward) { result.contains("WARNING: the belt runs forward") }
 
   best = designs[0]
   works = best.sizing.works()
   states = all_states(conveyor)
-  rig = best.layout.rig(conveyor, usual, states[0])
+  rigs = best.layout.rigs(conveyor, states)
   var sections: List<Text> = [
     if works { recommendation(conveyor, states, best) } else { "No layout works.\n" },
     without_power(conveyor),
     comparison(conveyor, states, designs),
-    motors(conveyor, rig),
+    motors(conveyor, rigs),
   ]
-  if works { sections.push(pulley_loads(conveyor, best, rig)) }
+  if works { sections.push(pulley_loads(conveyor, best, rigs)) }
   loadings = cases.choose(conveyor, best)
-  sections.push(cases.summary(conveyor, best, rig, loadings))
-  if works and shows_tensions { sections.push(cases.tensions(conveyor, best, rig, loadings)) }
+  sections.push(cases.summary(conveyor, best, rigs[0], loadings))
+  if works and shows_tensions {
+    sections.push(cases.tensions(conveyor, best, rigs[0], loadings))
+  }
+
   sections.join("\n")
 }
 
-fn without_power(conveyor: Conveyor) -> Text {
-  claim if can_slide(conveyor, usual, :backward) {
-    result.contains("WARNING: the belt runs backward")
-  }
+pub spec fn ever_slides(conveyor: Conveyor, direction: Direction) -> Bool {
+  any condition in conveyor.conditions { can_slide(conveyor, condition, direction) }
+}
 
-  claim if can_slide(conveyor, usual, :forward) {
-    result.contains("WARNING: the belt runs forward")
-  }
+fn without_power(conveyor: Conveyor) -> Text {
+  claim if ever_slides(conveyor, :backward) { result.contains("WARNING: the belt runs backward") }
+  claim if ever_slides(conveyor, :forward) { result.contains("WARNING: the belt runs forward") }
 
   "Without power, trusting {plain(conveyor.belt.hold_percent)}% of the friction\n"
     + verdict(conveyor, :backward)
@@ -54,19 +50,20 @@ fn without_power(conveyor: Conveyor) -> Text {
 }
 
 fn verdict(conveyor: Conveyor, direction: Direction) -> Text {
-  claim can_slide(conveyor, usual, direction)
+  claim ever_slides(conveyor, direction)
     == result.starts_with("  WARNING: the belt runs {direction.name}")
 
-  slide = coasting.worst_slide(physics.pushes(conveyor, usual, direction))
+  warning = coasting.warning(physics.all_pushes(conveyor, direction))
     else return "  No loading runs {direction.name}.\n"
   cure = match direction {
     :backward => "backstop or brake"
     :forward => "brake"
   }
 
-  force = fixed(newtons(slide.excess).ceil(), 0)
+  force = fixed(newtons(warning.force).ceil(), 0)
+  bags = wording.loading(conveyor.parts, warning.loading)
   "  WARNING: the belt runs {direction.name}. It takes a {cure} of {force} N to hold it.\n"
-    + "    Worst loading: {wording.loading(conveyor.parts, slide.loading)}\n"
+    + "    Worst loading: {bags}{wording.ending(conveyor, warning.condition)}\n"
 }
 
 fn recommendation(conveyor: Conveyor, states: [List<State>], best: Design) -> Text {
@@ -138,12 +135,12 @@ fn comparison(conveyor: Conveyor, states: [List<State>], designs: [Design]) -> T
   "Lightest counterweight for each layout\n" + columns(rows, "llrrrl")
 }
 
-fn motors(conveyor: Conveyor, rig: Rig) -> Text {
+fn motors(conveyor: Conveyor, rigs: [Rig]) -> Text {
   var rows: List<List<Text>> = [
     ["Drive", "Running kW", "Starting kW", "Holding back kW", "Braking force N"],
   ]
   for drive in conveyor.drives {
-    motor = duty.motor(conveyor, drive, rig)
+    motor = duty.motor(conveyor, drive, rigs)
     kilowatts =
       [motor.running, motor.starting, motor.holding_back].map(watts => fixed(watts / 1000.0, 2))
     rows.push([drive.name] + kilowatts + [fixed(motor.braking_force, 0)])
@@ -152,14 +149,16 @@ fn motors(conveyor: Conveyor, rig: Rig) -> Text {
   "Motor power, the most under any loading\n" + columns(rows, "lrrrr")
 }
 
-fn pulley_loads(conveyor: Conveyor, design: Design, rig: Rig) -> Text {
+fn pulley_loads(conveyor: Conveyor, design: Design, rigs: [Rig]) -> Text {
   var rows: List<List<Text>> = [["Pulley", "Load N", "Entering N", "Leaving N", "While"]]
   steps = design.layout.by_part(List.filled_by(conveyor.parts.size, step => step))
   for at, part in conveyor.parts {
     :pulley(pulley) = part else continue
-    peak = duty.peak_load(pulley, steps[at], rig, design.pull)
+    peak = duty.peak_load(pulley, steps[at], rigs, design.pull)
     forces = [peak.load, peak.ends.entering, peak.ends.leaving].map(force => fixed(force, 0))
-    rows.push([pulley.name] + forces + [peak.motion.name])
+    rows.push(
+      [pulley.name] + forces + [peak.motion.name + wording.ending(conveyor, peak.condition)]
+    )
   }
 
   "Pulley loads in the best layout, the most under any loading\n" + columns(rows, "lrrrl")

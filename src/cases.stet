@@ -1,14 +1,14 @@
 // The report's load cases: the usual ones, and those that turned out to be the worst for something.
 // They only illustrate the answer, which is worked out for every loading.
 import ./coasting
-import ./condition { usual }
+import ./condition { Condition }
 import ./conveyor { Conveyor, Part }
 import ./layouts { Design }
 import ./loading { Loading, newtons, total_under }
 import ./physics
 import ./safety { Rig }
 import ./state { Direction, Motion }
-import ./wording { carries, columns, fixed }
+import ./wording { carries, columns, ending, fixed }
 
 // Each loading is by part, and no two are the same.
 pub fn choose(conveyor: Conveyor, design: Design) -> List<Loading> {
@@ -38,7 +38,14 @@ pub fn choose(conveyor: Conveyor, design: Design) -> List<Loading> {
 
 fn letter(index: Size) -> Text { "{Char(u8(index) + 'A')}" }
 
-pub fn summary(conveyor: Conveyor, design: Design, rig: Rig, cases: [Loading]) -> Text {
+// The rig is the design's in this condition.
+pub fn summary(
+  conveyor: Conveyor,
+  design: Design,
+  condition: Size,
+  rig: Rig,
+  cases: [Loading],
+) -> Text {
   var rows: List<List<Text>> = [
     ["Case", "Running", "Starting", "Braking", "Without power", "Loading"],
   ]
@@ -47,17 +54,17 @@ pub fn summary(conveyor: Conveyor, design: Design, rig: Rig, cases: [Loading]) -
       fixed(newtons(total_under(rig.circuits[Int(motion)].drags, design.layout.by_step(case))), 0)
     })
 
-    rows.push(
-      [letter(index)] + forces + [unpowered(conveyor, case), wording.loading(conveyor.parts, case)]
-    )
+    without_power = unpowered(conveyor, conveyor.conditions[condition], case)
+    rows.push([letter(index)] + forces + [without_power, wording.loading(conveyor.parts, case)])
   }
 
-  "Load cases, with the force in N that the drives give together\n" + columns(rows, "lrrrll")
+  "Load cases, with the force in N that the drives give together{ending(conveyor, condition)}\n"
+    + columns(rows, "lrrrll")
 }
 
-fn unpowered(conveyor: Conveyor, case: Loading) -> Text {
+fn unpowered(conveyor: Conveyor, condition: Condition, case: Loading) -> Text {
   for direction in Direction.all {
-    if total_under(physics.pushes(conveyor, usual, direction), case) > 0 {
+    if total_under(physics.pushes(conveyor, condition, direction), case) > 0 {
       return "runs {direction.name}".upper_ascii()
     }
   }
@@ -66,7 +73,13 @@ fn unpowered(conveyor: Conveyor, case: Loading) -> Text {
 }
 
 // The tension at each point in each case, with a table for each motion.
-pub fn tensions(conveyor: Conveyor, design: Design, rig: Rig, cases: [Loading]) -> Text {
+pub fn tensions(
+  conveyor: Conveyor,
+  design: Design,
+  condition: Size,
+  rig: Rig,
+  cases: [Loading],
+) -> Text {
   layout = design.layout
   parts = layout.by_step(conveyor.parts)
   tables = Motion.all.map(motion => {
@@ -76,7 +89,7 @@ pub fn tensions(conveyor: Conveyor, design: Design, rig: Rig, cases: [Loading]) 
       rows.push([point_name(parts, point)] + walks.map(walk => fixed(walk[point], 0)))
     }
 
-    "Tension in N around the best layout, {motion.name}\n"
+    "Tension in N around the best layout, {motion.name}{ending(conveyor, condition)}\n"
       + columns(rows, "l" + "r".repeat(cases.size))
   })
 

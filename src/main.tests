@@ -1,6 +1,6 @@
 // These tests run the real main on a simulated machine.
 import server/scenarios { CommandResult, run_command }
-import ./samples { chute, descent, level, ramp, terminal }
+import ./samples { chute, descent, level, ramp, terminal, wet_chute }
 import ./statement { Quantity }
 
 fn run_on(input: Str, arguments: Str = "-") -> CommandResult {
@@ -393,15 +393,74 @@ test "the plates suit every condition, and each limit names its own" with scenar
 }
 
 test "a direction is warned of if any condition slides that way" with scenarios {
-  expect run_on(
-    chute.replace("rise=-7m", "rise=-3m").replace("rise=7m", "rise=3m").replace("0.2 ", "0.25 ")
-      + "\ncondition wet friction=40%"
-  ).stdout
-    .contains("""
-        No loading runs backward.
-        WARNING: the belt runs forward. It takes a brake of 550 N to hold it.
-          Worst loading: full (wet)
-      """)
+  expect run_on(wet_chute).stdout.contains("""
+      No loading runs backward.
+      WARNING: the belt runs forward. It takes a brake of 538 N to hold it.
+        Worst loading: full (wet)
+    """)
+}
+
+test "the load cases, and then the tensions, are given for each condition in turn" with scenarios {
+  expect run_on(wet_chute, "- --tensions").stdout.ends_with("""
+    Load cases, with the force in N that the drives give together (usual)
+      Case  Running  Starting  Braking  Without power  Loading
+      A         764       879      649  stays          empty
+      B        2021      2336     1706  stays          full
+
+    Load cases, with the force in N that the drives give together (wet)
+      Case  Running  Starting  Braking  Without power  Loading
+      A         305       420      190  stays          empty
+      B         102       417     -213  RUNS FORWARD   full
+
+    Tension in N around the best layout, running (usual)
+      Point             A     B
+      leaving top    1520  1520
+      entering foot  1834  3091
+      leaving foot   1131  1131
+      entering top   1520  1520
+      leaving top    1520  1520
+
+    Tension in N around the best layout, starting (usual)
+      Point             A     B
+      leaving top    1520  1520
+      entering foot  1884  3341
+      leaving foot   1066  1066
+      entering top   1520  1520
+      leaving top    1520  1520
+
+    Tension in N around the best layout, braking (usual)
+      Point             A     B
+      leaving top    1520  1520
+      entering foot  1784  2841
+      leaving foot   1196  1196
+      entering top   1520  1520
+      leaving top    1520  1520
+
+    Tension in N around the best layout, running (wet)
+      Point             A     B
+      leaving top    1520  1520
+      entering foot  1469  1266
+      leaving foot   1188  1188
+      entering top   1520  1520
+      leaving top    1520  1520
+
+    Tension in N around the best layout, starting (wet)
+      Point             A     B
+      leaving top    1520  1520
+      entering foot  1519  1516
+      leaving foot   1123  1123
+      entering top   1520  1520
+      leaving top    1520  1520
+
+    Tension in N around the best layout, braking (wet)
+      Point             A     B
+      leaving top    1520  1520
+      entering foot  1419  1016
+      leaving foot   1253  1253
+      entering top   1520  1520
+      leaving top    1520  1520
+
+    """)
 }
 
 test "a bad condition is refused with its line's number" with scenarios {

@@ -28,9 +28,14 @@ pub fn write(conveyor: Conveyor, designs: [Design], shows_tensions: Bool) -> Tex
   ]
   if works { sections.push(pulley_loads(conveyor, best, rigs)) }
   loadings = cases.choose(conveyor, best)
-  sections.push(cases.summary(conveyor, best, rigs[0], loadings))
+  for condition, rig in rigs {
+    sections.push(cases.summary(conveyor, best, condition, rig, loadings))
+  }
+
   if works and shows_tensions {
-    sections.push(cases.tensions(conveyor, best, rigs[0], loadings))
+    for condition, rig in rigs {
+      sections.push(cases.tensions(conveyor, best, condition, rig, loadings))
+    }
   }
 
   sections.join("\n")

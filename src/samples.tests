@@ -24,6 +24,18 @@ pub const chute = """
   takeup at=top plate=20kg
   """
 
+// A gentler descent, which only runs away when it's wet.
+pub const wet_chute = """
+  belt speed=1m/s mass=10kg/m strength=20kN start=5s brake=5s
+  pulley top wrap=180deg
+  pulley foot wrap=200deg drag=60N
+  run top foot length=25m rise=-3m bags=40kg/m friction=0.25 rollers=0kg/m spacing=0m
+  run foot top length=25m rise=3m friction=0.03 rollers=3kg/m spacing=1m
+  drive main at=foot grip=0.35 efficiency=80%
+  takeup at=top plate=10kg
+  condition wet friction=40% grip=50%
+  """
+
 // A short slider bed, whose carriage is heavy enough by itself.
 pub const level = """
   belt speed=1m/s mass=10kg/m strength=3kN start=5s brake=5s friction=0.05 rollers=0kg/m spacing=0m

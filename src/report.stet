@@ -24,8 +24,9 @@ pub fn write(conveyor: Conveyor, designs: [Design], shows_tensions: Bool) -> Tex
     if works { recommendation(conveyor, states, best) } else { "No layout works.\n" },
     without_power(conveyor),
     comparison(conveyor, states, designs),
-    motors(conveyor, rigs),
   ]
+  if conveyor.conditions.size > 1 { sections.push(each_alone(conveyor, best, rigs)) }
+  sections.push(motors(conveyor, rigs))
   if works { sections.push(pulley_loads(conveyor, best, rigs)) }
   loadings = cases.choose(conveyor, best)
   for condition, rig in rigs {
@@ -138,6 +139,23 @@ fn comparison(conveyor: Conveyor, states: [List<State>], designs: [Design]) -> T
   }
 
   "Lightest counterweight for each layout\n" + columns(rows, "llrrrl")
+}
+
+fn each_alone(conveyor: Conveyor, design: Design, rigs: [Rig]) -> Text {
+  var rows: List<List<Text>> = [["Condition", "Grip needs", "Sag needs", "Strength allows"]]
+  stack = design.layout.stack(conveyor)
+  for at, condition in conveyor.conditions {
+    pulls = rigs[at].separately()
+    most = stack.most_for(pulls.strength)
+    rows.push([
+      condition.name,
+      "{stack.fewest_for(pulls.grip)}",
+      "{stack.fewest_for(pulls.sag)}",
+      if most < 0 { "none" } else { "{most}" },
+    ])
+  }
+
+  "Plates for each condition alone, in the first layout\n" + columns(rows, "lrrr")
 }
 
 fn motors(conveyor: Conveyor, rigs: [Rig]) -> Text {

@@ -208,6 +208,23 @@ pub fn Rig.window(self) -> Window {
   Window { least: @limit(least), most: @limit(most), moving: @limit(moving) }
 }
 
+// The least pull that grip needs, the least that sag needs and the most that strength allows, each
+// as if the other two weren't checked.
+pub data Separately { grip: Force, sag: Force, strength: Force }
+
+pub fn Rig.separately(self) -> Separately {
+  bounds = @bounds()
+  Separately {
+    grip: pulls(bounds, [:grip_pulling, :grip_holding]).max() else panic("a belt has a drive"),
+    sag: pulls(bounds, [:sag_entering, :sag_leaving]).max() else panic("a belt has a run"),
+    strength: pulls(bounds, [:strength]).min() else panic("a moving belt has a strength"),
+  }
+}
+
+fn pulls(bounds: [Bound], rules: [Rule]) -> List<Force> {
+  bounds.filter(bound => rules.has(bound.case.rule)).map(bound => bound.pull)
+}
+
 fn Rig.is_stopped(self, bound: Bound) -> Bool { @states[bound.case.state] is :stopped(_) }
 
 fn Rig.limit(self, bound: Bound) -> Limit {

@@ -68,3 +68,11 @@ test "a stopped belt may droop, and may be tighter than its strength" {
   expect rig_of([climbing(), slack], 50, :stopped(:backward)).window() == moving
   expect rig_of([climbing(), tight], 50, :stopped(:forward)).window() == moving
 }
+
+test "grip, sag and strength each have a limit of their own, and grip's counts a stopped belt" {
+  expect rig_of([climbing()], 700).separately()
+    == Separately { grip: 600_000, sag: 700_000, strength: 4_100_000 }
+  descent = circuit_of([(-500, -2000), (0, 0), (-200, -200), (0, 0)])
+  expect rig_of([climbing(), descent], 700, :stopped(:forward)).separately()
+    == Separately { grip: 3_100_000, sag: 700_000, strength: 4_100_000 }
+}

@@ -1,5 +1,4 @@
 import ./coasting
-import ./condition { usual }
 import ./description
 import ./duty
 import ./loading { newtons }
@@ -97,8 +96,8 @@ test "every layout agrees with a slow model that tries each loading" (sample: Sa
     placings.push_unique(placing)
     plates = F64(each.sizing.fewest)
     worst = sample.worst(placing, plates)
-    expect worst.grip_or_sag > -rounding
-    expect plates == 0.0 or sample.worst(placing, plates - 1.0).grip_or_sag < rounding
+    expect worst.grip_or_sag() > -rounding
+    expect plates == 0.0 or sample.worst(placing, plates - 1.0).grip_or_sag() < rounding
     expect if each.sizing.works() { worst.strength > -rounding } else { worst.strength < rounding }
     expect (conveyor.belt.strength - newtons(each.peak)).is_near(worst.strength, rounding)
 
@@ -132,8 +131,8 @@ fn point_of(place: Place) -> Int {
 
 test "the warning for each direction agrees with the model" (sample: Sample) {
   for direction in Direction.all {
-    pushes = physics.pushes(description.parse(sample.description()), usual, direction)
-    excess = newtons(coasting.worst_slide(pushes)?.excess else 0)
+    pushes = physics.all_pushes(description.parse(sample.description()), direction)
+    excess = newtons(coasting.warning(pushes)?.force else 0)
     expect excess.is_near(max(sample.hardest_push(direction == :backward), 0.0), rounding)
   }
 }

@@ -38,6 +38,9 @@ pub data BeltLine {
 
 pub data DriveLine { grip: Small, efficiency: Small, share: Small? }
 
+pub data ConditionLine { friction: Small?, grip: Small? }
+pub type ConditionLines = List<ConditionLine> where it.size <= 2
+
 pub data Sample {
   stations: [Station; 4],
   belt: BeltLine,
@@ -45,6 +48,7 @@ pub data Sample {
   booster: DriveLine?,
   plate: Small,
   carriage: Small,
+  conditions: ConditionLines,
 }
 
 // The points that have the take-up and each drive.
@@ -82,28 +86,71 @@ pub fn Sample.share(self, drive: Int) -> F64 {
   shares[drive] / shares.sum()
 }
 
+// The sample in one condition, whose friction and grip are these percentages of its own.
+pub data Morning { sample: Sample, name: Text, friction: Int = 100, grip: Int = 100 }
+
+pub fn Sample.mornings(self) -> List<Morning> {
+  var mornings: List<Morning> = [Morning { sample: self, name: "usual" }]
+  for index, line in @conditions {
+    mornings.push(Morning {
+      sample: self,
+      name: ["wet", "cold"][index],
+      friction: line.friction.map(friction => 20 + 20 * friction) else 100,
+      grip: line.grip.map(grip => 50 + 10 * grip) else 100,
+    })
+  }
+
+  mornings
+}
+
+fn Morning.resistance(self, at: Int) -> F64 {
+  @sample.stations[at].resistance() * F64(@friction) / 100.0
+}
+
+fn Morning.drag(self, at: Int) -> F64 { F64(20 * @sample.stations[at].drag * @friction) / 100.0 }
+
+fn Morning.drive_grip(self, drive: Int) -> F64 {
+  @sample.drives()[drive].friction() * F64(@grip) / 100.0
+}
+
 pub fn Sample.description(self) -> Text {
-  var text = "belt speed={@speed()}m/s mass={@belt_mass()}kg/m strength={@kilonewtons()}kN"
-  text.add(" start={@seconds(@belt.start)}s brake={@seconds(@belt.brake)}s")
-  text.add(" rollers={@belt.rollers}kg/m spacing=0.{@belt.spacing}m")
-  if @belt.sag is some(sag) { text.add(" sag={1 + sag}%") }
-  if @belt.hold is some(hold) { text.add(" hold={11 * hold}%") }
-  for at, station in @stations {
+  mornings = @mornings()
+  var text = mornings[0].written_out()
+  for index, line in @conditions {
+    morning = mornings[1 + index]
+    text.add("\ncondition {morning.name}")
+    if line.friction is not none { text.add(" friction={morning.friction}%") }
+    if line.grip is not none { text.add(" grip={morning.grip}%") }
+  }
+
+  text
+}
+
+// A description of this condition alone, with no condition line.
+pub fn Morning.written_out(self) -> Text {
+  sample = @sample
+  var text =
+    "belt speed={sample.speed()}m/s mass={sample.belt_mass()}kg/m strength={sample.kilonewtons()}kN"
+  text.add(" start={sample.seconds(sample.belt.start)}s brake={sample.seconds(sample.belt.brake)}s")
+  text.add(" rollers={sample.belt.rollers}kg/m spacing=0.{sample.belt.spacing}m")
+  if sample.belt.sag is some(sag) { text.add(" sag={1 + sag}%") }
+  if sample.belt.hold is some(hold) { text.add(" hold={11 * hold}%") }
+  for at, station in sample.stations {
     if at < 3 {
       text.add("\npulley {at} wrap={station.degrees()}deg")
-      text.add(" drag={20 * station.drag}N mass={10 * station.mass}kg")
+      text.add(" drag={@drag(at)}N mass={10 * station.mass}kg")
     }
 
-    text.add("\nrun {at} {(at + 1) % 4} length={station.length()}m rise={@rise(at)}m")
-    text.add(" bags={6 * station.bags}kg/m friction={station.resistance()}")
+    text.add("\nrun {at} {(at + 1) % 4} length={station.length()}m rise={sample.rise(at)}m")
+    text.add(" bags={6 * station.bags}kg/m friction={@resistance(at).to_fixed(6)}")
     if station.rollers is some(rollers) { text.add(" rollers={rollers}kg/m") }
     if station.spacing is some(spacing) { text.add(" spacing=0.{spacing}m") }
   }
 
-  text.add("\ntakeup at=0,1,2 plate={5 + @plate}kg carriage={5 * @carriage}kg")
-  for index, drive in @drives() {
+  text.add("\ntakeup at=0,1,2 plate={5 + sample.plate}kg carriage={5 * sample.carriage}kg")
+  for index, drive in sample.drives() {
     text.add("\ndrive {["main", "booster"][index]} at=0,1,2")
-    text.add(" grip={drive.friction()} efficiency={drive.percent()}%")
+    text.add(" grip={@drive_grip(index).to_fixed(6)} efficiency={drive.percent()}%")
     if drive.share is some(share) { text.add(" share={1 + share}") }
   }
 
@@ -114,39 +161,43 @@ pub fn Sample.description(self) -> Text {
 data Half { friction: F64, lift: F64, mass: F64 }
 
 // `loading` has a bit for each half.
-fn Sample.half(self, index: Int, loading: Int) -> Half {
-  station = @stations[index / 2]
+fn Morning.half(self, index: Int, loading: Int) -> Half {
+  station = @sample.stations[index / 2]
   length = F64(station.length()) / 2.0
-  slope = (F64(@rise(index / 2)) / F64(station.length())).asin()
-  weight = @belt_mass() + F64(((loading >> index) & 1) * 6 * station.bags)
-  rollers = F64(station.rollers else @belt.rollers)
+  slope = (F64(@sample.rise(index / 2)) / F64(station.length())).asin()
+  weight = @sample.belt_mass() + F64(((loading >> index) & 1) * 6 * station.bags)
+  rollers = F64(station.rollers else @sample.belt.rollers)
   Half {
-    friction: station.resistance() * g * length * (rollers + weight * slope.cos()),
+    friction: @resistance(index / 2) * g * length * (rollers + weight * slope.cos()),
     lift: g * length * weight * slope.sin(),
     mass: length * (weight + rollers),
   }
 }
 
 // How hard a loading pushes the belt without power, beyond the friction that's trusted.
-pub fn Sample.push(self, is_backward: Bool, loading: Int) -> F64 {
-  var lift = 0.0, friction = F64(@stations[..3].sum(station => 20 * station.drag))
+pub fn Morning.push(self, is_backward: Bool, loading: Int) -> F64 {
+  var lift = 0.0, friction = @drag(0) + @drag(1) + @drag(2)
   for index in 0..8 {
     half = @half(index, loading)
     lift += half.lift
     friction += half.friction
   }
 
-  (if is_backward { lift } else { -lift }) - @trusted() * friction
+  (if is_backward { lift } else { -lift }) - @sample.trusted() * friction
 }
 
-pub fn Sample.hardest_push(self, is_backward: Bool) -> F64 {
+pub fn Morning.hardest_push(self, is_backward: Bool) -> F64 {
   var most = -F64.infinity()
   for loading in 0..256 { most = max(most, @push(is_backward, loading)) }
   most
 }
 
+pub fn Sample.hardest_push(self, is_backward: Bool) -> F64 {
+  @mornings().map(morning => morning.hardest_push(is_backward)).max() else panic("no morning")
+}
+
 // Forces that cancel can leave a trace in floats, which isn't a push.
-pub fn Sample.can_run(self, is_backward: Bool) -> Bool { @hardest_push(is_backward) > 1e-6 }
+pub fn Morning.can_run(self, is_backward: Bool) -> Bool { @hardest_push(is_backward) > 1e-6 }
 
 pub type Pace = running | starting | braking
 
@@ -154,29 +205,35 @@ pub type Pace = running | starting | braking
 // give together.
 pub data Walk { entering: [F64; 4], leaving: [F64; 4], halfway: [F64; 4], force: F64 }
 
-pub fn Sample.walk(self, placing: Placing, plates: F64, pace: Pace, loading: Int) -> Walk {
+pub fn Morning.walk(self, placing: Placing, plates: F64, pace: Pace, loading: Int) -> Walk {
   acceleration = match pace {
     :running => 0.0
-    :starting => @speed() / F64(@seconds(@belt.start))
-    :braking => -@speed() / F64(@seconds(@belt.brake))
+    :starting => @sample.speed() / F64(@sample.seconds(@sample.belt.start))
+    :braking => -@sample.speed() / F64(@sample.seconds(@sample.belt.brake))
   }
 
   @walk_with(placing, plates, acceleration, 1.0, loading)
 }
 
 // The belt is still, and the friction that's trusted acts against a slide.
-pub fn Sample.stopped(
+pub fn Morning.stopped(
   self,
   placing: Placing,
   plates: F64,
   is_backward: Bool,
   loading: Int,
 ) -> Walk {
-  @walk_with(placing, plates, 0.0, if is_backward { -@trusted() } else { @trusted() }, loading)
+  @walk_with(
+    placing,
+    plates,
+    0.0,
+    if is_backward { -@sample.trusted() } else { @sample.trusted() },
+    loading,
+  )
 }
 
 // Every friction is multiplied by `friction`.
-fn Sample.walk_with(
+fn Morning.walk_with(
   self,
   placing: Placing,
   plates: F64,
@@ -186,8 +243,7 @@ fn Sample.walk_with(
 ) -> Walk {
   var pulleys = [0.0; 4], halves = [0.0; 8]
   for at in 0..3 {
-    pulleys[at] =
-      friction * F64(20 * @stations[at].drag) + F64(10 * @stations[at].mass) * acceleration
+    pulleys[at] = friction * @drag(at) + F64(10 * @sample.stations[at].mass) * acceleration
   }
 
   for index in 0..8 {
@@ -197,13 +253,14 @@ fn Sample.walk_with(
 
   force = pulleys.sum() + halves.sum()
   var walk = Walk { entering: [0.0; 4], leaving: [0.0; 4], halfway: [0.0; 4], force }
-  both_strands = @kilograms(plates) * g / (@stations[placing.take_up].radians() / 2.0).sin()
+  both_strands =
+    @sample.kilograms(plates) * g / (@sample.stations[placing.take_up].radians() / 2.0).sin()
   var tension = (both_strands - pulleys[placing.take_up]) / 2.0
   for turn in 0..4 {
     at = (placing.take_up + turn) % 4
     walk.entering[at] = tension
     tension += pulleys[at]
-    if placing.drives.find(at) is some(drive) { tension -= force * @share(drive) }
+    if placing.drives.find(at) is some(drive) { tension -= force * @sample.share(drive) }
     walk.leaving[at] = tension
     walk.halfway[at] = tension + halves[2 * at]
     tension += halves[2 * at] + halves[2 * at + 1]
@@ -223,8 +280,8 @@ pub fn Sample.sag_margin(self, run: Int, tension: F64) -> F64 {
   tension - (@belt_mass() + F64(6 * station.bags)) * g * spacing / (8.0 * sag)
 }
 
-pub fn Sample.grip_margin(self, drive: Int, at: Int, slack: F64, tight: F64) -> F64 {
-  slack * (@drives()[drive].friction() * @stations[at].radians()).exp() - tight
+pub fn Morning.grip_margin(self, drive: Int, at: Int, slack: F64, tight: F64) -> F64 {
+  slack * (@drive_grip(drive) * @sample.stations[at].radians()).exp() - tight
 }
 
 pub fn Sample.pulley_load(self, at: Int, entering: F64, leaving: F64) -> F64 {
@@ -235,15 +292,25 @@ pub fn Sample.pulley_load(self, at: Int, entering: F64, leaving: F64) -> F64 {
 // The worst of every motion and loading. The drives' forces are for each pace. Only grip counts a
 // stopped belt too.
 pub data Worst {
-  grip_or_sag: F64 = F64.infinity(),
+  grip: F64 = F64.infinity(),
+  sag: F64 = F64.infinity(),
   strength: F64 = F64.infinity(),
   pulley_loads: [F64; 3] = [0.0; 3],
   driving: [F64; 3] = [0.0; 3],
   holding_back: [F64; 3] = [0.0; 3],
 }
 
+pub fn Worst.grip_or_sag(self) -> F64 { min(@grip, @sag) }
+
+// The worst of every condition too.
 pub fn Sample.worst(self, placing: Placing, plates: F64) -> Worst {
   var worst = Worst {}
+  for morning in @mornings() { worst = morning.worst(placing, plates, worst) }
+  worst
+}
+
+pub fn Morning.worst(self, placing: Placing, plates: F64, so_far: Worst = Worst {}) -> Worst {
+  var worst = so_far
   for pace in Pace.all {
     for loading in 0..256 {
       walk = @walk(placing, plates, pace, loading)
@@ -252,18 +319,18 @@ pub fn Sample.worst(self, placing: Placing, plates: F64) -> Worst {
       for drive, at in placing.drives {
         (slack, tight) =
           (min(walk.entering[at], walk.leaving[at]), max(walk.entering[at], walk.leaving[at]))
-        worst.grip_or_sag = min(worst.grip_or_sag, @grip_margin(drive, at, slack, tight))
+        worst.grip = min(worst.grip, @grip_margin(drive, at, slack, tight))
       }
 
       for at in 0..3 {
-        load = @pulley_load(at, walk.entering[at], walk.leaving[at])
+        load = @sample.pulley_load(at, walk.entering[at], walk.leaving[at])
         worst.pulley_loads[at] = max(worst.pulley_loads[at], load)
       }
 
       for run in 0..4 {
         for tension in [walk.leaving[run], walk.halfway[run], walk.entering[(run + 1) % 4]] {
-          worst.grip_or_sag = min(worst.grip_or_sag, @sag_margin(run, tension))
-          worst.strength = min(worst.strength, @strength_margin(tension))
+          worst.sag = min(worst.sag, @sample.sag_margin(run, tension))
+          worst.strength = min(worst.strength, @sample.strength_margin(tension))
         }
       }
     }
@@ -276,7 +343,7 @@ pub fn Sample.worst(self, placing: Placing, plates: F64) -> Worst {
       for drive, at in placing.drives {
         (entering, leaving) = (walk.entering[at], walk.leaving[at])
         (slack, tight) = if is_backward { (leaving, entering) } else { (entering, leaving) }
-        worst.grip_or_sag = min(worst.grip_or_sag, @grip_margin(drive, at, slack, tight))
+        worst.grip = min(worst.grip, @grip_margin(drive, at, slack, tight))
       }
     }
   }

@@ -1,7 +1,7 @@
 // Reads the printed report back, and checks what it says against the slow model.
 import ./description
 import ./layouts
-import ./model { Pace, Placing, Sample, Walk, rounding }
+import ./model { Morning, Pace, Placing, Sample, Walk, rounding }
 import ./samples { ramp }
 
 // A force is printed to the nearest newton.
@@ -40,16 +40,31 @@ fn loading_of(text: Str) -> Int {
   bits
 }
 
-// The model's margin in a case such as "sag before 2, braking, bags on 0>2".
-fn margin(sample: Sample, placing: Placing, plates: F64, case: Str) -> F64 {
+// How a case or a title ends in this condition.
+fn ending(morning: Morning) -> Text {
+  if morning.sample.conditions.is_empty() { "" } else { " ({morning.name})" }
+}
+
+// Splits "full (wet)" into "full" and the condition, which has to be named if there's a choice.
+fn in_morning(sample: Sample, text: Str) -> (Text, Morning) {
+  for morning in sample.mornings() {
+    if text.strip_suffix(ending(morning)) is some(rest) { return (rest, morning) }
+  }
+
+  panic("'{text}' names no condition")
+}
+
+// The model's margin in a case such as "sag before 2, braking, bags on 0>2 (wet)".
+fn margin(sample: Sample, placing: Placing, plates: F64, named: Str) -> F64 {
+  (case, morning) = in_morning(sample, named)
   [check, pace_name, bags] = case.split_text(", ").list() else panic("'{case}' isn't a case")
   walk = if pace_name == "stopped" {
     is_backward = not check.ends_with("holding back")
-    expect check.starts_with("grip") and sample.can_run(is_backward)
-    sample.stopped(placing, plates, is_backward, loading_of(bags))
+    expect check.starts_with("grip") and morning.can_run(is_backward)
+    morning.stopped(placing, plates, is_backward, loading_of(bags))
   } else {
     pace = Pace.from_name(pace_name) else panic("'{case}' has no motion")
-    sample.walk(placing, plates, pace, loading_of(bags))
+    morning.walk(placing, plates, pace, loading_of(bags))
   }
 
   words = check.words().list()
@@ -59,16 +74,16 @@ fn margin(sample: Sample, placing: Placing, plates: F64, case: Str) -> F64 {
     (["sag", "after", _], _) => sample.sag_margin(at, leaving)
     (["sag", "before", _], _) => sample.sag_margin((at + 3) % 4, entering)
     (["strength", "at", _], _) => sample.strength_margin(max(entering, leaving))
-    (["grip", "at", _], some(drive)) => sample.grip_margin(drive, at, leaving, entering)
+    (["grip", "at", _], some(drive)) => morning.grip_margin(drive, at, leaving, entering)
     (["grip", "at", _, "holding", "back"], some(drive)) =>
-      sample.grip_margin(drive, at, entering, leaving)
+      morning.grip_margin(drive, at, entering, leaving)
     else => panic("'{case}' has no check")
   }
 }
 
 // These plates stop the belt slipping and sagging, and with one fewer it fails in the named case.
 fn check_fewest(sample: Sample, placing: Placing, plates: F64, case: Str) {
-  expect sample.worst(placing, plates).grip_or_sag > -rounding
+  expect sample.worst(placing, plates).grip_or_sag() > -rounding
   expect not case.starts_with("strength")
   expect plates == 0.0 or margin(sample, placing, plates - 1.0, case) < rounding
 }
@@ -158,8 +173,8 @@ test "the warnings are true of the model" (sample: Sample) {
     warning = "WARNING: the belt runs {way}. It takes a {cure} of "
     force = number(lines[next].trim_prefix(warning).trim_suffix(" N to hold it."))
     expect force >= 1.0 and hardest - 0.001 < force < hardest + 1.001
-    bags = lines[next + 1].trim_prefix("Worst loading: ")
-    expect sample.push(way == "backward", loading_of(bags)).is_near(hardest, rounding)
+    (bags, morning) = in_morning(sample, lines[next + 1].trim_prefix("Worst loading: "))
+    expect morning.push(way == "backward", loading_of(bags)).is_near(hardest, rounding)
     next += 2
   }
 
@@ -190,15 +205,21 @@ test "with the plates and the brake that are given, a stopped belt stays put" (s
     for row in section(report, "Lightest counterweight")[1..] {
       plates = row.get(2)?.to_float() else continue
       placing = placing_of(row)
-      for loading in 0..256 {
-        if sample.push(is_backward, loading) <= 0.0 { continue }
-        walk = sample.stopped(placing, plates, is_backward, loading)
-        expect walk.force.abs() < brake + 0.001
-        for drive, at in placing.drives {
-          expect sample.grip_margin(drive, at, walk.leaving[at], walk.entering[at]) > -rounding
-          expect sample.grip_margin(drive, at, walk.entering[at], walk.leaving[at]) > -rounding
-        }
+      for morning in sample.mornings() {
+        check_stays_put(morning, placing, plates, is_backward, brake)
       }
+    }
+  }
+}
+
+fn check_stays_put(morning: Morning, placing: Placing, plates: F64, is_backward: Bool, brake: F64) {
+  for loading in 0..256 {
+    if morning.push(is_backward, loading) <= 0.0 { continue }
+    walk = morning.stopped(placing, plates, is_backward, loading)
+    expect walk.force.abs() < brake + 0.001
+    for drive, at in placing.drives {
+      expect morning.grip_margin(drive, at, walk.leaving[at], walk.entering[at]) > -rounding
+      expect morning.grip_margin(drive, at, walk.entering[at], walk.leaving[at]) > -rounding
     }
   }
 }
@@ -237,10 +258,11 @@ test "a pulley's load is the model's highest, and some loading gives its tension
   expect rows.map(row => row[0]) == ["0", "1", "2"]
   for at, row in rows {
     (load, entering, leaving) = (number(row[1]), number(row[2]), number(row[3]))
-    pace = Pace.from_name(row[4]) else panic("not a motion")
+    (pace_name, morning) = in_morning(sample, row[4])
+    pace = Pace.from_name(pace_name) else panic("not a motion")
     expect load.is_near(worst.pulley_loads[at], printing)
     expect load.is_near(sample.pulley_load(at, entering, leaving), 3.0 * printing)
-    walks = List.filled_by(256, bits => sample.walk(placing, plates, pace, bits))
+    walks = List.filled_by(256, bits => morning.walk(placing, plates, pace, bits))
     expect walks.any(walk => {
       walk.entering[at].is_near(entering, printing) and walk.leaving[at].is_near(leaving, printing)
     })
@@ -268,24 +290,39 @@ test "the load cases are the usual ones and then the worst ones, each once" (sam
   layouts = section(report, "Lightest counterweight")
   too_much = if section(report, "Best layout").last() is some(row) { row[1] } else { layouts[2][0] }
   for case in [layouts[1][5], too_much] {
-    expected.push_unique(loading_of((case.cut_last(',').1 else "").trim()) & full)
+    expected.push_unique(
+      loading_of((in_morning(sample, case).0.cut_last(',').1 else "").trim()) & full
+    )
   }
 
   for cells in section(report, "Without power") {
     if cells[0].strip_prefix("Worst loading: ") is some(bags) {
-      expected.push_unique(loading_of(bags) & full)
+      expected.push_unique(loading_of(in_morning(sample, bags).0) & full)
     }
   }
 
-  expect section(report, "Load cases")[1..].map(row => loading_of(row[5]) & full) == expected
+  for morning in sample.mornings() {
+    expect load_cases(report, morning).map(row => loading_of(row[5]) & full) == expected
+  }
+}
+
+fn load_cases(report: Str, morning: Morning) -> List<List<Text>> {
+  section(
+    report,
+    "Load cases, with the force in N that the drives give together{ending(morning)}\n",
+  )[1..]
 }
 
 test "each load case has the model's forces and tensions" (sample: Sample) {
   report = report_of(sample.description())
+  for morning in sample.mornings() { check_load_cases(report, morning) }
+}
+
+fn check_load_cases(report: Str, morning: Morning) {
   (placing, plates) = first_layout(report)
-  for index, case in section(report, "Load cases")[1..] {
+  for index, case in load_cases(report, morning) {
     bits = loading_of(case[5])
-    (backward, forward) = (sample.push(true, bits), sample.push(false, bits))
+    (backward, forward) = (morning.push(true, bits), morning.push(false, bits))
     expect match case[4] {
       "RUNS BACKWARD" => backward > -rounding
       "RUNS FORWARD" => forward > -rounding
@@ -293,10 +330,10 @@ test "each load case has the model's forces and tensions" (sample: Sample) {
     }
 
     for pace in Pace.all {
-      walk = sample.walk(placing, plates else 0.0, pace, bits)
+      walk = morning.walk(placing, plates else 0.0, pace, bits)
       expect number(case[1 + Int(pace)]).is_near(walk.force, printing)
       if plates is none { continue }
-      rows = section(report, "Tension in N around the best layout, {pace.name}")
+      rows = section(report, "Tension in N around the best layout, {pace.name}{ending(morning)}\n")
       expected = points(walk, placing.take_up)
       expect rows[0][1 + index] == case[0]
       expect rows[1..].map(row => row[0]) == expected.map(point => point.0)

@@ -88,11 +88,7 @@ test "every layout agrees with a slow model that tries each loading" (sample: Sa
   designs = compare(conveyor)
   var placings = List<Placing>()
   for each in designs {
-    placing = Placing {
-      take_up: point_of(each.layout.take_up),
-      drives: each.layout.drives.map(point_of),
-    }
-
+    placing = points_of(each.layout)
     placings.push_unique(placing)
     plates = F64(each.sizing.fewest)
     worst = sample.worst(placing, plates)
@@ -123,6 +119,30 @@ test "every layout agrees with a slow model that tries each loading" (sample: Sa
   }
 
   expect designs.size == 6 and placings.size == 6
+}
+
+test "a layout passes with just the plates that pass every condition written out" (sample: Sample) {
+  alone = sample.mornings().map(morning => compare(description.parse(morning.written_out())))
+  for each in compare(description.parse(sample.description())) {
+    sizings = alone.flat_map(designs => {
+      designs
+        .filter(other => points_of(other.layout) == points_of(each.layout))
+        .map(other => other.sizing)
+    })
+
+    expect sizings.size == alone.size
+    expect sizings.map(sizing => sizing.fewest).max() == each.sizing.fewest
+    expect sizings.map(sizing => sizing.most).min() == each.sizing.most
+
+    // Not even a micronewton differs.
+    expect sizings.map(sizing => sizing.most_pull).min() == each.sizing.most_pull
+    named = each.sizing.governing
+    expect sizings[named.condition].governing.limit.pull == named.limit.pull
+  }
+}
+
+fn points_of(layout: Layout) -> Placing {
+  Placing { take_up: point_of(layout.take_up), drives: layout.drives.map(point_of) }
 }
 
 fn point_of(place: Place) -> Int {

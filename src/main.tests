@@ -682,9 +682,9 @@ test "a bad condition is refused with its line's number" with scenarios {
   expect run_on(level + "\n" + lines) == CommandResult { exit_code: 2, stderr: "belt: {message}\n" }
 }
 
-// Changes one byte of the ramp, or cuts it short.
+// Changes one byte of a description, or cuts it short.
 test "damaged input is either refused or answered" (position: u16, new_byte: u8?) {
-  var input = copy ramp.bytes
+  var input = copy each(ramp, wet_chute).bytes
   index = Int(position) % input.size
   if new_byte is some(byte) { input[index] = byte } else { input.truncate(index) }
   conveyor = description.parse(input.utf8() else return) catch _ { return }
@@ -702,6 +702,11 @@ test "each number can be at either end of its range" (is_high: [Bool; 23], is_st
   rise = if not is_steep { "0" } else if is_high[Int(Quantity.length)] { "100000" } else { "0.001" }
   run = settings(values, [:length, :bags, :friction, :rollers, :spacing])
   pulley = settings(values, [:wrap, :drag, :pulley_mass])
+
+  // A condition can only scale a number away from the end of its range that it's at.
+  friction = if is_high[Int(Quantity.friction)] or is_high[Int(Quantity.drag)] { 1 } else { 1000 }
+  grip = if is_high[Int(Quantity.grip)] { 1 } else { 1000 }
+  condition = each("", "condition far friction={friction}% grip={grip}%")
   conveyor = description.parse("""
     belt {settings(values, [:speed, :belt_mass, :strength, :sag, :start, :brake, :hold])}
     pulley a {pulley}
@@ -710,6 +715,7 @@ test "each number can be at either end of its range" (is_high: [Bool; 23], is_st
     run b a {run} rise=-{rise}m
     drive main at=a,b {settings(values, [:grip, :efficiency, :share])}
     takeup at=a,b {settings(values, [:plate, :carriage])}
+    {condition}
     """)
   text = report.write(conveyor, layouts.compare(conveyor), true)
   expect not text.contains("NaN") and not text.contains("Infinity")

@@ -230,6 +230,41 @@ fn first_layout(report: Str) -> (Placing, F64?) {
   (placing_of(row), row[2].to_float())
 }
 
+test "each condition's own plates are the model's, for each check alone" (sample: Sample) {
+  set_time_limit(120s)
+  report = report_of(sample.description())
+  rows = section(report, "Plates for each condition alone")
+  if sample.conditions.is_empty() {
+    expect rows.is_empty() and not report.contains("usual")
+    return
+  }
+
+  placing = first_layout(report).0
+  expect rows[1..].map(row => row[0]) == sample.mornings().map(morning => morning.name)
+  for index, morning in sample.mornings() {
+    [_, grip, sag, strength] = rows[1 + index] else panic("not a condition")
+    check_need(number(grip), plates => morning.worst(placing, plates).grip)
+    check_need(number(sag), plates => morning.worst(placing, plates).sag)
+    most = if strength == "none" { -1.0 } else { number(strength) }
+    expect strength == "none" or (most >= 0.0 and morning.worst(placing, most).strength > -rounding)
+    expect morning.worst(placing, most + 1.0).strength < rounding
+  }
+}
+
+fn check_need(plates: F64, margin_with: fn(F64) -> F64) {
+  expect plates >= 0.0 and margin_with(plates) > -rounding
+  expect plates == 0.0 or margin_with(plates - 1.0) < rounding
+}
+
+test "a condition that scales nothing is never named, and changes no answer" (drawn: Sample) {
+  alone = Sample { ..drawn, conditions: [] }.description()
+  (before, after) =
+    (report_of(alone), report_of(alone + "\ncondition same").replace(" (usual)", ""))
+  for heading in ["Best layout", "Without power", "Lightest", "Motor power", "Pulley loads"] {
+    expect section(after, heading) == section(before, heading)
+  }
+}
+
 test "motor power is the most that the model asks of each drive" (sample: Sample) {
   report = report_of(sample.description())
   worst = sample.worst(first_layout(report).0, 0.0)

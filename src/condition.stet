@@ -1,6 +1,6 @@
 // A kind of morning, which scales the belt's friction and its drives' grip.
 import ./route { Amount }
-import ./statement { Quantity }
+import ./statement { Quantity, float }
 
 pub data Condition { name: Text, friction_percent: Amount, grip_percent: Amount }
 
@@ -24,6 +24,7 @@ pub fn stays_in_range(quantity: Quantity, amount: Amount, percent: Amount) -> Bo
 // The product is exact, so that it gives the same float as it would if it were written out in a
 // description of its own.
 fn scaled(amount: Amount, percent: Amount) -> F64 {
+  if percent == 100 { return float(amount) }  // The same answer, without the slow division.
   product = i128(amount.units) * percent.units
   (millionths, rest) = (Int(product / hundred_percent), Int(product % hundred_percent))
   (F64(millionths) + F64(rest) / F64(hundred_percent)) / 1e6

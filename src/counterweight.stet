@@ -83,6 +83,17 @@ pub fn size(rigs: [Rig], stack: Stack) -> Sizing {
   windows = rigs.map(rig => rig.window())
   least_pull = windows.map(window => window.least.pull).max() else panic("there's a rig")
   most_pull = windows.map(window => window.most.pull).min() else panic("there's a rig")
+
+  // Past either end of the pulls that the windows share, some condition's own case fails.
+  prove every pull: Force { are_safe(rigs, pull) == (least_pull <= pull <= most_pull) } by {
+    prove every at, rig in rigs {
+      rig.is_safe(pull) == (windows[at].least.pull <= pull <= windows[at].most.pull)
+    } by {
+      a_failure_is_unsafe(rig, windows[at].least, pull)
+      a_failure_is_unsafe(rig, windows[at].most, pull)
+    }
+  }
+
   Sizing {
     fewest: stack.fewest_for(least_pull),
     most: stack.most_for(most_pull),

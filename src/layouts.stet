@@ -121,11 +121,19 @@ pub fn states_of(conveyor: Conveyor, condition: Condition) -> List<State> {
 
 // Each condition's states, which are found once for all of the layouts.
 pub fn all_states(conveyor: Conveyor) -> List<List<State>> {
+  claim result.size == conveyor.conditions.size
+  claim every at, condition in conveyor.conditions { result[at] == states_of(conveyor, condition) }
+
   conveyor.conditions.map(condition => states_of(conveyor, condition))
 }
 
 // A rig for each condition. The states are those of `all_states`.
 pub fn Layout.rigs(self, conveyor: Conveyor, states: [List<State>]) -> List<Rig> {
+  claim result.size == conveyor.conditions.size
+  claim every at, condition in conveyor.conditions {
+    identical(result[at], @rig(conveyor, condition, states[at]))
+  }
+
   List.filled_by(
     conveyor.conditions.size,
     at => @rig(conveyor, conveyor.conditions[at], states[at]),
@@ -234,6 +242,7 @@ pub fn Layout.stack(self, conveyor: Conveyor) -> Stack {
 // Whether the belt never slips, sags or breaks in this layout, with this many plates, in any
 // condition.
 pub spec fn Layout.is_safe(self, conveyor: Conveyor, plates: Int) -> Bool {
+  opaque
   every condition in conveyor.conditions {
     @rig(conveyor, condition, states_of(conveyor, condition))
       .is_safe(@stack(conveyor).pull_of(plates))
@@ -242,6 +251,7 @@ pub spec fn Layout.is_safe(self, conveyor: Conveyor, plates: Int) -> Bool {
 
 // Whether its plates, its governing cases and its pull are those of its own layout.
 pub spec fn Design.is_sized_for(self, conveyor: Conveyor) -> Bool {
+  opaque
   stack = @layout.stack(conveyor)
   @sizing.is_exact(@layout.rigs(conveyor, all_states(conveyor)), stack)
     and @pull == stack.pull_of(@sizing.fewest)
@@ -251,6 +261,11 @@ fn design(conveyor: Conveyor, states: [List<State>], layout: Layout) -> Design {
   proved require states == all_states(conveyor)
 
   claim identical(result.layout, layout) and result.is_sized_for(conveyor)
+  claim result.sizing.fewest >= 0
+  claim if result.sizing.works() { layout.is_safe(conveyor, result.sizing.fewest) }
+  claim every plates: Size {
+    layout.is_safe(conveyor, plates) == (result.sizing.fewest <= plates <= result.sizing.most)
+  }
 
   rigs = layout.rigs(conveyor, states)
   stack = layout.stack(conveyor)

@@ -43,6 +43,7 @@ pub fn Circuit.new(take drags: List<Effect>, take shares: List<Share>, offset: F
   var sum = Totals { least: 0, most: 0, shares: 0 }
   var totals: List<Totals> = [sum]
   for step, drag in drags {
+    // `sum` is the totals of the steps before this one.
     invariant totals.size == step + 1 and adds_up(sum, drags[..step], shares[..step])
 
     sum.least += drag.least()

@@ -220,5 +220,5 @@ proof fn above_both(
   prove up * (length * behind) >= up * (gone * low)
   prove down * (length * ahead) <= down * ((length - gone) * high)
   prove gone * (base + up * low) >= 0
-  prove (length - gone) * (base - down * high) >= 0
+  prove (length - gone) * (base - down * high) >= 0  // The entering end's margin, by its weight.
 }

@@ -2,11 +2,13 @@
 
 Follows the tension around a conveyor's closed loop, and finds where to put the drives and the
 counterweight so that the belt doesn't slip, sag or break under any loading, whether it is running,
-starting or braking, and so that it doesn't slide over its brake once it has stopped.
+starting or braking, and so that it doesn't slide over its brake once it has stopped. One
+counterweight can be sized for cold, wet and warm mornings together.
 
     stet release -o out/belt
     out/belt examples/terminal.belt
     out/belt examples/terminal.belt --tensions
+    out/belt examples/mornings.belt
 
 The report begins like this:
 
@@ -66,10 +68,52 @@ return anywhere but at the end of a line is bad input, even in a comment.
 | `takeup`, exactly one | `at` | The pulleys that the counterweight could hang on | |
 | | `plate` kg | One plate | |
 | | `carriage` kg | All that hangs there with no plates | 0kg |
+| `condition NAME`, any number | `friction` % | Scales every run's friction and every pulley's drag | 100% |
+| | `grip` % | Scales every drive's grip | 100% |
 
 Every combination of the `at` lists is tried, as long as no pulley has two jobs. The report
 lists them all, so four drives and a take-up that could each go on any of 20 pulleys take about a
-minute and 2.5 GB.
+minute and 2.5 GB. Each condition adds about as much time again.
+
+## Conditions
+
+Nobody changes plates with the weather, so a layout only works with a number of plates if it passes
+every check in every condition. examples/mornings.belt is the first example with three more lines:
+
+    condition cold friction=115%
+    condition wet  grip=90%
+    condition warm friction=70%
+
+The belt as it's described counts too, as the condition `usual`, which comes first. It got 32 plates
+by itself, and now gets 38. Each case ends with its condition:
+
+    Best layout
+      Drive main      at head
+      Take-up         at low
+      Counterweight   38 plates, 1010.0 kg with the carriage
+      Governing case  grip at head, starting, bags on tail>brow and dip>head (wet)
+      At most         40 plates, for strength at head, starting, bags on tail>brow and dip>head (cold)
+
+A section after the list of layouts shows which mornings slip and which sag, even if no layout
+works. Each column ignores the other two checks, and strength allows `none` if the bare carriage is
+too heavy.
+
+    Plates for each condition alone, in the first layout
+      Condition  Grip needs  Sag needs  Strength allows
+      usual              31         32               43
+      cold               33         30               40
+      wet                38         32               43
+      warm               34         38               49
+
+- A percentage is from 1% to 1000%. It's bad input to name a condition `usual`, to repeat a name, or
+  to scale a friction, a drag or a grip out of its own range.
+- Peak tension, motor power, pulley loads and each warning's force are the most in any condition,
+  with the shared plates. A direction is warned of if any condition slides that way.
+- The case that asks for the most pull, or allows the least, is named. Of conditions that tie to
+  within 0.001 N, that's the first, but a moving case goes before a stopped one whatever their
+  conditions.
+- The load cases are chosen once. Their table is printed for each condition, and so are the tables
+  of `--tensions`.
 
 ## The model
 
@@ -83,9 +127,10 @@ minute and 2.5 GB.
   that's exactly at its limit.
 - The belt doesn't stretch, and starts and stops at a steady rate. Shock waves, emergency stops and
   the counterweight's own inertia aren't covered.
-- **A stopped belt** has to grip against a slide in each direction that the report warns of, and no
-  other. The brake or backstop is at the drives, which hold the total by their shares. Every
-  friction, including the pulleys' drag, is cut to the `hold` share and acts against the slide.
+- **A stopped belt** has to grip against a slide in each direction that it would be warned of in
+  that condition alone, and no other. The brake or backstop is at the drives, which hold the total
+  by their shares. Every friction, including the pulleys' drag, is scaled for the condition, is cut
+  to the `hold` share and acts against the slide.
   Every loading counts, even one that wouldn't move the belt. The case is named as in `grip at foot,
   stopped, full` against a backward slide, and `grip at foot holding back, stopped, full` against a
   forward one. If a moving case asks for exactly as much, the moving one is named.
@@ -94,7 +139,7 @@ minute and 2.5 GB.
   loads, the load cases' forces and the `--tensions` tables cover just running, starting and
   braking, with the plates that were found.
 - **A moving belt has just the friction that you give.** Less friction can need more plates, as on a
-  descent or while braking, so try your lowest estimate as well as your highest.
+  descent or while braking, so give your lowest estimate and your highest as conditions.
 
 ## What's proved, and what's only tested
 
@@ -103,29 +148,33 @@ Of the description, it's proved that:
 - It's only accepted if it has exactly one `takeup` line, and each carriage return ends a line.
 - The conveyor that's read from it is one closed loop whose rises add up to 0, with as many runs as
   there are `run` lines. Every place for a drive or the take-up is a pulley on that loop.
+- Its first condition is `usual`, and it has one more for each `condition` line.
 
 Each part's drag and its push without power, each limit for grip, sag and strength, and the pull of
-the carriage and of a plate are then worked out in floating point, and rounded to a micronewton (for
-grip, down to a millionth). The limits for sag and strength include the 0.01 N. From those numbers,
-it's proved that:
+the carriage and of a plate are then worked out in floating point for each condition, and rounded to
+a micronewton (for grip, down to a millionth). The limits for sag and strength include the 0.01 N.
+From those numbers, it's proved that:
 
 - Every layout that the conveyor's places allow is tried, and no other. The comparison is only
   refused if they allow none.
-- Each layout is checked running, starting and braking. It's also checked stopped, against a slide
-  in each direction that some loading would move the belt without power, and no other.
-- Each layout is checked with its own numbers: every part's drag in the order of travel, every run's
-  sag, and each drive's grip and share at the pulley that it has in that layout.
+- Each layout is checked in every condition, running, starting and braking. It's also checked
+  stopped, against a slide in each direction that some loading would move the belt without power in
+  that condition, and no other.
+- Each layout is checked with its own numbers for the condition: every part's drag in the order of
+  travel, every run's sag, and each drive's grip and share at the pulley that it has in that layout.
 - The tension comes back to where it began after one trip around the loop.
-- With the plates that are found for a layout, grip, sag and strength hold in every motion, with
-  each run anywhere from empty to full. Sag and strength hold partway along a run too.
-- With those plates and any loading, the stopped belt grips at every drive, against each slide that
-  it's checked for.
-- No fewer plates would do, and the governing case and loading really fail with fewer.
+- With the plates that are found for a layout, grip, sag and strength hold in every condition and
+  motion, with each run anywhere from empty to full. Sag and strength hold partway along a run too.
+- With those plates and any loading, the stopped belt grips at every drive in every condition,
+  against each slide that it's checked for.
+- No fewer plates would do, and the governing case and loading really fail with fewer, in the
+  condition that's found with them.
 - A layout is ruled out only if no number of plates would do.
 - If any layout works, the one that's ranked first does, and none works with fewer plates. Those
   that work are ranked by their plates, and then by the peak tension that was worked out for them.
-- If any loading would move the belt without power, the report has the warning for that direction.
-  The search finds the worst such loading, and otherwise it finds none.
+- If any loading would move the belt without power in any condition, the report has the warning for
+  that direction. The search finds a force that's at least the push of every such loading, and a
+  loading and condition that push to within 0.001 N of it. Otherwise it finds none.
 - The report that's written is made from the conveyor that was read and from its own layouts, and
   the exit code is then 0 if one of them works and 1 if none does.
 
@@ -134,16 +183,18 @@ The proofs stop there. These are only tested:
 - Reading each name, setting and `at` list, and accepting a good description.
 - The formulas that give the numbers above, including which way is backward, and that a plate's pull
   uses the wrap of the take-up's own pulley.
+- Scaling the numbers for a condition, and refusing a bad one. So it's only tested that a condition
+  gets the same plates as it would if it were written out as a description of its own.
 - That the force in a warning covers what the drives have to hold at rest.
-- Peak tension, motor power, pulley loads, the load cases, and the order of layouts or cases that
-  tie.
+- Peak tension, motor power, pulley loads, the load cases, the plates for each condition alone, and
+  the order of layouts, cases or conditions that tie.
 - The report's text, apart from the warnings being in it. So it's only tested that the places,
   plates and cases that are printed are the ones that were found.
 
 The tests use examples that were worked by hand, and a slow model of a small conveyor, which varies
-every number and tries each half of each run empty and full. They read the printed report back, and
-compare its figures and cases with the model's. Other belts are built to sit exactly at a limit, or
-just past it. Nothing has been compared with a real conveyor.
+every number, has up to two condition lines and tries each half of each run empty and full. They
+read the printed report back, and compare its figures and cases with the model's. Other belts are
+built to sit exactly at a limit, or just past it. Nothing has been compared with a real conveyor.
 
 It isn't proved that the command always reaches an answer. Its arithmetic is checked for overflow as
 it runs, so it would stop and not give a wrong answer, and it's tested at the ends of every range.

@@ -1,6 +1,6 @@
 // These tests run the real main on a simulated machine.
 import server/scenarios { CommandResult, run_command }
-import ./samples { chute, descent, level, ramp, terminal, wet_chute }
+import ./samples { chute, descent, level, mornings, ramp, terminal, wet_chute }
 import ./statement { Quantity }
 
 fn run_on(input: Str, arguments: Str = "-") -> CommandResult {
@@ -378,11 +378,8 @@ test "a stopped belt needs no more plates if enough of its friction is trusted" 
     """)
 }
 
-const mornings =
-  "condition cold friction=115%\ncondition wet  grip=90%\ncondition warm friction=70%\n"
-
 test "the plates suit every condition, and each limit names its own" with scenarios {
-  expect run_on(terminal + mornings).stdout.starts_with("""
+  expect run_on(mornings).stdout.starts_with("""
     Best layout
       Drive main      at head
       Take-up         at low

@@ -47,5 +47,6 @@ pub const level = """
   takeup at=tail plate=10kg carriage=200kg
   """
 
-// The README's example.
+// The README's examples.
 pub const terminal: Str = embed "../examples/terminal.belt"
+pub const mornings: Str = embed "../examples/mornings.belt"

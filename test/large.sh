@@ -19,3 +19,17 @@ awk 'BEGIN {
 "$PROGRAM" large.belt --tensions > out
 test "$(grep -cE '^  p[0-9]+ +p[0-9]+ ' out)" = 1560
 grep -q 'WARNING: the belt runs backward' out
+
+# The same belt in three more conditions.
+printf 'condition cold friction=130%%\ncondition wet grip=80%%\ncondition warm friction=70%%\n' >> large.belt
+"$PROGRAM" large.belt --tensions > out
+test "$(grep -cE '^  p[0-9]+ +p[0-9]+ ' out)" = 1560
+test "$(grep -c '^Tension in N' out)" = 12
+
+# A small belt in 10,000 conditions.
+{
+  cat "$(dirname "$0")/../examples/terminal.belt"
+  awk 'BEGIN { for (i = 0; i < 10000; i++) printf "condition c%d friction=%d%%\n", i, 90 + i % 20 }'
+} > many.belt
+"$PROGRAM" many.belt > out
+test "$(grep -c '^Load cases' out)" = 10001

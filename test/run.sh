@@ -23,9 +23,20 @@ expect_exit 0 "$PROGRAM" "$examples/terminal.belt"
 diff "$(dirname "$0")/terminal.report" out
 
 # README.md shows how this report begins.
-sed -n '/^    Best layout/,/Worst loading/s/^    //p' "$examples/../README.md" > shown
+sed -n '/^## /q; /^    Best layout/,/Worst loading/s/^    //p' "$examples/../README.md" > shown
 expect_text shown 'Best layout'
 grep . out | head -n "$(wc -l < shown)" | diff shown -
+
+expect_exit 0 "$PROGRAM" "$examples/mornings.belt"
+diff "$(dirname "$0")/mornings.report" out
+
+# README.md shows this example's conditions, and parts of its report.
+sed -n '/^## Conditions/,/^## The model/s/^    //p' "$examples/../README.md" > shown
+expect_text shown 'Plates for each condition alone'
+if grep -vxF -f out -f "$examples/mornings.belt" shown; then
+  echo "README.md shows those lines, but the example doesn't have them"
+  exit 1
+fi
 
 if [ -w /dev/full ]; then
   code=0

@@ -1,15 +1,17 @@
 # Notes
 
 ## Open questions
-- **Should the first of two tied conditions be named even if it isn't the one that sets the plates?**
-  Today it isn't. Two pulls within 0.001 N can lie on either side of a whole plate, and naming the
-  first would then say "needs 38 plates for" a case that passes with 37.
+- **What should I be told to hang if the spares that I ask for would break the belt?** The ticket
+  adds them all, but past "At most" that breaks rule 1. So today I get just the spares that fit,
+  which may be 0, and a line that says so. The example with `spare=20` gets 43 plates, and not 52.
+  The layout stays the same, even if another has room for them all, and the exit code is still 0.
 
 ## Rules that must always hold
-1. With the counterweight that I'm given, the belt doesn't slip, sag or exceed its strength in any
-   condition, however the bags lie, whether it is running, starting or braking.
-2. The counterweight is a whole number of plates, and one plate fewer would fail a check in some
-   condition, moving or stopped.
+1. With the counterweight that I'm given, with or without its spares, the belt doesn't slip, sag or
+   exceed its strength in any condition, however the bags lie, whether it is running, starting or
+   braking.
+2. The counterweight is a whole number of plates, and one plate fewer than the lightest, which has no
+   spares, would fail a check in some condition, moving or stopped.
 3. I'm only told that a layout can't work if no number of plates would do.
 4. No other place that I offered for the drives and the take-up needs fewer plates than the one
    that is recommended.
@@ -24,6 +26,9 @@
     written out as a description of its own.
 11. A description with no condition line gets the report of `usual` alone, which names no condition
     and has no section on them.
+12. The pulley loads and tensions are those of the counterweight that I'm told to hang.
+13. A description without `spare`, or with `spare=0`, gets the report of the lightest counterweight
+    alone, which has no "To hang" line.
 
 ## Other rules
 - Every part loading counts: each check is made under the loading that is worst for it.
@@ -45,6 +50,8 @@
 - A tie is measured from the case that asks for the most, or allows the least. A condition that ties
   is only named if its case really fails with a plate fewer, or a plate more, and for a warning, if
   it really slides. A tie picks the name, and never changes the plates, a peak or a force.
+- Where two tied conditions lie on either side of a whole plate, the one that sets the plates is named.
+- `spare` is written as `share` is, so `spare=2.0` is 2 plates.
 - Layouts that tie on plates and peak tension keep the order of the `at` lists, the take-up's first.
 - A loading that would run forward without power is flagged too.
 - Motor power is at the shaft, and while starting it's the peak at the end of the ramp. The power

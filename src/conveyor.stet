@@ -39,7 +39,9 @@ pub type Part = pulley(Pulley) | run(Run)
 pub data Place { at: Size, pulley: Pulley }
 
 pub data Drive { name: Text, places: List<Place>, grip: Amount, efficiency: F64, share: Share }
-pub data TakeUp { places: List<Place>, plate: F64, carriage: F64 }
+
+// `spare` is how many plates are wanted on top of the fewest that work.
+pub data TakeUp { places: List<Place>, plate: F64, carriage: F64, spare: Size = 0 }
 
 // The parts are in the order of travel.
 pub type Conveyor {

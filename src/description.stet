@@ -86,6 +86,7 @@ fn assemble(statements: [Statement]) -> Conveyor {
     places: read_places(take_up_line, places),
     plate: take_up_line.number(:plate),
     carriage: take_up_line.number(:carriage, 0),
+    spare: Size(take_up_line.whole_number(:spare, 0)),
   }
 
   condition_lines = all_of(statements, :condition)
@@ -225,14 +226,13 @@ fn inherited(run: Statement, belt: Statement, quantity: Quantity) -> Amount {
 fn read_drive(drive: Statement, places: Map<Text, Place>) -> Drive {
   claim if succeeds { are_among(result.places, places) }
 
-  share = drive.amount(:share, 1)
-  if share.round(0, :down) != share { fail drive.problem("share has to be a whole number") }
+  share = drive.whole_number(:share, 1)
   Drive {
     name: drive.names[0],
     places: read_places(drive, places),
     grip: drive.amount(:grip),
     efficiency: drive.number(:efficiency) / 100.0,
-    share: Share(share.to_int(:down)),
+    share: Share(share),
   }
 }
 

@@ -22,7 +22,7 @@ test "the parts are in the order of travel, and a run falls back on the belt's s
 
 // No two numbers are the same, and none is a default, so that none can stand in for another.
 const every_setting = """
-  takeup at=c,a plate=21kg carriage=22kg
+  takeup at=c,a plate=21kg carriage=22kg spare=35
   drive first at=a,c grip=0.25 efficiency=75% share=23
   run b c length=24m rise=-12.5m
   pulley c wrap=90deg drag=25N mass=26kg
@@ -56,7 +56,7 @@ test "each setting of a pulley, a drive and the take-up is read" {
   a = Place { at: 3, pulley: Pulley { name: "a", wrap: 200.0.to_radians(), drag: 0.0, mass: 0.0 } }
   c = Place { at: 1, pulley: Pulley { name: "c", wrap: 90.0.to_radians(), drag: 25.0, mass: 26.0 } }
   conveyor = parse(every_setting)
-  expect conveyor.take_up == TakeUp { places: [c, a], plate: 21.0, carriage: 22.0 }
+  expect conveyor.take_up == TakeUp { places: [c, a], plate: 21.0, carriage: 22.0, spare: 35 }
   expect conveyor.drives == [
     Drive { name: "first", places: [a, c], grip: 0.25, efficiency: 0.75, share: 23 },
     Drive { name: "second", places: [c], grip: 0.33, efficiency: 0.34, share: 1 },
@@ -124,6 +124,27 @@ test "other mistakes" {
   expect refusal("grip=", "share=1.5 grip=") == "6: share has to be a whole number"
   expect refusal("25m", "6m") == "4: a run can't rise or fall by more than its length"
   expect refusal("spacing=1m", "") == "4: this run needs spacing=, since the belt line has none"
+}
+
+fn with_spare(value: Str) -> Text { ramp.replace("carriage=", "spare={value} carriage=") }
+
+test "spare is a whole number from 0 to 100, and is 0 if it's left out" {
+  count = each(0..=100)
+  expect parse(with_spare("{count}{each("", ".0")}")).take_up.spare == count
+  expect parse(ramp) == parse(with_spare("0"))
+}
+
+test "any other spare is refused" {
+  value = each("-1", "101", "100.000001", "", "two", "2kg", "2%", "1,2", "2.0000001")
+  expect parse(with_spare(value)) fails Problem {
+    line: 7,
+    message: "spare has to be from 0 to 100, with at most 6 decimals, and not '{value}'",
+  }
+
+  expect parse(with_spare(each("0.000001", "1.5", "99.999999"))) fails Problem {
+    line: 7,
+    message: "spare has to be a whole number",
+  }
 }
 
 test "a run can be vertical, but no steeper either way" {

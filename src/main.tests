@@ -679,6 +679,15 @@ test "a bad condition is refused with its line's number" with scenarios {
   expect run_on(level + "\n" + lines) == CommandResult { exit_code: 2, stderr: "belt: {message}\n" }
 }
 
+test "a bad spare is refused with its line's number" with scenarios {
+  (spare, message) = each(
+    ("1.5", "spare has to be a whole number"),
+    ("101", "spare has to be from 0 to 100, with at most 6 decimals, and not '101'"),
+  )
+  expect run_on(level.replace("3kN", "8kN") + " spare={spare}\n")
+    == CommandResult { exit_code: 2, stderr: "belt: line 7: {message}\n" }
+}
+
 // Changes one byte of a description, or cuts it short.
 test "damaged input is either refused or answered" (position: u16, new_byte: u8?) {
   var input = copy each(ramp, wet_chute).bytes
@@ -689,7 +698,7 @@ test "damaged input is either refused or answered" (position: u16, new_byte: u8?
   expect report.write(conveyor, designs, true).contains("Load cases")
 }
 
-test "each number can be at either end of its range" (is_high: [Bool; 23], is_steep: Bool) {
+test "each number can be at either end of its range" (is_high: [Bool; 24], is_steep: Bool) {
   var values = Map<Quantity, Text>()
   for quantity in Quantity.all {
     amount = if is_high[Int(quantity)] { quantity.high } else { quantity.low }
@@ -711,7 +720,7 @@ test "each number can be at either end of its range" (is_high: [Bool; 23], is_st
     run a b {run} rise={rise}m
     run b a {run} rise=-{rise}m
     drive main at=a,b {settings(values, [:grip, :efficiency, :share])}
-    takeup at=a,b {settings(values, [:plate, :carriage])}
+    takeup at=a,b {settings(values, [:plate, :carriage, :spare])}
     {condition}
     """)
   text = report.write(conveyor, layouts.compare(conveyor), true)

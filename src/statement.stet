@@ -9,7 +9,7 @@ pub table Keyword | names: Int | naming: Str                           | setting
   pulley          | 1          | "one name"                            | "wrap drag mass"
   run             | 2          | "two names, where it begins and ends" | "length rise bags friction rollers spacing"
   drive           | 1          | "one name"                            | "at grip efficiency share"
-  takeup          | 0          | "no name"                             | "at plate carriage"
+  takeup          | 0          | "no name"                             | "at plate carriage spare"
   condition       | 1          | "one name"                            | "friction grip"
 }
 
@@ -36,6 +36,7 @@ pub table Quantity | key: Str     | unit: Str | low: Amount | high: Amount {
   share            | "share"      | ""        | 1           | 100
   plate            | "plate"      | "kg"      | 0.1         | 1_000_000
   carriage         | "carriage"   | "kg"      | 0           | 1_000_000
+  spare            | "spare"      | ""        | 0           | 100
   friction_scale   | "friction"   | "%"       | 1           | 1000
   grip_scale       | "grip"       | "%"       | 1           | 1000
 }
@@ -128,6 +129,12 @@ pub fn Statement.amount(self, quantity: Quantity, default: Amount? = none) -> Am
 
 pub fn Statement.number(self, quantity: Quantity, default: Amount? = none) -> F64 {
   float(@amount(quantity, default))
+}
+
+pub fn Statement.whole_number(self, quantity: Quantity, default: Amount) -> Int {
+  amount = @amount(quantity, default)
+  if amount.round(0, :down) != amount { fail @problem("{quantity.key} has to be a whole number") }
+  amount.to_int(:down)
 }
 
 pub fn float(amount: Amount) -> F64 { F64(amount.units) / 1e6 }

@@ -46,6 +46,12 @@ pub data Sizing { fewest: i128, most: i128, most_pull: Force, governing: Cause, 
 
 pub fn Sizing.works(self) -> Bool { @fewest <= @most }
 
+// The fewest plates, and as many of the spares as the belt's strength allows.
+pub fn Sizing.with_spare(self, spare: Size) -> i128 {
+  room = if @works() { @most - @fewest } else { 0 }
+  @fewest + min(room, spare)
+}
+
 // All that `size` claims, for its callers to pass on.
 pub spec fn Sizing.is_exact(self, rigs: [Rig], stack: Stack) -> Bool {
   @fewest >= 0

@@ -24,6 +24,13 @@ test "a heavy carriage needs no plates, and a heavier one can't be used" {
   expect plates(2000, 1101, 100) == (0, -1)
 }
 
+test "spares are added up to the most plates that work, and no further" {
+  stack = Stack { carriage: 0, plate: 100 }
+  expect [0, 1, 5, 6, 100].map(spare => size([rig_of(2000)], stack).with_spare(spare))
+    == [6, 7, 11, 11, 11]
+  expect size([rig_of(each(1000, 1500))], stack).with_spare(3) == 6
+}
+
 // A loop that asks for a pull of 600 + `moving`, and of 600 + `stopped` at rest. It allows
 // 8100 + `moving`.
 fn asking(moving: Int, stopped: Int = -1) -> Rig {

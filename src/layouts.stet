@@ -231,9 +231,9 @@ pub fn Layout.rig(self, conveyor: Conveyor, condition: Condition, states: [State
   Rig(states, circuits, @by_step(demands), physics.strength(belt))
 }
 
-// A layout with the fewest plates that stop it slipping and sagging, their pull, and the highest
-// tension that they lead to.
-pub data Design { layout: Layout, sizing: Sizing, pull: Force, peak: Force }
+// A layout with the fewest plates that stop it slipping and sagging, and the highest tension that
+// they lead to. `to_hang` includes the spares, and `pull` is that of those plates.
+pub data Design { layout: Layout, sizing: Sizing, peak: Force, to_hang: i128, pull: Force }
 
 pub fn Layout.stack(self, conveyor: Conveyor) -> Stack {
   physics.stack(conveyor.take_up, @take_up.pulley)
@@ -254,7 +254,7 @@ pub spec fn Design.is_sized_for(self, conveyor: Conveyor) -> Bool {
   opaque
   stack = @layout.stack(conveyor)
   @sizing.is_exact(@layout.rigs(conveyor, all_states(conveyor)), stack)
-    and @pull == stack.pull_of(@sizing.fewest)
+    and @pull == stack.pull_of(@to_hang)
 }
 
 fn design(conveyor: Conveyor, states: [List<State>], layout: Layout) -> Design {
@@ -270,8 +270,9 @@ fn design(conveyor: Conveyor, states: [List<State>], layout: Layout) -> Design {
   rigs = layout.rigs(conveyor, states)
   stack = layout.stack(conveyor)
   sizing = counterweight.size(rigs, stack)
-  pull = stack.pull(sizing.fewest)
-  Design { layout, sizing, pull, peak: pull - sizing.most_pull + physics.strength(conveyor.belt) }
+  peak = stack.pull(sizing.fewest) - sizing.most_pull + physics.strength(conveyor.belt)
+  to_hang = sizing.with_spare(conveyor.take_up.spare)
+  Design { layout, sizing, peak, to_hang, pull: stack.pull(to_hang) }
 }
 
 // Gives a design for every layout, with the best first.

@@ -9,6 +9,8 @@ fn run_on(input: Str, arguments: Str = "-") -> CommandResult {
   result
 }
 
+fn with_spare(input: Str, count: Int) -> Text { input.replace("plate=", "spare={count} plate=") }
+
 test "the best layout comes first, with its governing case" with scenarios {
   result = run_on(ramp)
   expect result.exit_code == 0
@@ -677,6 +679,37 @@ test "a bad condition is refused with its line's number" with scenarios {
     ),
   )
   expect run_on(level + "\n" + lines) == CommandResult { exit_code: 2, stderr: "belt: {message}\n" }
+}
+
+// The example needs 32 plates, and its strength allows 43.
+test "spares that would break the belt are left off, and the report says so" with scenarios {
+  all_fit = run_on(with_spare(terminal, 11), "- --tensions")
+  line = "  To hang         43 plates, 1135.0 kg with the carriage (11 spare)\n"
+  expect all_fit.stdout.contains(line + "  Governing case")
+
+  wanted = each(12, 100)
+  reason = "but not the {wanted} spare that you asked for, which is too much for strength"
+  expect run_on(with_spare(terminal, wanted), "- --tensions")
+    == CommandResult { stdout: all_fit.stdout.replace(line, "{line}{" ".repeat(18)}{reason}\n") }
+}
+
+test "the condition that allows the fewest plates limits the spares" with scenarios {
+  expect run_on(with_spare(mornings, 3)).stdout.contains("""
+      To hang         40 plates, 1060.0 kg with the carriage (2 spare)
+                      but not the 3 spare that you asked for, which is too much for strength
+    """)
+}
+
+test "a layout that has no room for a spare still works" with scenarios {
+  tight = ramp.replace("20kN", "7.955kN")
+  result = run_on(with_spare(tight, 1), "- --tensions")
+  lines = """
+      To hang         30 plates, 630.0 kg with the carriage (0 spare)
+                      but not the 1 spare that you asked for, which is too much for strength
+
+    """
+  expect result.exit_code == 0 and result.stdout.contains(lines)
+  expect result.stdout.replace(lines, "") == run_on(tight, "- --tensions").stdout
 }
 
 test "a bad spare is refused with its line's number" with scenarios {

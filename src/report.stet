@@ -80,10 +80,16 @@ fn recommendation(conveyor: Conveyor, states: [List<State>], best: Design) -> Te
   }
 
   rows.push(["Take-up", "at {layout.take_up.pulley.name}"])
-  rows.push([
-    "Counterweight",
-    "{plates(sizing.fewest)}, {mass(conveyor, best)} kg with the carriage",
-  ])
+  rows.push(["Counterweight", plates_and_mass(conveyor, sizing.fewest)])
+  (wanted, spare) = (conveyor.take_up.spare, best.to_hang - sizing.fewest)
+  if wanted > 0 {
+    rows.push(["To hang", "{plates_and_mass(conveyor, best.to_hang)} ({spare} spare)"])
+  }
+
+  if spare < wanted {
+    rows.push(["", "but not the {wanted} spare that you asked for, which is too much for strength"])
+  }
+
   rows.push(["Governing case", wording.case(conveyor, states, layout, sizing.governing)])
   rows.push([
     "At most",
@@ -96,8 +102,12 @@ fn plates(count: i128) -> Text {
   if count == 1 { "1 plate" } else { "{count} plates" }
 }
 
-fn mass(conveyor: Conveyor, design: Design) -> Text {
-  fixed(conveyor.take_up.carriage + F64(design.sizing.fewest) * conveyor.take_up.plate, 1)
+fn mass(conveyor: Conveyor, count: i128) -> Text {
+  fixed(conveyor.take_up.carriage + F64(count) * conveyor.take_up.plate, 1)
+}
+
+fn plates_and_mass(conveyor: Conveyor, count: i128) -> Text {
+  "{plates(count)}, {mass(conveyor, count)} kg with the carriage"
 }
 
 fn comparison(conveyor: Conveyor, states: [List<State>], designs: [Design]) -> Text {
@@ -114,7 +124,7 @@ fn comparison(conveyor: Conveyor, states: [List<State>], designs: [Design]) -> T
         drives,
         layout.take_up.pulley.name,
         "{sizing.fewest}",
-        mass(conveyor, design),
+        mass(conveyor, sizing.fewest),
         peak,
         needs,
       ])

@@ -97,11 +97,12 @@ test "every layout agrees with a slow model that tries each loading" (sample: Sa
     expect if each.sizing.works() { worst.strength > -rounding } else { worst.strength < rounding }
     expect (conveyor.belt.strength - newtons(each.peak)).is_near(worst.strength, rounding)
 
+    hung = sample.worst(placing, F64(each.to_hang))
     rigs = each.layout.rigs(conveyor, all_states(conveyor))
     steps = each.layout.by_part(List.filled_by(conveyor.parts.size, step => step))
     for place in conveyor.take_up.places {
       peak = duty.peak_load(place.pulley, steps[place.at], rigs, each.pull)
-      expect peak.load.is_near(worst.pulley_loads[point_of(place)], rounding)
+      expect peak.load.is_near(hung.pulley_loads[point_of(place)], rounding)
     }
 
     for index, drive in conveyor.drives {

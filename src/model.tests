@@ -48,6 +48,7 @@ pub data Sample {
   booster: DriveLine?,
   plate: Small,
   carriage: Small,
+  spare: Small?,
   conditions: ConditionLines,
 }
 
@@ -75,6 +76,7 @@ pub fn DriveLine.percent(self) -> F64 { F64(55 + 5 * @efficiency) }
 pub fn Sample.speed(self) -> F64 { 0.5 + 0.25 * F64(@belt.speed) }
 fn Sample.trusted(self) -> F64 { F64(@belt.hold.map(hold => 11 * hold) else 50) / 100.0 }
 pub fn Sample.kilograms(self, plates: F64) -> F64 { F64(5 * @carriage) + plates * F64(5 + @plate) }
+pub fn Sample.spare_plates(self) -> Int { @spare.map(spare => spare * spare) else 0 }
 
 pub fn Sample.drives(self) -> List<DriveLine> {
   if @booster is some(booster) { [@main, booster] } else { [@main] }
@@ -148,6 +150,7 @@ pub fn Morning.written_out(self) -> Text {
   }
 
   text.add("\ntakeup at=0,1,2 plate={5 + sample.plate}kg carriage={5 * sample.carriage}kg")
+  if sample.spare is not none { text.add(" spare={sample.spare_plates()}") }
   for index, drive in sample.drives() {
     text.add("\ndrive {["main", "booster"][index]} at=0,1,2")
     text.add(" grip={@drive_grip(index).to_fixed(6)} efficiency={drive.percent()}%")

@@ -150,11 +150,48 @@ test "the recommendation is the first layout, if that works" (sample: Sample) {
   plates = whole(first[2]).with_noun("plate", "plates").replace(",", "")
   expected.push(["Take-up", "at {placing.take_up}"])
   expected.push(["Counterweight", "{plates}, {first[3]} kg with the carriage"])
-  expected.push(["Governing case", first[5]])
-  expect rows[..rows.size - 1] == expected
-
   (most, breaks) = count_and_rest(rows[rows.size - 1][1], ", for ")
   check_most(sample, placing, most, breaks)
+
+  (fewest, wanted) = (whole(first[2]), sample.spare_plates())
+  fits = F64(fewest + wanted) <= most
+  if wanted > 0 {
+    hung = if fits { fewest + wanted } else { most.to_int() else panic("not a count") }
+    count = hung.with_noun("plate", "plates").replace(",", "")
+    mass = sample.kilograms(F64(hung)).to_fixed(1)
+    expected.push(["To hang", "{count}, {mass} kg with the carriage ({hung - fewest} spare)"])
+  }
+
+  if not fits {
+    expected.push(["but not the {wanted} spare that you asked for, which is too much for strength"])
+  }
+
+  expected.push(["Governing case", first[5]])
+  expect rows[..rows.size - 1] == expected
+}
+
+// This doesn't ask how the plates were found. It hangs them, and tries every loading.
+test "the plates to hang never let the belt slip, sag or break" (sample: Sample) {
+  (placing, some(plates)) = first_layout(report_of(sample.description())) else return
+  worst = sample.worst(placing, plates)
+  expect worst.grip_or_sag() > -rounding and worst.strength > -rounding
+}
+
+test "spares change only what to hang, the pulley loads and the tensions" (sample: Sample) {
+  without = report_of(Sample { ..sample, spare: none }.description())
+  report = report_of(sample.description())
+  if sample.spare_plates() == 0 or without.starts_with("No layout works.") {
+    expect report == without
+  } else {
+    expect about_the_lightest(report) == about_the_lightest(without)
+  }
+}
+
+fn about_the_lightest(report: Str) -> List<Text> {
+  report.split_text("\n\n")
+    .filter(part => not part.starts_with("Pulley loads") and not part.starts_with("Tension in N"))
+    .flat_map(part => part.lines().map(line => line + ""))
+    .filter(line => not line.contains(" spare"))
 }
 
 test "the warnings are true of the model" (sample: Sample) {
@@ -209,6 +246,9 @@ test "with the plates and the brake that are given, a stopped belt stays put" (s
         check_stays_put(morning, placing, plates, is_backward, brake)
       }
     }
+
+    (best, some(to_hang)) = first_layout(report) else continue
+    for morning in sample.mornings() { check_stays_put(morning, best, to_hang, is_backward, brake) }
   }
 }
 
@@ -224,9 +264,13 @@ fn check_stays_put(morning: Morning, placing: Placing, plates: F64, is_backward:
   }
 }
 
-// The layout that's listed first and its plates, which are none if it doesn't work.
+// The layout that's listed first and the plates to hang, which are none if it doesn't work.
 fn first_layout(report: Str) -> (Placing, F64?) {
   row = section(report, "Lightest counterweight")[1]
+  for cells in section(report, "Best layout") {
+    if cells[0] == "To hang" { return (placing_of(row), count_and_rest(cells[1], ", ").0) }
+  }
+
   (placing_of(row), row[2].to_float())
 }
 

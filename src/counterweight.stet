@@ -52,7 +52,7 @@ pub fn Sizing.with_spare(self, spare: Size) -> i128 {
   @fewest + min(room, spare)
 }
 
-// All that `size` claims, for its callers to pass on.
+// What `size` claims of the range of plates, for its callers to pass on.
 pub spec fn Sizing.is_exact(self, rigs: [Rig], stack: Stack) -> Bool {
   @fewest >= 0
     and (if @fewest <= @most { are_safe(rigs, stack.pull_of(@fewest)) })
@@ -70,6 +70,9 @@ pub fn size(rigs: [Rig], stack: Stack) -> Sizing {
 
   claim result.fewest >= 0
   claim if result.works() { are_safe(rigs, stack.pull_of(result.fewest)) }
+  claim every spare: Size {
+    if result.works() { are_safe(rigs, stack.pull_of(result.with_spare(spare))) }
+  }
 
   // So nothing lighter would do, and if `works` is false, nothing at all would.
   claim every plates: Size {

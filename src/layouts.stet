@@ -257,6 +257,17 @@ pub spec fn Design.is_sized_for(self, conveyor: Conveyor) -> Bool {
     and @pull == stack.pull_of(@to_hang)
 }
 
+// Whether the plates to hang are safe, and leave off a spare only if it wouldn't be.
+pub spec fn Design.has_safe_spares(self, conveyor: Conveyor) -> Bool {
+  opaque
+  wanted = @sizing.fewest + conveyor.take_up.spare
+  @layout.is_safe(conveyor, @to_hang)
+    and @sizing.fewest <= @to_hang <= wanted
+    and every plates: Size {
+      if @to_hang < plates <= wanted { not @layout.is_safe(conveyor, plates) }
+    }
+}
+
 fn design(conveyor: Conveyor, states: [List<State>], layout: Layout) -> Design {
   proved require states == all_states(conveyor)
 
@@ -266,6 +277,8 @@ fn design(conveyor: Conveyor, states: [List<State>], layout: Layout) -> Design {
   claim every plates: Size {
     layout.is_safe(conveyor, plates) == (result.sizing.fewest <= plates <= result.sizing.most)
   }
+
+  claim if result.sizing.works() { result.has_safe_spares(conveyor) }
 
   rigs = layout.rigs(conveyor, states)
   stack = layout.stack(conveyor)
@@ -291,6 +304,9 @@ pub fn compare(conveyor: Conveyor) -> List<Design> {
   claim if succeeds and result[0].sizing.works() {
     result[0].layout.is_safe(conveyor, result[0].sizing.fewest)
   }
+
+  // So is what the fitter is told to hang.
+  claim if succeeds and result[0].sizing.works() { result[0].has_safe_spares(conveyor) }
 
   // No layout that was offered is safe with fewer plates, or at all if none is recommended.
   claim if succeeds {

@@ -9,12 +9,17 @@ import ./physics
 import ./safety { Rig }
 import ./state { Direction, State }
 import ./statement { plain }
+import ./tension { Circuit }
 import ./wording { columns, fixed }
 
 // The designs come with the best first.
 pub fn write(conveyor: Conveyor, designs: [Design], shows_tensions: Bool) -> Text {
   claim if ever_slides(conveyor, :backward) { result.contains("WARNING: the belt runs backward") }
   claim if ever_slides(conveyor, :forward) { result.contains("WARNING: the belt runs forward") }
+
+  // Pulley loads and tensions are only worked out for the pull of the plates to hang.
+  claim before duty.peak_load(_, _, _, pull) { pull == designs[0].pull }
+  claim before Circuit.tensions(_, _, pull) { pull == designs[0].pull }
 
   best = designs[0]
   works = best.sizing.works()

@@ -68,12 +68,34 @@ return anywhere but at the end of a line is bad input, even in a comment.
 | `takeup`, exactly one | `at` | The pulleys that the counterweight could hang on | |
 | | `plate` kg | One plate | |
 | | `carriage` kg | All that hangs there with no plates | 0kg |
+| | `spare` | Plates to hang on top of the fewest, as a whole number from 0 to 100 | 0 |
 | `condition NAME`, any number | `friction` % | Scales every run's friction and every pulley's drag | 100% |
 | | `grip` % | Scales every drive's grip | 100% |
 
 Every combination of the `at` lists is tried, as long as no pulley has two jobs. The report
 lists them all, so four drives and a take-up that could each go on any of 20 pulleys take about a
 minute and 2.5 GB. Each condition adds about as much time again.
+
+## Spare plates
+
+The lightest counterweight leaves nothing in hand. To hang a few more plates, ask for them:
+
+    takeup at=high,low,tail plate=25kg carriage=60kg spare=2
+
+If a layout works, "Best layout" then tells the fitter what to hang:
+
+      Counterweight   32 plates, 860.0 kg with the carriage
+      To hang         34 plates, 910.0 kg with the carriage (2 spare)
+
+Pulley loads and the `--tensions` tables are for the plates to hang. The rest of the report still
+describes the lightest counterweight, including the peaks and the choice of the best layout.
+
+You're never told to hang more than "At most", since that would exceed the belt's strength. If the
+spares don't all fit, you get those that do, which may be 0, and the exit code is still 0. With
+`spare=20`, the example says:
+
+      To hang         43 plates, 1135.0 kg with the carriage (11 spare)
+                      but not the 20 spare that you asked for, which is too much for strength
 
 ## Conditions
 
@@ -111,7 +133,8 @@ too heavy.
   with the shared plates. A direction is warned of if any condition slides that way.
 - The case that asks for the most pull, or allows the least, is named. Of conditions that tie to
   within 0.001 N, that's the first, but a moving case goes before a stopped one whatever their
-  conditions.
+  conditions. If tied conditions lie on either side of a whole plate, the one that sets the plates
+  is named.
 - The load cases are chosen once. Their table is printed for each condition, and so are the tables
   of `--tensions`.
 
@@ -169,6 +192,9 @@ From those numbers, it's proved that:
   against each slide that it's checked for.
 - No fewer plates would do, and the governing case and loading really fail with fewer, in the
   condition that's found with them.
+- The plates to hang in the best layout pass all of those checks too. They are the fewest plus the
+  spares that were asked for, and a spare is only left off if it would fail a check.
+- Pulley loads and the tables of tensions are worked out from the pull of the plates to hang.
 - A layout is ruled out only if no number of plates would do.
 - If any layout works, the one that's ranked first does, and none works with fewer plates. Those
   that work are ranked by their plates, and then by the peak tension that was worked out for them.
@@ -186,10 +212,11 @@ The proofs stop there. These are only tested:
 - Scaling the numbers for a condition, and refusing a bad one. So it's only tested that a condition
   gets the same plates as it would if it were written out as a description of its own.
 - That the force in a warning covers what the drives have to hold at rest.
-- Peak tension, motor power, pulley loads, the load cases, the plates for each condition alone, and
-  the order of layouts, cases or conditions that tie.
+- Peak tension, motor power, the pulley loads that follow from a pull, the load cases, the plates for
+  each condition alone, and the order of layouts, cases or conditions that tie.
+- That spares change nothing else in the report.
 - The report's text, apart from the warnings being in it. So it's only tested that the places,
-  plates and cases that are printed are the ones that were found.
+  plates and cases that are printed are the ones that were found, including those to hang.
 
 The tests use examples that were worked by hand, and a slow model of a small conveyor, which varies
 every number, has up to two condition lines and tries each half of each run empty and full. They

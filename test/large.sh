@@ -26,6 +26,10 @@ printf 'condition cold friction=130%%\ncondition wet grip=80%%\ncondition warm f
 test "$(grep -cE '^  p[0-9]+ +p[0-9]+ ' out)" = 1560
 test "$(grep -c '^Tension in N' out)" = 12
 
+# And with the most spares that can be asked for.
+sed '/^takeup/s/$/ spare=100/' large.belt | "$PROGRAM" - --tensions > out
+grep -q '^  To hang .*(100 spare)$' out
+
 # A small belt in 10,000 conditions.
 {
   cat "$(dirname "$0")/../examples/terminal.belt"

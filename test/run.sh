@@ -38,6 +38,19 @@ if grep -vxF -f out -f "$examples/mornings.belt" shown; then
   exit 1
 fi
 
+# README.md shows what the first example says with spares that fit, and with too many.
+for spare in 2 20; do
+  sed "/^takeup/s/\$/ spare=$spare/" "$examples/terminal.belt" > spare.belt
+  expect_exit 0 "$PROGRAM" spare.belt
+  cat spare.belt out >> spares
+done
+sed -n '/^## Spare plates/,/^## Conditions/s/^    //p' "$examples/../README.md" > shown
+expect_text shown 'To hang'
+if grep -vxF -f spares shown; then
+  echo "README.md shows those lines, but the example with spares doesn't have them"
+  exit 1
+fi
+
 if [ -w /dev/full ]; then
   code=0
   "$PROGRAM" "$examples/terminal.belt" > /dev/full 2> err || code=$?

@@ -173,36 +173,40 @@ Of the description, it's proved that:
   there are `run` lines. Every place for a drive or the take-up is a pulley on that loop.
 - Its first condition is `usual`, and it has one more for each `condition` line.
 
-Each part's drag and its push without power, each limit for grip, sag and strength, and the pull of
-the carriage and of a plate are then worked out in floating point for each condition, and rounded to
-a micronewton (for grip, down to a millionth). The limits for sag and strength include the 0.01 N.
-From those numbers, it's proved that:
+The forces on each run and pulley, the limits for grip, sag and strength, and the counterweight's
+pull are then worked out in floating point for each condition. They're rounded to a micronewton (for
+grip, down to a millionth), and the limits for sag and strength include the 0.01 N. From those
+numbers, it's proved that:
 
-- Every layout that the conveyor's places allow is tried, and no other. The comparison is only
-  refused if they allow none.
-- Each layout is checked in every condition, running, starting and braking. It's also checked
-  stopped, against a slide in each direction that some loading would move the belt without power in
-  that condition, and no other.
-- Each layout is checked with its own numbers for the condition: every part's drag in the order of
-  travel, every run's sag, and each drive's grip and share at the pulley that it has in that layout.
+- Every layout that the `at` lists allow is tried, and no other. The lists are only refused at this
+  stage if they allow none.
+- Each layout is checked with its own numbers: the forces in the order of travel, every run's sag,
+  and each drive's grip and share at the pulley that it has in that layout.
 - The tension comes back to where it began after one trip around the loop.
-- With the plates that are found for a layout, grip, sag and strength hold in every condition and
-  motion, with each run anywhere from empty to full. Sag and strength hold partway along a run too.
-- With those plates and any loading, the stopped belt grips at every drive in every condition,
-  against each slide that it's checked for.
-- No fewer plates would do, and the governing case and loading really fail with fewer, in the
-  condition that's found with them.
-- The plates to hang in the best layout pass all of those checks too. They are the fewest plus the
-  spares that were asked for, and a spare is only left off if it would fail a check.
-- Pulley loads and the tables of tensions are worked out from the pull of the plates to hang.
+- With the plates that are found for a layout, the belt doesn't slip, sag or exceed its strength
+  while running, starting or braking. That holds in every condition, with each run anywhere from
+  empty to full, and partway along a run too.
+- With those plates, the stopped belt grips at every drive under any loading. That holds in every
+  condition, but only for the directions in which the belt would run without power in that condition.
+- No fewer plates would do. With fewer, the belt really fails at the governing case's pulley or run,
+  with that case's motion (or at rest), loading and condition.
+- The plates to hang in the best layout pass the same checks, moving and stopped. They are the fewest
+  plus the spares that were asked for, and a spare is only left off if it would fail a check.
+- The pulley loads and the tables of tensions start from the pull of the plates to hang.
 - A layout is ruled out only if no number of plates would do.
 - If any layout works, the one that's ranked first does, and none works with fewer plates. Those
   that work are ranked by their plates, and then by the peak tension that was worked out for them.
-- If any loading would move the belt without power in any condition, the report has the warning for
-  that direction. The search finds a force that's at least the push of every such loading, and a
-  loading and condition that push to within 0.001 N of it. Otherwise it finds none.
-- The report that's written is made from the conveyor that was read and from its own layouts, and
-  the exit code is then 0 if one of them works and 1 if none does.
+- If any loading would make the belt run without power in any condition, the report has the warning
+  for that direction. If none would, no warning is found.
+- The force that's found for a warning is at least the push of every such loading. The worst loading
+  that's found pushes to within 0.001 N of it.
+- The report is made from the conveyor that was read and from its own layouts. Once it's written,
+  the exit code is 0 if one of them works and 1 if none does.
+
+**"Running without power" means that the pulleys turn too.** If it takes the drag of a drive's own
+pulley to hold the belt still, you get no warning and no check of grip at rest, and the belt can
+slide over that pulley. REVIEWS.md has an example. To check for it, try the description again with
+`drag=0N` on the drives' pulleys.
 
 The proofs stop there. These are only tested:
 
@@ -212,11 +216,13 @@ The proofs stop there. These are only tested:
 - Scaling the numbers for a condition, and refusing a bad one. So it's only tested that a condition
   gets the same plates as it would if it were written out as a description of its own.
 - That the force in a warning covers what the drives have to hold at rest.
-- Peak tension, motor power, the pulley loads that follow from a pull, the load cases, the plates for
-  each condition alone, and the order of layouts, cases or conditions that tie.
+- Which check a case names: grip, sag or strength, and which end of the run or which way it slips.
+- The figures for peak tension, motor power, pulley loads, the load cases, the tables of tensions and
+  the plates for each condition alone.
+- The order of layouts, cases or conditions that tie.
 - That spares change nothing else in the report.
 - The report's text, apart from the warnings being in it. So it's only tested that the places,
-  plates and cases that are printed are the ones that were found, including those to hang.
+  plates, forces and cases that are printed are the ones that were found, including the plates to hang.
 
 The tests use examples that were worked by hand, and a slow model of a small conveyor, which varies
 every number, has up to two condition lines and tries each half of each run empty and full. They

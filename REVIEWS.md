@@ -67,3 +67,92 @@ can't be given without one, unless the owner changes that rule.
 Three gaps that you've already settled were tried too, and behave as described. A stopped belt can go
 slack (2 of 831 random belts that work). The example needs 37 plates and not 32 if its friction is
 really 0.025. `condition wet grip=90%` after a U+2028 in a comment is ignored, which gives 32 and not 38.
+
+## 2027-01-09, a second look
+
+The code hasn't changed, so the bug and the gaps above still stand.
+
+### What was tried
+- 66,000 belts with round numbers, against a 60-digit model that tells an exact tie from a near one.
+  About 16,000 had layouts that tie, and 10 of those were in the wrong order. That's the bug below.
+- 800 belts with four to eight drives and up to four condition lines. The plates, ranking, peaks and
+  warnings matched the model.
+- The answers for 3,000 belts with extreme numbers. The plates only differed from the model's by the
+  rounding that README.md describes, and only on stacks of over 4,700 plates.
+- 9,800 of these belts again with their lines shuffled, and through the release build. No
+  layout's plates, peak or rank changed.
+- Exponents, signs and overlong numbers, odd options and file names, a slow pipe and closed streams.
+- 400,000 runs with a pulley each took 7 s, and 200 drives with one place each took no time.
+
+### Bug: of two layouts that tie, the wrong one is recommended
+
+It's minor, since both layouts are safe and need the same plates.
+
+    belt speed=1m/s mass=10kg/m strength=20kN start=4s brake=4s friction=0.03 rollers=5kg/m spacing=1m
+    pulley east wrap=180deg
+    pulley west wrap=180deg
+    run east west length=30m bags=30kg/m
+    run west mid length=15m bags=30kg/m
+    run mid east length=15m bags=30kg/m
+    drive main at=east,west grip=0.35 efficiency=80%
+    takeup at=east,west plate=20kg
+
+**What it did:** it put the take-up at `west` and the drive at `east`, whichever way round the
+take-up's `at` list was written.
+
+**The right answer:** the take-up at `east` and the drive at `west`. The loop's two halves are the
+same, so both layouts need 33 plates and peak at exactly 3970.863825 N. NOTES.md says that "layouts
+that tie on plates and peak tension keep the order of the `at` lists, the take-up's first". The
+program gets it right if the two 15 m runs are written as one of 30 m. It ignored the list's order
+for 31 of the 87 ways to split a half of 20, 30 or 40 m at a whole metre.
+
+### Known gaps, for the owner to decide
+Each is as README.md describes, but gives an unsafe answer with no remark.
+
+1. **With two drives, one backstop isn't enough, but the report asks for one.** This belt gets 9
+   plates and "It takes a backstop or brake of 2956 N to hold it." Fit that at `head`, and the full
+   belt slides back over it: 4095 N against 1139 N is a ratio of 3.6, and the grip allows 3.0. One
+   backstop needs 13 plates at `head`, or 14 at `mid`. Only "The model" in README.md says that the
+   drives hold by their shares. Should the warning give a force for each drive?
+
+       belt speed=1m/s mass=3kg/m strength=30kN start=5s brake=5s friction=0.03 rollers=3kg/m spacing=0.25m
+       pulley tail wrap=180deg
+       pulley head wrap=180deg
+       pulley mid wrap=180deg
+       run tail head length=25m rise=8m bags=40kg/m
+       run head mid length=12.5m rise=-4m
+       run mid tail length=12.5m rise=-4m
+       drive one at=head grip=0.35 efficiency=80%
+       drive two at=mid grip=0.35 efficiency=80%
+       takeup at=tail plate=20kg
+
+2. **A slider bed takes the belt line's rollers, which can hide a warning.** The climb here has
+   `spacing=0m`, so it has no rollers. But it gets the default 8 kg/m of them, at the bed's friction,
+   and the report says "No loading runs backward." With `rollers=0kg/m` on that run, it warns and asks
+   for a backstop of 197 N. Should `spacing=0m` make the default for `rollers` 0?
+
+       belt speed=1m/s mass=5kg/m strength=20kN start=3s brake=3s friction=0.03 rollers=8kg/m spacing=1m
+       pulley foot wrap=180deg
+       pulley top wrap=180deg
+       run foot top length=20m rise=4m bags=35kg/m friction=0.3 spacing=0m
+       run top foot length=20m rise=-4m rollers=3kg/m
+       drive main at=top grip=0.35 efficiency=80%
+       takeup at=foot plate=20kg
+
+3. **A loop whose lengths can't meet gets an answer.** Only its names and rises have to close. This
+   belt goes 25 m out and 250 m back, because a 0 was dropped. It gets 64 plates and 6.28 kW, where
+   the real one needs 127 and 21.45 kW. Should rule 6 refuse a run that's far longer than all of the
+   others together?
+
+       belt speed=2m/s mass=10kg/m strength=30kN start=4s brake=2s friction=0.05 rollers=5kg/m spacing=1m
+       pulley tail wrap=180deg
+       pulley head wrap=180deg
+       run tail head length=25m bags=40kg/m
+       run head tail length=250m
+       drive main at=head grip=0.35 efficiency=80%
+       takeup at=tail plate=20kg
+
+Two more that you've settled behave as described. A stopped loading that wouldn't move the belt set
+the plates for 6 of 39,648 belts, all with two drives, and added up to 6. Trying every layout grows
+fast: six drives and a take-up on 10 pulleys take 7 s and 0.9 GB, and ten drives and a take-up on 10
+pulleys take 11 s and 8 GB before they're refused.

@@ -1016,6 +1016,137 @@ test "a bad spare is refused with its line's number" with scenarios {
     == CommandResult { exit_code: 2, stderr: "belt: line 7: {message}\n" }
 }
 
+test "with two drives, a warning gives each its own force" with scenarios {
+  text = """
+    belt speed=1m/s mass=3kg/m strength=30kN start=5s brake=5s friction=0.03 rollers=3kg/m spacing=0.25m
+    pulley tail wrap=180deg
+    pulley head wrap=180deg
+    pulley mid wrap=180deg
+    run tail head length=25m rise=8m bags=40kg/m
+    run head mid length=12.5m rise=-4m
+    run mid tail length=12.5m rise=-4m
+    drive one at=head grip=0.35 efficiency=80%
+    drive two at=mid grip=0.35 efficiency=80%
+    takeup at=tail plate=20kg
+    """
+  expect run_on(text) == CommandResult {
+    stdout: """
+      Best layout
+        Drive one       at head
+        Drive two       at mid
+        Take-up         at tail
+        Counterweight   9 plates, 180.0 kg with the carriage
+        Governing case  grip at mid, starting, full
+        At most         265 plates, for strength at head, starting, full
+
+      Without power, trusting 50% of the friction
+        WARNING: the belt runs backward. It takes a backstop or brake of 2956 N to hold it.
+          Worst loading: full
+          Each drive needs its own: 1478 N for one, 1478 N for two
+        No loading runs forward.
+
+      Lightest counterweight for each layout
+        Drive at  Take-up at  Plates  Mass kg  Peak N  Governing case
+        head,mid  tail             9    180.0    4808  grip at mid, starting, full
+
+      Motor power, the most under any loading
+        Drive  Running kW  Starting kW  Holding back kW  Braking force N
+        one          2.19         2.35             0.00                0
+        two          2.19         2.35             0.00                0
+
+      Pulley loads in the best layout, the most under any loading
+        Pulley  Load N  Entering N  Leaving N  While
+        tail      1765         883        883  running
+        head      7734        4808       2926  starting
+        mid       3809        2845        964  starting
+
+      Load cases, with the force in N that the drives give together
+        Case  Running  Starting  Braking  Without power  Loading
+        A          86       146       26  stays          empty
+        B        3503      3763     3243  RUNS BACKWARD  full
+
+      """,
+  }
+}
+
+test "each drive's force is its share of the printed one, rounded up, in both directions"
+    with scenarios {
+  text = """
+    belt speed=1m/s mass=6kg/m strength=8kN start=5s brake=5s friction=0.03 rollers=4kg/m spacing=0.5m
+    pulley tail wrap=180deg drag=60N
+    pulley head wrap=200deg drag=80N
+    pulley snub wrap=180deg drag=60N
+    pulley bend wrap=180deg
+    run tail brow length=24m rise=7m bags=35kg/m
+    run brow head length=18m rise=-5m bags=35kg/m
+    run head snub length=3m rise=-1m
+    run snub bend length=20m rise=3m
+    run bend tail length=20m rise=-4m
+    drive west at=head grip=0.35 efficiency=85% share=4
+    drive east at=snub grip=0.35 efficiency=85% share=2
+    drive aid at=tail grip=0.35 efficiency=85%
+    takeup at=bend plate=25kg
+    condition warm friction=70%
+    """
+  expect run_on(text) == CommandResult {
+    stdout: """
+      Best layout
+        Drive west      at head
+        Drive east      at snub
+        Drive aid       at tail
+        Take-up         at bend
+        Counterweight   24 plates, 600.0 kg with the carriage
+        Governing case  sag before head, braking, bags on brow>head (warm)
+        At most         41 plates, for strength at brow, starting, full (usual)
+
+      Without power, trusting 50% of the friction
+        WARNING: the belt runs backward. It takes a backstop or brake of 2164 N to hold it.
+          Worst loading: bags on tail>brow (warm)
+          Each drive needs its own: 1237 N for west, 619 N for east, 310 N for aid
+        WARNING: the belt runs forward. It takes a brake of 1498 N to hold it.
+          Worst loading: bags on brow>head (warm)
+          Each drive needs its own: 856 N for west, 428 N for east, 214 N for aid
+
+      Lightest counterweight for each layout
+        Drive at        Take-up at  Plates  Mass kg  Peak N  Governing case
+        head,snub,tail  bend            24    600.0    5913  sag before head, braking, bags on brow>head (warm)
+
+      Plates for each condition alone, in the first layout
+        Condition  Grip needs  Sag needs  Strength allows
+        usual              15         23               41
+        warm               17         24               41
+
+      Motor power, the most under any loading
+        Drive  Running kW  Starting kW  Holding back kW  Braking force N
+        west         2.07         2.30             0.73              900
+        east         1.04         1.15             0.37              450
+        aid          0.52         0.58             0.18              225
+
+      Pulley loads in the best layout, the most under any loading
+        Pulley  Load N  Entering N  Leaving N  While
+        tail      5783        2805       2979  starting (usual)
+        head      9001        5505       3629  starting (usual)
+        snub      6252        3585       2667  starting (usual)
+        bend      5884        2942       2942  running (usual)
+
+      Load cases, with the force in N that the drives give together (usual)
+        Case  Running  Starting  Braking  Without power  Loading
+        A         446       616      276  stays          empty
+        B        1546      2010     1082  RUNS BACKWARD  full
+        C        3085      3423     2747  RUNS BACKWARD  bags on tail>brow
+        D       -1093      -797    -1389  RUNS FORWARD   bags on brow>head
+
+      Load cases, with the force in N that the drives give together (warm)
+        Case  Running  Starting  Braking  Without power  Loading
+        A         312       482      142  stays          empty
+        B        1288      1752      824  RUNS BACKWARD  full
+        C        2880      3218     2542  RUNS BACKWARD  bags on tail>brow
+        D       -1280      -984    -1576  RUNS FORWARD   bags on brow>head
+
+      """,
+  }
+}
+
 // Changes one byte of a description, or cuts it short.
 test "damaged input is either refused or answered" (position: u16, new_byte: u8?) {
   var input = copy each(ramp, wet_chute).bytes

@@ -194,6 +194,26 @@ fn about_the_lightest(report: Str) -> List<Text> {
     .filter(line => not line.contains(" spare"))
 }
 
+const each_drive = "Each drive needs its own: "
+
+// The force of the brake that the fitter is told to put on each drive, against a slide one way. A
+// force that names no drive is one brake, which goes on the first.
+fn brakes(sample: Sample, report: Str, way: Str) -> List<F64> {
+  lines = section(report, "Without power").map(cells => cells[0])
+  var forces = sample.drives().map(_ => 0.0)
+  at = lines.find_where(line => line.starts_with("WARNING: the belt runs {way}")) else return forces
+  if lines.get(at + 2)?.strip_prefix(each_drive) is some(list) {
+    for item in list.split_text(", ") {
+      (force, name) = count_and_rest(item, " N for ")
+      forces[["main", "booster"].find(name) else panic("'{name}' isn't a drive")] = force
+    }
+  } else {
+    forces[0] = number(lines[at].trim_suffix(" N to hold it.").cut_last(' ').1 else "")
+  }
+
+  forces
+}
+
 test "the warnings are true of the model" (sample: Sample) {
   report = report_of(sample.description())
   lines = section(report, "Without power").map(cells => cells[0])
@@ -213,6 +233,14 @@ test "the warnings are true of the model" (sample: Sample) {
     (bags, morning) = in_morning(sample, lines[next + 1].trim_prefix("Worst loading: "))
     expect morning.push(way == "backward", loading_of(bags)).is_near(hardest, rounding)
     next += 2
+    if sample.booster is not none {
+      expect lines[next].starts_with(each_drive)
+      for drive, own in brakes(sample, report, way) {
+        expect own - 1.0 < force * sample.share(drive) + 1e-9 < own + 2e-9
+      }
+
+      next += 1
+    }
   }
 
   expect next == lines.size
@@ -232,32 +260,38 @@ test "any hold that's accepted is printed digit for digit" (percent: Percent, pa
 
 // This doesn't ask how the plates were found. It does as the report says, stops the belt under each
 // loading that would move it, and looks for a slide in either direction.
-test "with the plates and the brake that are given, a stopped belt stays put" (sample: Sample) {
+test "with the plates and the brakes that are given, a stopped belt stays put" (sample: Sample) {
   set_time_limit(120s)
   report = report_of(sample.description())
-  for cells in section(report, "Without power") {
-    warning = cells[0].strip_prefix("WARNING: the belt runs ") else continue
-    is_backward = warning.starts_with("backward")
-    brake = number(warning.trim_suffix(" N to hold it.").cut_last(' ').1 else "")
+  for way in ["backward", "forward"] {
+    (is_backward, fitted) = (way == "backward", brakes(sample, report, way))
     for row in section(report, "Lightest counterweight")[1..] {
       plates = row.get(2)?.to_float() else continue
       placing = placing_of(row)
       for morning in sample.mornings() {
-        check_stays_put(morning, placing, plates, is_backward, brake)
+        check_stays_put(morning, placing, plates, is_backward, fitted)
       }
     }
 
     (best, some(to_hang)) = first_layout(report) else continue
-    for morning in sample.mornings() { check_stays_put(morning, best, to_hang, is_backward, brake) }
+    for morning in sample.mornings() {
+      check_stays_put(morning, best, to_hang, is_backward, fitted)
+    }
   }
 }
 
-fn check_stays_put(morning: Morning, placing: Placing, plates: F64, is_backward: Bool, brake: F64) {
+fn check_stays_put(
+  morning: Morning,
+  placing: Placing,
+  plates: F64,
+  is_backward: Bool,
+  fitted: [F64],
+) {
   for loading in 0..256 {
     if morning.push(is_backward, loading) <= 0.0 { continue }
     walk = morning.stopped(placing, plates, is_backward, loading)
-    expect walk.force.abs() < brake + 0.001
     for drive, at in placing.drives {
+      expect walk.force.abs() * morning.sample.share(drive) < fitted[drive] + 0.001
       expect morning.grip_margin(drive, at, walk.leaving[at], walk.entering[at]) > -rounding
       expect morning.grip_margin(drive, at, walk.entering[at], walk.leaving[at]) > -rounding
     }

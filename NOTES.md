@@ -18,7 +18,7 @@
 5. If any loading would run the belt backward without power in any condition, I'm warned.
 6. I get no answer for a belt that isn't one closed loop with exactly one tensioning device.
 7. The tension comes back to where it began after one trip around the loop.
-8. With the plates that I'm given and the brake or backstop that I'm told to fit, the stopped belt
+8. With the plates that I'm given and each brake or backstop that I'm told to fit, the stopped belt
    doesn't slide over any drive in any condition, however the bags lie.
 9. The check of a stopped belt never takes plates away from a layout, and adds none to a belt that
    has no warning.

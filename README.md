@@ -23,8 +23,13 @@ The report begins like this:
       WARNING: the belt runs backward. It takes a backstop or brake of 3303 N to hold it.
         Worst loading: bags on foot>bridge and dip>head
 
-It goes on to the lightest counterweight for every layout, motor power, pulley loads, and the load
-cases: empty, full, climbs only, descents only, and those that turned out worst. `--tensions` adds
+With two or more drives, the plates only hold a stopped belt if every drive has its own brake or
+backstop. So each warning then has one more line, such as `Each drive needs its own: 1478 N for one,
+1478 N for two`. The drives are in the order of their lines, and each force is that drive's share of
+the warning's printed force, rounded up to a whole newton.
+
+The report goes on to the lightest counterweight for every layout, motor power, pulley loads, and the
+load cases: empty, full, climbs only, descents only, and those that turned out worst. `--tensions` adds
 each case's tension at each point of the best layout, if one works. The best layout has the fewest
 plates, and then the lowest peak tension.
 
@@ -200,6 +205,7 @@ numbers, it's proved that:
   for that direction. If none would, no warning is found.
 - The force that's found for a warning is at least the push of every such loading. The worst loading
   that's found pushes to within 0.001 N of it.
+- Whatever force is shared among the drives' brakes, each gets its share, rounded up to a newton.
 - The report is made from the conveyor that was read and from its own layouts. Once it's written,
   the exit code is 0 if one of them works and 1 if none does.
 
@@ -215,7 +221,7 @@ The proofs stop there. These are only tested:
   uses the wrap of the take-up's own pulley.
 - Scaling the numbers for a condition, and refusing a bad one. So it's only tested that a condition
   gets the same plates as it would if it were written out as a description of its own.
-- That the force in a warning covers what the drives have to hold at rest.
+- That the forces in a warning cover what each drive has to hold at rest.
 - Which check a case names: grip, sag or strength, and which end of the run or which way it slips.
 - The figures for peak tension, motor power, pulley loads, the load cases, the tables of tensions and
   the plates for each condition alone.

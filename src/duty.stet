@@ -1,5 +1,5 @@
-// The most that any loading asks of each motor and each pulley. The rigs are those of one
-// layout, in each condition.
+// The most that any loading asks of each motor, each brake and each pulley. The rigs are those of
+// one layout, in each condition.
 import ./conveyor { Conveyor, Drive, Pulley }
 import ./loading { Force, newtons, tie_margin }
 import ./physics
@@ -35,6 +35,17 @@ fn rim_forces(drive: Drive, rigs: [Rig], motion: Motion) -> RimForces {
     else panic("there's a rig")
   part = F64(drive.share) / F64(circuits[0].scale)
   RimForces { least: part * newtons(least), most: part * newtons(most) }
+}
+
+// The whole newtons that each drive's own brake has to hold, if together they hold `force`.
+pub fn brakes(drives: [Drive], force: Int) -> List<Int> {
+  // None is weaker than its drive's share, and with a newton less it would be.
+  spec all = drives.sum(drive => drive.share)
+  claim result.size == drives.size
+  claim every at, own in result { (own - 1) * all < force * drives[at].share <= own * all }
+
+  shares = drives.sum(drive => Int(drive.share))
+  drives.map(drive => (force * drive.share).ceil_div(shares))
 }
 
 pub data PulleyLoad { load: F64, ends: Ends, motion: Motion, condition: Size }

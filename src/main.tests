@@ -346,6 +346,12 @@ test "drives hold a stopped belt against running backward by their shares" with 
       Counterweight   49 plates, 490.0 kg with the carriage
       Governing case  grip at tail, stopped, full
       At most         254 plates, for strength at head, starting, full
+
+    Without power, trusting 30% of the friction
+      WARNING: the belt runs backward. It takes a backstop or brake of 2876 N to hold it.
+        Worst loading: full
+        Each drive needs its own: 719 N for small, 2157 N for large
+      No loading runs forward.
     """)
 }
 
@@ -581,6 +587,7 @@ test "a condition that only ties with the usual one isn't named" with scenarios 
       Without power, trusting 50% of the friction
         WARNING: the belt runs backward. It takes a backstop or brake of 585 N to hold it.
           Worst loading: full (usual)
+          Each drive needs its own: 390 N for first, 195 N for second
         No loading runs forward.
 
       Lightest counterweight for each layout
@@ -864,6 +871,7 @@ test "each condition's own plates have no spares" with scenarios {
       Without power, trusting 50% of the friction
         WARNING: the belt runs backward. It takes a backstop or brake of 585 N to hold it.
           Worst loading: full (usual)
+          Each drive needs its own: 390 N for first, 195 N for second
         No loading runs forward.
 
       Lightest counterweight for each layout

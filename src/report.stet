@@ -1,7 +1,7 @@
 // Writes the report, a section at a time.
 import ./cases
 import ./coasting
-import ./conveyor { Conveyor }
+import ./conveyor { Conveyor, Drive }
 import ./duty
 import ./layouts { Design, all_states, can_slide }
 import ./loading { newtons }
@@ -71,10 +71,19 @@ fn verdict(conveyor: Conveyor, direction: Direction) -> Text {
     :forward => "brake"
   }
 
-  force = fixed(newtons(warning.force).ceil(), 0)
+  force = newtons(warning.force).ceil().to_int() else panic("a description's ranges bound it")
   bags = wording.loading(conveyor.parts, warning.loading)
   "  WARNING: the belt runs {direction.name}. It takes a {cure} of {force} N to hold it.\n"
     + "    Worst loading: {bags}{wording.ending(conveyor, warning.condition)}\n"
+    + each_brake(conveyor.drives, force)
+}
+
+// The plates only hold a stopped belt if every drive holds its share.
+fn each_brake(drives: [Drive], force: Int) -> Text {
+  if drives.size == 1 { return "" }
+  forces = duty.brakes(drives, force)
+  needs = List.filled_by(drives.size, at => "{forces[at]} N for {drives[at].name}")
+  "    Each drive needs its own: {needs.join(", ")}\n"
 }
 
 fn recommendation(conveyor: Conveyor, states: [List<State>], best: Design) -> Text {

@@ -1155,6 +1155,101 @@ test "each drive's force is its share of the printed one, rounded up, in both di
   }
 }
 
+test "a slider bed doesn't take the belt line's rollers, which would hide its warning"
+    with scenarios {
+  text = """
+    belt speed=1m/s mass=5kg/m strength=20kN start=3s brake=3s friction=0.03 rollers=8kg/m spacing=1m
+    pulley foot wrap=180deg
+    pulley top wrap=180deg
+    run foot top length=20m rise=4m bags=35kg/m friction=0.3 spacing=0m
+    run top foot length=20m rise=-4m rollers=3kg/m
+    drive main at=top grip=0.35 efficiency=80%
+    takeup at=foot plate=20kg
+    """
+  expect run_on(text) == CommandResult {
+    stdout: """
+      Best layout
+        Drive main      at top
+        Take-up         at foot
+        Counterweight   20 plates, 400.0 kg with the carriage
+        Governing case  grip at top, starting, full
+        At most         161 plates, for strength at top, starting, full
+
+      Without power, trusting 50% of the friction
+        WARNING: the belt runs backward. It takes a backstop or brake of 197 N to hold it.
+          Worst loading: full
+        No loading runs forward.
+
+      Lightest counterweight for each layout
+        Drive at  Take-up at  Plates  Mass kg  Peak N  Governing case
+        top       foot            20    400.0    6103  grip at top, starting, full
+
+      Motor power, the most under any loading
+        Drive  Running kW  Starting kW  Holding back kW  Braking force N
+        main         4.66         5.06             0.00                0
+
+      Pulley loads in the best layout, the most under any loading
+        Pulley  Load N  Entering N  Leaving N  While
+        foot      3923        1961       1961  running
+        top       8161        6103       2058  starting
+
+      Load cases, with the force in N that the drives give together
+        Case  Running  Starting  Braking  Without power  Loading
+        A         335       421      248  stays          empty
+        B        3725      4045     3405  RUNS BACKWARD  full
+
+      """,
+  }
+}
+
+test "a slider bed needs no rollers on either line, but keeps those that it's given"
+    with scenarios {
+  text = """
+    belt speed=1m/s mass=4kg/m strength=20kN start=3s brake=3s friction=0.3 spacing=0m
+    pulley tail wrap=180deg
+    pulley head wrap=180deg
+    run tail foot length=4m bags=30kg/m
+    run foot head length=6m rise=1m bags=30kg/m rollers=2kg/m
+    run head tail length=20m rise=-1m friction=0.03 rollers=3kg/m spacing=1m
+    drive main at=head grip=0.35 efficiency=80%
+    takeup at=tail plate=20kg
+    """
+  expect run_on(text) == CommandResult {
+    stdout: """
+      Best layout
+        Drive main      at head
+        Take-up         at tail
+        Counterweight   9 plates, 180.0 kg with the carriage
+        Governing case  grip at head, starting, full
+        At most         188 plates, for strength at head, starting, full
+
+      Without power, trusting 50% of the friction
+        No loading runs backward.
+        No loading runs forward.
+
+      Lightest counterweight for each layout
+        Drive at  Take-up at  Plates  Mass kg  Peak N  Governing case
+        head      tail             9    180.0    2361  grip at head, starting, full
+
+      Motor power, the most under any loading
+        Drive  Running kW  Starting kW  Holding back kW  Braking force N
+        main         1.70         1.91             0.00                0
+
+      Pulley loads in the best layout, the most under any loading
+        Pulley  Load N  Entering N  Leaving N  While
+        tail      1765         883        883  running
+        head      3195        2361        834  starting
+
+      Load cases, with the force in N that the drives give together
+        Case  Running  Starting  Braking  Without power  Loading
+        A         193       257      129  stays          empty
+        B        1363      1527     1199  stays          full
+        C        1010      1134      886  stays          bags on foot>head
+
+      """,
+  }
+}
+
 // Changes one byte of a description, or cuts it short.
 test "damaged input is either refused or answered" (position: u16, new_byte: u8?) {
   var input = copy each(ramp, wet_chute).bytes

@@ -52,6 +52,35 @@ test "a run's own settings come before the belt line's, even if they are 0" {
   expect (bare.friction, bare.rollers, bare.spacing) == (0.08, 9.0, 10.0)
 }
 
+fn setting(key: Str, value: Int?, unit: Str) -> Text {
+  if value is some(number) { "{key}={number}{unit}" } else { "" }
+}
+
+// Each setting is left out, 0 or more than 0, on the belt line and on the run's own.
+test "a run only takes the belt line's rollers, or needs any, if it isn't a slider bed" {
+  (belt_rollers, rollers): (Int?, Int?) = (each(none, 0, 5), each(none, 0, 3))
+  (belt_spacing, spacing): (Int?, Int?) = (each(none, 0, 1), each(none, 0, 2))
+  text = ramp
+    .replace("rollers=5kg/m", setting("rollers", belt_rollers, "kg/m"))
+    .replace("spacing=1m", setting("spacing", belt_spacing, "m"))
+    .replace("spacing=2m", "spacing=2m rollers=1kg/m")
+    .replace(
+      "bags=",
+      "{setting("rollers", rollers, "kg/m")} {setting("spacing", spacing, "m")} bags=",
+    )
+  expected: Int? = match spacing else belt_spacing {
+    none => none
+    some(0) => rollers else 0
+    some(_) => rollers else belt_rollers
+  }
+
+  if expected is some(mass) {
+    expect parse(text).parts[1] is :run(climb) and climb.rollers == F64(mass)
+  } else {
+    expect parse(text) fails Problem { line: 4, .. }
+  }
+}
+
 test "each setting of a pulley, a drive and the take-up is read" {
   a = Place { at: 3, pulley: Pulley { name: "a", wrap: 200.0.to_radians(), drag: 0.0, mass: 0.0 } }
   c = Place { at: 1, pulley: Pulley { name: "c", wrap: 90.0.to_radians(), drag: 25.0, mass: 26.0 } }

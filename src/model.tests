@@ -169,7 +169,8 @@ fn Morning.half(self, index: Int, loading: Int) -> Half {
   length = F64(station.length()) / 2.0
   slope = (F64(@sample.rise(index / 2)) / F64(station.length())).asin()
   weight = @sample.belt_mass() + F64(((loading >> index) & 1) * 6 * station.bags)
-  rollers = F64(station.rollers else @sample.belt.rollers)
+  is_slider_bed = (station.spacing else @sample.belt.spacing) == 0
+  rollers = F64(station.rollers else if is_slider_bed { 0 } else { @sample.belt.rollers })
   Half {
     friction: @resistance(index / 2) * g * length * (rollers + weight * slope.cos()),
     lift: g * length * weight * slope.sin(),

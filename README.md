@@ -62,7 +62,7 @@ return anywhere but at the end of a line is bad input, even in a comment.
 | | `rise` m | Negative for a descent | 0m |
 | | `bags` kg/m | The heaviest load | 0kg/m |
 | | `friction` | About 0.03 on rollers, and 0.3 on a slider bed | the belt line's |
-| | `rollers` kg/m | Their turning mass | the belt line's |
+| | `rollers` kg/m | Their turning mass | the belt line's, but 0kg/m on a slider bed |
 | | `spacing` m | Between rollers, or 0m for a slider bed | the belt line's |
 | `pulley NAME` | `wrap` deg | How far the belt goes around it | |
 | | `drag` N, `mass` kg | Its resistance and turning mass, at the rim | 0N, 0kg |
@@ -76,6 +76,9 @@ return anywhere but at the end of a line is bad input, even in a comment.
 | | `spare` | Plates to hang on top of the fewest, as a whole number from 0 to 100 | 0 |
 | `condition NAME`, any number | `friction` % | Scales every run's friction and every pulley's drag | 100% |
 | | `grip` % | Scales every drive's grip | 100% |
+
+A run whose spacing is 0m, its own or the belt line's, has no rollers unless its own line gives them.
+It doesn't need `rollers` on either line.
 
 Every combination of the `at` lists is tried, as long as no pulley has two jobs. The report
 lists them all, so four drives and a take-up that could each go on any of 20 pulleys take about a

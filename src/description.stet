@@ -212,9 +212,15 @@ fn read_run(run: Statement, belt: Statement) -> Run {
     rise,
     bags: run.number(:bags, 0),
     friction: inherited(run, belt, :friction),
-    rollers: float(inherited(run, belt, :rollers)),
+    rollers: float(read_rollers(run, belt)),
     spacing: float(inherited(run, belt, :spacing)),
   }
+}
+
+// A slider bed has no rollers, unless its own line gives them.
+fn read_rollers(run: Statement, belt: Statement) -> Amount {
+  is_slider_bed = (run.has(:spacing) or belt.has(:spacing)) and inherited(run, belt, :spacing) == 0
+  if is_slider_bed { run.amount(:rollers, 0) } else { inherited(run, belt, :rollers) }
 }
 
 fn inherited(run: Statement, belt: Statement, quantity: Quantity) -> Amount {

@@ -1250,6 +1250,114 @@ test "a slider bed needs no rollers on either line, but keeps those that it's gi
   }
 }
 
+test "a stopped belt has to grip a drive whose own drag is all that holds it" with scenarios {
+  text = """
+    belt speed=0.5m/s mass=3kg/m strength=20kN start=2s brake=2s
+    pulley top wrap=180deg
+    pulley foot wrap=180deg drag=300N
+    run top foot length=4m rise=-1m bags=30kg/m friction=0.25 rollers=0kg/m spacing=0m
+    run foot top length=4m rise=1m friction=0.03 rollers=3kg/m spacing=0.5m
+    drive main at=foot grip=0.25 efficiency=80%
+    takeup at=top plate=10kg
+    """
+  expect run_on(text) == CommandResult {
+    stdout: """
+      Best layout
+        Drive main      at foot
+        Take-up         at top
+        Counterweight   6 plates, 60.0 kg with the carriage
+        Governing case  grip at foot holding back, stopped, full
+        At most         407 plates, for strength at foot, starting, full
+
+      Without power, trusting 50% of the friction
+        No loading runs backward.
+        No loading runs forward.
+
+      Lightest counterweight for each layout
+        Drive at  Take-up at  Plates  Mass kg  Peak N  Governing case
+        foot      top              6     60.0     317  grip at foot holding back, stopped, full
+
+      Motor power, the most under any loading
+        Drive  Running kW  Starting kW  Holding back kW  Braking force N
+        main         0.21         0.23             0.00                0
+
+      Pulley loads in the best layout, the most under any loading
+        Pulley  Load N  Entering N  Leaving N  While
+        top        588         294        294  running
+        foot       569         317        252  starting
+
+      Load cases, with the force in N that the drives give together
+        Case  Running  Starting  Braking  Without power  Loading
+        A         335       344      326  stays          empty
+        B         326       365      287  stays          full
+
+      """,
+  }
+}
+
+test "so does one that's warned of in another condition, and only in the layouts that need it"
+    with scenarios {
+  text = """
+    belt speed=0.5m/s mass=3kg/m strength=20kN start=2s brake=2s
+    pulley top wrap=180deg
+    pulley foot wrap=180deg drag=400N
+    pulley bend wrap=180deg
+    run top foot length=4m rise=-1m bags=30kg/m friction=0.25 rollers=0kg/m spacing=0m
+    run foot bend length=1m friction=0.03 rollers=3kg/m spacing=0.25m
+    run bend top length=3m rise=1m friction=0.03 rollers=3kg/m spacing=0.25m
+    drive main at=foot,bend grip=0.25 efficiency=80%
+    takeup at=top plate=5kg spare=1
+    condition warm friction=80%
+    """
+  expect run_on(text) == CommandResult {
+    stdout: """
+      Best layout
+        Drive main      at foot
+        Take-up         at top
+        Counterweight   14 plates, 70.0 kg with the carriage
+        To hang         15 plates, 75.0 kg with the carriage (1 spare)
+        Governing case  grip at foot holding back, stopped, full (warm)
+        At most         814 plates, for strength at foot, starting, full (usual)
+
+      Without power, trusting 50% of the friction
+        No loading runs backward.
+        WARNING: the belt runs forward. It takes a brake of 7 N to hold it.
+          Worst loading: full (warm)
+
+      Lightest counterweight for each layout
+        Drive at  Take-up at  Plates  Mass kg  Peak N  Governing case
+        foot      top             14     70.0     366  grip at foot holding back, stopped, full (warm)
+        bend      top             18     90.0     867  grip at bend, starting, full (usual)
+
+      Plates for each condition alone, in the first layout
+        Condition  Grip needs  Sag needs  Strength allows
+        usual              12          4              814
+        warm               14          5              815
+
+      Motor power, the most under any loading
+        Drive  Running kW  Starting kW  Holding back kW  Braking force N
+        main         0.27         0.29             0.00                0
+
+      Pulley loads in the best layout, the most under any loading
+        Pulley  Load N  Entering N  Leaving N  While
+        top        735         368        368  running (usual)
+        foot       716         390        325  starting (usual)
+        bend       677         339        339  braking (warm)
+
+      Load cases, with the force in N that the drives give together (usual)
+        Case  Running  Starting  Braking  Without power  Loading
+        A         435       444      426  stays          empty
+        B         426       465      387  stays          full
+
+      Load cases, with the force in N that the drives give together (warm)
+        Case  Running  Starting  Braking  Without power  Loading
+        A         348       357      339  stays          empty
+        B         282       321      243  RUNS FORWARD   full
+
+      """,
+  }
+}
+
 // Changes one byte of a description, or cuts it short.
 test "damaged input is either refused or answered" (position: u16, new_byte: u8?) {
   var input = copy each(ramp, wet_chute).bytes

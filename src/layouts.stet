@@ -101,12 +101,32 @@ pub spec fn can_slide(conveyor: Conveyor, condition: Condition, direction: Direc
   }
 }
 
+// Whether some loading would run the belt this way if the drives' pulleys had no drag. Their drag
+// only holds the belt through their grip, just as a brake does.
+pub spec fn Layout.needs_grip(
+  self,
+  conveyor: Conveyor,
+  condition: Condition,
+  direction: Direction,
+) -> Bool {
+  held = @drives.sum(place => physics.held_by(place.pulley, conveyor.belt, condition))
+  any forces: List<Force> {
+    is_possible(physics.pushes(conveyor, condition, direction), forces) and forces.sum() + held > 0
+  }
+}
+
 // The states that each layout is checked in, in one condition. The motions come first, in the order
 // of `Motion.all`.
 pub fn states_of(conveyor: Conveyor, condition: Condition) -> List<State> {
   claim every motion: Motion { result.get(Int(motion)) == State.moving(motion) }
   claim every direction: Direction {
     result.has(:stopped(direction)) == can_slide(conveyor, condition, direction)
+  }
+
+  claim every layout: Layout {
+    every direction: Direction {
+      if layout.needs_grip(conveyor, condition, direction) { result.has(:stopped(direction)) }
+    }
   }
 
   var found = Motion.all.map(motion => State.moving(motion))

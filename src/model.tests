@@ -20,6 +20,7 @@ pub data Station {
   spacing: Small?,
   wrap: Small,
   drag: Small,
+  is_stiff: Bool,
   mass: Small,
 }
 
@@ -109,7 +110,11 @@ fn Morning.resistance(self, at: Int) -> F64 {
   @sample.stations[at].resistance() * F64(@friction) / 100.0
 }
 
-fn Morning.drag(self, at: Int) -> F64 { F64(20 * @sample.stations[at].drag * @friction) / 100.0 }
+// A stiff pulley can hold a loaded slope by itself.
+fn Morning.drag(self, at: Int) -> F64 {
+  station = @sample.stations[at]
+  F64(station.drag * @friction * if station.is_stiff { 500 } else { 20 }) / 100.0
+}
 
 fn Morning.drive_grip(self, drive: Int) -> F64 {
   @sample.drives()[drive].friction() * F64(@grip) / 100.0
@@ -200,8 +205,17 @@ pub fn Sample.hardest_push(self, is_backward: Bool) -> F64 {
   @mornings().map(morning => morning.hardest_push(is_backward)).max() else panic("no morning")
 }
 
+// The same morning, if the drives' pulleys had no drag.
+pub fn Morning.with_free_drives(self, placing: Placing) -> Morning {
+  var free = self
+  for at in placing.drives { free.sample.stations[at].drag = 0 }
+  free
+}
+
 // Forces that cancel can leave a trace in floats, which isn't a push.
-pub fn Morning.can_run(self, is_backward: Bool) -> Bool { @hardest_push(is_backward) > 1e-6 }
+pub fn Morning.needs_grip(self, placing: Placing, is_backward: Bool) -> Bool {
+  @with_free_drives(placing).hardest_push(is_backward) > 1e-6
+}
 
 pub type Pace = running | starting | braking
 
@@ -341,7 +355,7 @@ pub fn Morning.worst(self, placing: Placing, plates: F64, so_far: Worst = Worst 
   }
 
   for is_backward in [true, false] {
-    if not @can_run(is_backward) { continue }
+    if not @needs_grip(placing, is_backward) { continue }
     for loading in 0..256 {
       walk = @stopped(placing, plates, is_backward, loading)
       for drive, at in placing.drives {

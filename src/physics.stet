@@ -72,15 +72,21 @@ pub fn drag(part: Part, belt: Belt, condition: Condition, state: State) -> Effec
 // own weight is left out, since it cancels around the loop and would only add rounding. The
 // pushes are rounded down, so that those that exactly cancel can't add up to more than 0.
 pub fn pushes(conveyor: Conveyor, condition: Condition, direction: Direction) -> List<Effect> {
-  belt = conveyor.belt
-  conveyor.parts.map(part => {
-    effect(
-      part,
-      belt,
-      condition,
-      each => at_most(direction.sign * each.bag_lift - belt.hold() * each.friction),
-    )
-  })
+  conveyor.parts.map(part => push(part, conveyor.belt, condition, direction))
+}
+
+fn push(part: Part, belt: Belt, condition: Condition, direction: Direction) -> Effect {
+  effect(
+    part,
+    belt,
+    condition,
+    each => at_most(direction.sign * each.bag_lift - belt.hold() * each.friction),
+  )
+}
+
+// What a pulley's drag takes off the pushes, which is the same in both directions.
+pub fn held_by(pulley: Pulley, belt: Belt, condition: Condition) -> Tension {
+  Tension(-push(:pulley(pulley), belt, condition, :forward).empty)
 }
 
 pub fn all_pushes(conveyor: Conveyor, direction: Direction) -> List<List<Effect>> {

@@ -60,7 +60,7 @@ fn margin(sample: Sample, placing: Placing, plates: F64, named: Str) -> F64 {
   [check, pace_name, bags] = case.split_text(", ").list() else panic("'{case}' isn't a case")
   walk = if pace_name == "stopped" {
     is_backward = not check.ends_with("holding back")
-    expect check.starts_with("grip") and morning.can_run(is_backward)
+    expect check.starts_with("grip") and morning.needs_grip(placing, is_backward)
     morning.stopped(placing, plates, is_backward, loading_of(bags))
   } else {
     pace = Pace.from_name(pace_name) else panic("'{case}' has no motion")
@@ -259,7 +259,7 @@ test "any hold that's accepted is printed digit for digit" (percent: Percent, pa
 }
 
 // This doesn't ask how the plates were found. It does as the report says, stops the belt under each
-// loading that would move it, and looks for a slide in either direction.
+// loading that leans on the drives, warning or no warning, and looks for a slide.
 test "with the plates and the brakes that are given, a stopped belt stays put" (sample: Sample) {
   set_time_limit(120s)
   report = report_of(sample.description())
@@ -287,13 +287,19 @@ fn check_stays_put(
   is_backward: Bool,
   fitted: [F64],
 ) {
+  free = morning.with_free_drives(placing)
   for loading in 0..256 {
-    if morning.push(is_backward, loading) <= 0.0 { continue }
+    if free.push(is_backward, loading) <= 0.0 { continue }
     walk = morning.stopped(placing, plates, is_backward, loading)
+    needs_brakes = morning.push(is_backward, loading) > 0.0
     for drive, at in placing.drives {
-      expect walk.force.abs() * morning.sample.share(drive) < fitted[drive] + 0.001
-      expect morning.grip_margin(drive, at, walk.leaving[at], walk.entering[at]) > -rounding
-      expect morning.grip_margin(drive, at, walk.entering[at], walk.leaving[at]) > -rounding
+      (entering, leaving) = (walk.entering[at], walk.leaving[at])
+      (slack, tight) = if is_backward { (leaving, entering) } else { (entering, leaving) }
+      expect morning.grip_margin(drive, at, slack, tight) > -rounding
+      if needs_brakes {
+        expect walk.force.abs() * morning.sample.share(drive) < fitted[drive] + 0.001
+        expect morning.grip_margin(drive, at, tight, slack) > -rounding
+      }
     }
   }
 }

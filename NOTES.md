@@ -19,9 +19,9 @@
 6. I get no answer for a belt that isn't one closed loop with exactly one tensioning device.
 7. The tension comes back to where it began after one trip around the loop.
 8. With the plates that I'm given and each brake or backstop that I'm told to fit, the stopped belt
-   doesn't slide over any drive in any condition, however the bags lie.
-9. The check of a stopped belt never takes plates away from a layout, and adds none to a belt that
-   has no warning.
+   doesn't slide over any drive in any condition, however the bags lie, warning or no warning.
+9. The check of a stopped belt never takes plates away from a layout, and adds none to a layout that
+   no loading would run even if its drive pulleys had no drag.
 10. A layout passes with a number of plates exactly when it would pass with them in every condition
     written out as a description of its own.
 11. A description with no condition line gets the report of `usual` alone, which names no condition
@@ -37,6 +37,7 @@
 - A number has at most 6 decimals, and a range that's far wider than any real belt needs. The
   message for one that's outside it gives the range. A grip is at most 1, and a wrap under 360deg.
 - A belt that's exactly at a limit passes, and one whose friction exactly holds it isn't flagged.
+  One that's exactly held without its drive pulleys' drag isn't checked at rest.
 - The last line can end with a carriage return and no LF. Of two carriage returns in a row, the first
   isn't at the end of its line, so it's refused.
 - Only LF and CRLF end a line. A form feed, a vertical tab, U+0085, U+2028 or U+2029 in a comment is

@@ -158,10 +158,12 @@ too heavy.
   that's exactly at its limit.
 - The belt doesn't stretch, and starts and stops at a steady rate. Shock waves, emergency stops and
   the counterweight's own inertia aren't covered.
-- **A stopped belt** has to grip against a slide in each direction that it would be warned of in
-  that condition alone, and no other. The brake or backstop is at the drives, which hold the total
-  by their shares. Every friction, including the pulleys' drag, is scaled for the condition, is cut
-  to the `hold` share and acts against the slide.
+- **A stopped belt** has to grip, in each layout and condition, against a slide in each direction
+  that some loading would run it if that layout's drive pulleys had no drag, and no other. That drag
+  only holds the belt through the drive's grip, so a belt with no warning can need plates for this.
+  The drives hold the total by their shares, each with its own brake or backstop if there's a
+  warning. In the check itself every friction, including all of the pulleys' drag, is scaled for the
+  condition, is cut to the `hold` share and acts against the slide.
   Every loading counts, even one that wouldn't move the belt. The case is named as in `grip at foot,
   stopped, full` against a backward slide, and `grip at foot holding back, stopped, full` against a
   forward one. If a moving case asks for exactly as much, the moving one is named.
@@ -195,7 +197,8 @@ numbers, it's proved that:
   while running, starting or braking. That holds in every condition, with each run anywhere from
   empty to full, and partway along a run too.
 - With those plates, the stopped belt grips at every drive under any loading. That holds in every
-  condition, but only for the directions in which the belt would run without power in that condition.
+  condition, for each direction in which the belt would run without power in that condition if the
+  layout's drive pulleys had no drag. Those include every direction that the condition is warned of.
 - No fewer plates would do. With fewer, the belt really fails at the governing case's pulley or run,
   with that case's motion (or at rest), loading and condition.
 - The plates to hang in the best layout pass the same checks, moving and stopped. They are the fewest
@@ -212,16 +215,11 @@ numbers, it's proved that:
 - The report is made from the conveyor that was read and from its own layouts. Once it's written,
   the exit code is 0 if one of them works and 1 if none does.
 
-**"Running without power" means that the pulleys turn too.** If it takes the drag of a drive's own
-pulley to hold the belt still, you get no warning and no check of grip at rest, and the belt can
-slide over that pulley. REVIEWS.md has an example. To check for it, try the description again with
-`drag=0N` on the drives' pulleys.
-
 The proofs stop there. These are only tested:
 
 - Reading each name, setting and `at` list, and accepting a good description.
-- The formulas that give the numbers above, including which way is backward, and that a plate's pull
-  uses the wrap of the take-up's own pulley.
+- The formulas that give the numbers above, including which way is backward, how much a drive
+  pulley's drag holds, and that a plate's pull uses the wrap of the take-up's own pulley.
 - Scaling the numbers for a condition, and refusing a bad one. So it's only tested that a condition
   gets the same plates as it would if it were written out as a description of its own.
 - That the forces in a warning cover what each drive has to hold at rest.

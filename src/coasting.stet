@@ -4,7 +4,21 @@ import ./loading { Effect, Force, Loading, is_possible, tie_margin, total_under,
 // A loading that moves the belt, and the force that it has to spare.
 pub data Slide { loading: Loading, excess: Force }
 
-// Each push is gravity's force on one part in the direction that's asked about, less its friction.
+// The most that the pushes add up to under any loading, which is negative if friction has some to
+// spare. Each push is gravity's force on one part in the direction that's asked about, less its
+// friction.
+pub fn hardest(pushes: [Effect]) -> Force {
+  claim every forces: List<Force> {
+    if is_possible(pushes, forces) { forces.sum() <= result }
+  }
+
+  claim any forces: List<Force> { is_possible(pushes, forces) and forces.sum() == result }
+
+  most = pushes.map(push => push.most())
+  prove is_possible(pushes, most)
+  most.sum()
+}
+
 // Returns the loading that pushes hardest, or none if the belt stays put under every loading.
 pub fn worst_slide(pushes: [Effect]) -> Slide? {
   claim every forces: List<Force> {

@@ -4,7 +4,7 @@ import ./samples { descent, ramp }
 
 fn motors_of(text: Str) -> List<[F64; 4]> {
   conveyor = description.parse(text)
-  rigs = layouts.compare(conveyor)[0].layout.rigs(conveyor, layouts.all_states(conveyor))
+  rigs = layouts.compare(conveyor)[0].layout.rigs(conveyor, layouts.all_hardest_pushes(conveyor))
   conveyor.drives.map(drive => {
     found = motor(conveyor, drive, rigs)
     [
@@ -35,7 +35,7 @@ test "each of a motor's figures comes from the condition that's worst for it" {
 fn head_load(lines: Str) -> PulleyLoad {
   conveyor = description.parse("{ramp}\n{lines}")
   best = layouts.compare(conveyor)[0]
-  rigs = best.layout.rigs(conveyor, layouts.all_states(conveyor))
+  rigs = best.layout.rigs(conveyor, layouts.all_hardest_pushes(conveyor))
   peak_load(best.layout.drives[0].pulley, 1, rigs, best.pull)
 }
 

@@ -99,10 +99,10 @@ test "a belt exactly at its strength passes, and a hair past it doesn't" (
   expect level.sizing(carriage + hair, kilonewtons).most == plates - 1
 }
 
-// Whether a level belt slides when it has bags on a vertical metre, which has no friction itself.
-fn Level.slides(self, direction: Direction, hold: Amount, bags: Amount) -> Bool {
+// A level belt that has bags on a vertical metre, which has no friction itself.
+fn Level.with_lift(self, direction: Direction, hold: Amount, bags: Amount) -> Text {
   rise = if direction is :backward { 1 } else { -1 }
-  conveyor = description.parse("""
+  """
     belt {motion} mass={@belt_mass()}kg/m strength=9kN hold={hold * 100}% friction={@bed_friction()} rollers=0kg/m spacing=0m
     pulley a wrap=180deg
     run a b length=1m rise={rise}m bags={bags}kg/m
@@ -111,7 +111,11 @@ fn Level.slides(self, direction: Direction, hold: Amount, bags: Amount) -> Bool 
     run d a length={2 * @metres()}m
     drive main at=a grip=1 efficiency=90%
     takeup at=a plate=1kg
-    """)
+    """
+}
+
+fn Level.slides(self, direction: Direction, hold: Amount, bags: Amount) -> Bool {
+  conveyor = description.parse(@with_lift(direction, hold, bags))
   coasting.worst_slide(physics.pushes(conveyor, usual, direction)) is not none
 }
 
@@ -124,6 +128,29 @@ test "a belt that its friction exactly holds stays, and with a hair more it slid
   held = times(level.bed_drag(0) * 3, hold)
   expect not level.slides(direction, hold, held)
   expect level.slides(direction, hold, held + hair)
+}
+
+// Whether the same belt is checked at rest, with a drive whose pulley has this drag. The take-up's
+// pulley has 20 kg of drag, which needs no grip.
+fn Level.is_checked(self, direction: Direction, hold: Amount, bags: Amount, drag: Int) -> Bool {
+  text = @with_lift(direction, hold, bags)
+    .replace("pulley a ", "pulley c wrap=180deg drag=196.133N\npulley a drag={drag}N ")
+    .replace("takeup at=a", "takeup at=c")
+  conveyor = description.parse(text)
+  layout = layouts.compare(conveyor)[0].layout
+  layout.states(conveyor, usual, layouts.hardest_pushes(conveyor, usual)).has(:stopped(direction))
+}
+
+test "a belt that's exactly held without its drive isn't checked at rest, and a hair more is" (
+  level: Level,
+  direction: Direction,
+  trust: Small,
+  drag: u16,
+) {
+  hold = Amount(0.1) * (1 + trust)
+  held = times(level.bed_drag(0) * 3 + 20, hold)
+  expect not level.is_checked(direction, hold, held, drag)
+  expect level.is_checked(direction, hold, held + hair, drag)
 }
 
 // The state that governs a descent whose slope is 7 in 25. Its friction is 0.192 of its weight, and
@@ -139,7 +166,9 @@ fn Level.governing_state(self, hold: Amount) -> State {
     drive main at=foot grip=0.35 efficiency=90%
     takeup at=top plate={@plate_mass()}kg
     """)
-  layouts.states_of(conveyor, usual)[layouts.compare(conveyor)[0].sizing.governing.limit.case.state]
+  best = layouts.compare(conveyor)[0]
+  states = best.layout.states(conveyor, usual, layouts.hardest_pushes(conveyor, usual))
+  states[best.sizing.governing.limit.case.state]
 }
 
 test "a moving case that asks for exactly as much as a stopped one is named" (level: Level) {

@@ -115,52 +115,69 @@ pub spec fn Layout.needs_grip(
   }
 }
 
-// The states that each layout is checked in, in one condition. The motions come first, in the order
-// of `Motion.all`.
-pub fn states_of(conveyor: Conveyor, condition: Condition) -> List<State> {
+// The hardest that any loading pushes the belt in each direction, in the order of `Direction.all`.
+pub fn hardest_pushes(conveyor: Conveyor, condition: Condition) -> List<Force> {
+  claim every direction: Direction {
+    result.get(Int(direction)) == coasting.hardest(physics.pushes(conveyor, condition, direction))
+  }
+
+  Direction.all.map(direction => coasting.hardest(physics.pushes(conveyor, condition, direction)))
+}
+
+// Those of each condition, which are found once for all of the layouts.
+pub fn all_hardest_pushes(conveyor: Conveyor) -> List<List<Force>> {
+  claim result.size == conveyor.conditions.size
+  claim every at, condition in conveyor.conditions {
+    result[at] == hardest_pushes(conveyor, condition)
+  }
+
+  conveyor.conditions.map(condition => hardest_pushes(conveyor, condition))
+}
+
+// The states that a layout is checked in, in one condition. The motions come first, in the order of
+// `Motion.all`.
+pub fn Layout.states(
+  self,
+  conveyor: Conveyor,
+  condition: Condition,
+  hardest: [Force],
+) -> List<State> {
+  spec is_own = hardest == hardest_pushes(conveyor, condition)
   claim every motion: Motion { result.get(Int(motion)) == State.moving(motion) }
   claim every direction: Direction {
-    result.has(:stopped(direction)) == can_slide(conveyor, condition, direction)
-  }
-
-  claim every layout: Layout {
-    every direction: Direction {
-      if layout.needs_grip(conveyor, condition, direction) { result.has(:stopped(direction)) }
+    if is_own {
+      result.has(:stopped(direction)) == @needs_grip(conveyor, condition, direction)
     }
   }
 
+  // So a belt that's warned of is always checked.
+  claim every direction: Direction {
+    if is_own and can_slide(conveyor, condition, direction) { result.has(:stopped(direction)) }
+  }
+
+  held = @drives.sum(place => i128(physics.held_by(place.pulley, conveyor.belt, condition)))
   var found = Motion.all.map(motion => State.moving(motion))
   for direction in Direction.all {
-    if coasting.worst_slide(physics.pushes(conveyor, condition, direction)) is not none {
-      found.push(:stopped(direction))
-    }
+    if hardest[Int(direction)] + held > 0 { found.push(:stopped(direction)) }
   }
 
   found
 }
 
-// Each condition's states, which are found once for all of the layouts.
-pub fn all_states(conveyor: Conveyor) -> List<List<State>> {
-  claim result.size == conveyor.conditions.size
-  claim every at, condition in conveyor.conditions { result[at] == states_of(conveyor, condition) }
-
-  conveyor.conditions.map(condition => states_of(conveyor, condition))
-}
-
-// A rig for each condition. The states are those of `all_states`.
-pub fn Layout.rigs(self, conveyor: Conveyor, states: [List<State>]) -> List<Rig> {
+// A rig for each condition. The pushes are those of `all_hardest_pushes`.
+pub fn Layout.rigs(self, conveyor: Conveyor, hardest: [List<Force>]) -> List<Rig> {
   claim result.size == conveyor.conditions.size
   claim every at, condition in conveyor.conditions {
-    identical(result[at], @rig(conveyor, condition, states[at]))
+    identical(result[at], @rig(conveyor, condition, @states(conveyor, condition, hardest[at])))
   }
 
-  List.filled_by(
-    conveyor.conditions.size,
-    at => @rig(conveyor, conveyor.conditions[at], states[at]),
-  )
+  List.filled_by(conveyor.conditions.size, at => {
+    condition = conveyor.conditions[at]
+    @rig(conveyor, condition, @states(conveyor, condition, hardest[at]))
+  })
 }
 
-// The states are those of `states_of`.
+// The states are those of `Layout.states`.
 pub fn Layout.rig(self, conveyor: Conveyor, condition: Condition, states: [State]) -> Rig {
   spec count = conveyor.parts.size
   claim result.strength == physics.strength(conveyor.belt)
@@ -264,7 +281,7 @@ pub fn Layout.stack(self, conveyor: Conveyor) -> Stack {
 pub spec fn Layout.is_safe(self, conveyor: Conveyor, plates: Int) -> Bool {
   opaque
   every condition in conveyor.conditions {
-    @rig(conveyor, condition, states_of(conveyor, condition))
+    @rig(conveyor, condition, @states(conveyor, condition, hardest_pushes(conveyor, condition)))
       .is_safe(@stack(conveyor).pull_of(plates))
   }
 }
@@ -273,7 +290,7 @@ pub spec fn Layout.is_safe(self, conveyor: Conveyor, plates: Int) -> Bool {
 pub spec fn Design.is_sized_for(self, conveyor: Conveyor) -> Bool {
   opaque
   stack = @layout.stack(conveyor)
-  @sizing.is_exact(@layout.rigs(conveyor, all_states(conveyor)), stack)
+  @sizing.is_exact(@layout.rigs(conveyor, all_hardest_pushes(conveyor)), stack)
     and @pull == stack.pull_of(@to_hang)
 }
 
@@ -288,8 +305,8 @@ pub spec fn Design.has_safe_spares(self, conveyor: Conveyor) -> Bool {
     }
 }
 
-fn design(conveyor: Conveyor, states: [List<State>], layout: Layout) -> Design {
-  proved require states == all_states(conveyor)
+fn design(conveyor: Conveyor, hardest: [List<Force>], layout: Layout) -> Design {
+  proved require hardest == all_hardest_pushes(conveyor)
 
   claim identical(result.layout, layout) and result.is_sized_for(conveyor)
   claim result.sizing.fewest >= 0
@@ -300,7 +317,7 @@ fn design(conveyor: Conveyor, states: [List<State>], layout: Layout) -> Design {
 
   claim if result.sizing.works() { result.has_safe_spares(conveyor) }
 
-  rigs = layout.rigs(conveyor, states)
+  rigs = layout.rigs(conveyor, hardest)
   stack = layout.stack(conveyor)
   sizing = counterweight.size(rigs, stack)
   peak = stack.pull(sizing.fewest) - sizing.most_pull + physics.strength(conveyor.belt)
@@ -352,8 +369,8 @@ pub fn compare(conveyor: Conveyor) -> List<Design> {
     }
   }
 
-  states = all_states(conveyor)
-  rank(layouts.map(layout => design(conveyor, states, layout)))
+  hardest = all_hardest_pushes(conveyor)
+  rank(layouts.map(layout => design(conveyor, hardest, layout)))
 }
 
 // If any design works, the first does, and none that works has fewer plates.

@@ -98,7 +98,7 @@ test "every layout agrees with a slow model that tries each loading" (sample: Sa
     expect (conveyor.belt.strength - newtons(each.peak)).is_near(worst.strength, rounding)
 
     hung = sample.worst(placing, F64(each.to_hang))
-    rigs = each.layout.rigs(conveyor, all_states(conveyor))
+    rigs = each.layout.rigs(conveyor, all_hardest_pushes(conveyor))
     steps = each.layout.by_part(List.filled_by(conveyor.parts.size, step => step))
     for place in conveyor.take_up.places {
       peak = duty.peak_load(place.pulley, steps[place.at], rigs, each.pull)

@@ -3,11 +3,11 @@ import ./cases
 import ./coasting
 import ./conveyor { Conveyor, Drive }
 import ./duty
-import ./layouts { Design, all_states, can_slide }
+import ./layouts { Design, all_hardest_pushes, can_slide }
 import ./loading { newtons }
 import ./physics
 import ./safety { Rig }
-import ./state { Direction, State }
+import ./state { Direction }
 import ./statement { plain }
 import ./tension { Circuit }
 import ./wording { columns, fixed }
@@ -23,12 +23,11 @@ pub fn write(conveyor: Conveyor, designs: [Design], shows_tensions: Bool) -> Tex
 
   best = designs[0]
   works = best.sizing.works()
-  states = all_states(conveyor)
-  rigs = best.layout.rigs(conveyor, states)
+  rigs = best.layout.rigs(conveyor, all_hardest_pushes(conveyor))
   var sections: List<Text> = [
-    if works { recommendation(conveyor, states, best) } else { "No layout works.\n" },
+    if works { recommendation(conveyor, best) } else { "No layout works.\n" },
     without_power(conveyor),
-    comparison(conveyor, states, designs),
+    comparison(conveyor, designs),
   ]
   if conveyor.conditions.size > 1 { sections.push(each_alone(conveyor, best, rigs)) }
   sections.push(motors(conveyor, rigs))
@@ -86,7 +85,7 @@ fn each_brake(drives: [Drive], force: Int) -> Text {
   "    Each drive needs its own: {needs.join(", ")}\n"
 }
 
-fn recommendation(conveyor: Conveyor, states: [List<State>], best: Design) -> Text {
+fn recommendation(conveyor: Conveyor, best: Design) -> Text {
   (layout, sizing) = (best.layout, best.sizing)
   var rows = List<List<Text>>()
   for index, drive in conveyor.drives {
@@ -104,10 +103,10 @@ fn recommendation(conveyor: Conveyor, states: [List<State>], best: Design) -> Te
     rows.push(["", "but not the {wanted} spare that you asked for, which is too much for strength"])
   }
 
-  rows.push(["Governing case", wording.case(conveyor, states, layout, sizing.governing)])
+  rows.push(["Governing case", wording.case(conveyor, layout, sizing.governing)])
   rows.push([
     "At most",
-    "{plates(sizing.most)}, for {wording.case(conveyor, states, layout, sizing.breaking)}",
+    "{plates(sizing.most)}, for {wording.case(conveyor, layout, sizing.breaking)}",
   ])
   "Best layout\n" + columns(rows, "ll")
 }
@@ -124,14 +123,14 @@ fn plates_and_mass(conveyor: Conveyor, count: i128) -> Text {
   "{plates(count)}, {mass(conveyor, count)} kg with the carriage"
 }
 
-fn comparison(conveyor: Conveyor, states: [List<State>], designs: [Design]) -> Text {
+fn comparison(conveyor: Conveyor, designs: [Design]) -> Text {
   var rows: List<List<Text>> = [
     ["Drive at", "Take-up at", "Plates", "Mass kg", "Peak N", "Governing case"],
   ]
   for design in designs {
     (layout, sizing) = (design.layout, design.sizing)
     drives = layout.drives.map(place => place.pulley.name).join(",")
-    needs = wording.case(conveyor, states, layout, sizing.governing)
+    needs = wording.case(conveyor, layout, sizing.governing)
     peak = fixed(newtons(design.peak), 0)
     if sizing.works() {
       rows.push([
@@ -149,7 +148,7 @@ fn comparison(conveyor: Conveyor, states: [List<State>], designs: [Design]) -> T
         "over {plates(sizing.most)} is"
       }
 
-      breaks = wording.case(conveyor, states, layout, sizing.breaking)
+      breaks = wording.case(conveyor, layout, sizing.breaking)
       rows.push([
         drives,
         layout.take_up.pulley.name,

@@ -3,10 +3,10 @@ import unicode { Align }
 import ./conveyor { Conveyor, Part }
 import ./counterweight { Cause }
 import ./layouts { Layout }
-import ./state { State }
+import ./state { Motion }
 
 // As in "grip at head, starting, bags on foot>top (wet)".
-pub fn case(conveyor: Conveyor, states: [List<State>], layout: Layout, cause: Cause) -> Text {
+pub fn case(conveyor: Conveyor, layout: Layout, cause: Cause) -> Text {
   limit = cause.limit
   (entry, exit) = match layout.by_step(conveyor.parts)[limit.case.step] {
     :pulley(pulley) => (pulley.name, pulley.name)
@@ -21,11 +21,8 @@ pub fn case(conveyor: Conveyor, states: [List<State>], layout: Layout, cause: Ca
     :strength => "strength at {entry}"
   }
 
-  state = match states[cause.condition][limit.case.state] {
-    :moving(motion) => motion.name
-    :stopped(_) => "stopped"
-  }
-
+  // A layout's states begin with the motions, and the rest are stopped.
+  state = if Motion.all.get(limit.case.state) is some(motion) { motion.name } else { "stopped" }
   bags = loading(conveyor.parts, layout.by_part(limit.loading))
   "{check}, {state}, {bags}{ending(conveyor, cause.condition)}"
 }

@@ -1358,6 +1358,22 @@ test "so does one that's warned of in another condition, and only in the layouts
   }
 }
 
+test "a loop whose lengths can't meet is refused, with the long run's line" with scenarios {
+  text = """
+    belt speed=2m/s mass=10kg/m strength=30kN start=4s brake=2s friction=0.05 rollers=5kg/m spacing=1m
+    pulley tail wrap=180deg
+    pulley head wrap=180deg
+    run tail head length=25m bags=40kg/m
+    run head tail length=250m
+    drive main at=head grip=0.35 efficiency=80%
+    takeup at=tail plate=20kg
+    """
+  expect run_on(text) == CommandResult {
+    exit_code: 2,
+    stderr: "belt: line 5: the belt isn't one closed loop: this run is 250m long, which is more than twice the 25m of all the others together\n",
+  }
+}
+
 // Changes one byte of a description, or cuts it short.
 test "damaged input is either refused or answered" (position: u16, new_byte: u8?) {
   var input = copy each(ramp, wet_chute).bytes

@@ -25,8 +25,8 @@ pub data Pulley { name: Text, wrap: F64, drag: Amount, mass: F64 }
 pub data Run {
   from: Text,
   to: Text,
-  length: F64,   // Along the belt.
-  rise: Amount,  // Exact, so that the rises can add up to 0.
+  length: Amount,  // Along the belt. Exact, so that it can be compared with the others'.
+  rise: Amount,    // Exact, so that the rises can add up to 0.
   bags: F64,
   friction: Amount,
   rollers: F64,
@@ -34,6 +34,10 @@ pub data Run {
 }
 
 pub type Part = pulley(Pulley) | run(Run)
+
+pub fn Part.length(self) -> Amount {
+  if self is :run(run) { run.length } else { 0 }
+}
 
 // A pulley that a drive or the take-up could go on, and its position among the conveyor's parts.
 pub data Place { at: Size, pulley: Pulley }
@@ -52,7 +56,7 @@ pub type Conveyor {
   pub readonly conditions: List<Condition>,
 }
   claim @conditions.size > 0 and @conditions[0] == usual
-  claim is_closed_loop(@parts)
+  claim is_closed_loop(@parts) and lengths_can_meet(@parts)
   claim are_on(@take_up.places, @parts) and every drive in @drives { are_on(drive.places, @parts) }
 
 // `others` are the conditions besides the usual one.
@@ -63,7 +67,7 @@ pub fn Conveyor.new(
   take take_up: TakeUp,
   others: [Condition],
 ) -> Conveyor {
-  proved require is_closed_loop(parts)
+  proved require is_closed_loop(parts) and lengths_can_meet(parts)
   proved require are_on(take_up.places, parts)
     and every drive in drives { are_on(drive.places, parts) }
 
@@ -73,6 +77,12 @@ pub fn Conveyor.new(
 // The runs go once around a loop, and each pulley is just before the run that leaves it.
 pub spec fn is_closed_loop(parts: [Part]) -> Bool {
   is_closed(links_of(parts)) and pulleys_lead_runs(parts)
+}
+
+// No run is more than twice as long as all of the others together.
+pub spec fn lengths_can_meet(parts: [Part]) -> Bool {
+  all = parts.sum(part => part.length().units)
+  every part in parts { part.length().units <= 2 * (all - part.length().units) }
 }
 
 pub spec fn pulleys_lead_runs(parts: [Part]) -> Bool {

@@ -208,7 +208,7 @@ fn read_run(run: Statement, belt: Statement) -> Run {
   Run {
     from: run.names[0],
     to: run.names[1],
-    length: float(length),
+    length,
     rise,
     bags: run.number(:bags, 0),
     friction: inherited(run, belt, :friction),

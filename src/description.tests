@@ -142,6 +142,34 @@ test "the belt has to be one closed loop" {
   expect refusal("rise=-7m", "rise=-6.5m") == "0: {rule}: its rises add up to 0.5m, and not to 0m"
 }
 
+type Millimetres = Int where 1 <= it <= 9_000_000
+type OtherRuns = List<Millimetres> where 1 <= it.size <= 5
+
+// A level loop, whose runs are on the first lines.
+fn loop_of(lengths: [Amount]) -> Text {
+  runs =
+    List.filled_by(lengths.size, at => "run {at} {(at + 1) % lengths.size} length={lengths[at]}m")
+  rest = ramp.lines().filter(line => not line.starts_with("run"))
+  "{runs.join("\n")}\n{rest.join("\n").replace("tail", "0").replace("head", "1")}"
+}
+
+test "any run can be twice as long as all of the others together, and no longer" (
+  drawn: OtherRuns,
+  position: u8,
+  more: u16,
+) {
+  var lengths = drawn.map(millimetres => Amount(0.001) * millimetres)
+  (at, others) = (Int(position) % (drawn.size + 1), lengths.sum())
+  lengths.insert(at, others * 2)
+  expect parse(loop_of(lengths)) succeeds
+
+  lengths[at] += Amount(0.000001) * (1 + Int(more))
+  expect parse(loop_of(lengths)) fails Problem {
+    line: at + 1,
+    message: "the belt isn't one closed loop: this run is {plain(lengths[at])}m long, which is more than twice the {plain(others)}m of all the others together",
+  }
+}
+
 test "other mistakes" {
   expect refusal("belt ", "# ") == "0: there has to be exactly one belt line, but there's none"
   expect refusal("drive", "#") == "0: there has to be a drive line"

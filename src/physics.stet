@@ -32,14 +32,14 @@ fn resistance(part: Part, belt: Belt, condition: Condition, is_full: Bool) -> Re
     :run(run) => {
       bags = if is_full { run.bags } else { 0.0 }
       carried = belt.mass + bags
-      rise = float(run.rise)
-      level_length = ((run.length - rise) * (run.length + rise)).sqrt()
+      (length, rise) = (float(run.length), float(run.rise))
+      level_length = ((length - rise) * (length + rise)).sqrt()
       Resistance {
         friction: condition.friction(run.friction) * gravity
-          * (run.rollers * run.length + carried * level_length),
+          * (run.rollers * length + carried * level_length),
         belt_lift: gravity * belt.mass * rise,
         bag_lift: gravity * bags * rise,
-        mass: (carried + run.rollers) * run.length,
+        mass: (carried + run.rollers) * length,
       }
     }
   }

@@ -16,7 +16,8 @@
 4. No other place that I offered for the drives and the take-up needs fewer plates than the one
    that is recommended.
 5. If any loading would run the belt backward without power in any condition, I'm warned.
-6. I get no answer for a belt that isn't one closed loop with exactly one tensioning device.
+6. I get no answer for a belt that isn't one closed loop with exactly one tensioning device, or
+   in which one run is more than twice as long as all of the others together.
 7. The tension comes back to where it began after one trip around the loop.
 8. With the plates that I'm given and each brake or backstop that I'm told to fit, the stopped belt
    doesn't slide over any drive in any condition, however the bags lie, warning or no warning.

@@ -51,6 +51,10 @@ The runs go in the direction of travel, and have to form one loop whose rises ad
 that has no `pulley` line is just a change of slope. A line ends with LF or CRLF, and a carriage
 return anywhere but at the end of a line is bad input, even in a comment.
 
+A run that's more than twice as long as all of the others together is bad input, and exactly twice
+is accepted. **This is the only check of the lengths against each other, and it won't catch most
+slips,** so check them yourself.
+
 | Line | Setting | Meaning | Default |
 |-|-|-|-|
 | `belt`, exactly one | `speed` m/s, `mass` kg/m | The belt's own | |
@@ -181,6 +185,7 @@ Of the description, it's proved that:
 - It's only accepted if it has exactly one `takeup` line, and each carriage return ends a line.
 - The conveyor that's read from it is one closed loop whose rises add up to 0, with as many runs as
   there are `run` lines. Every place for a drive or the take-up is a pulley on that loop.
+- None of its runs is more than twice as long as all of the others together.
 - Its first condition is `usual`, and it has one more for each `condition` line.
 
 The forces on each run and pulley, the limits for grip, sag and strength, and the counterweight's

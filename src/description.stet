@@ -1,8 +1,8 @@
 // Reads the engineer's description of a conveyor. README.md gives the format.
 import ./condition { Condition, stays_in_range, usual }
 import ./conveyor {
-  Belt, Conveyor, Drive, Part, Place, Pulley, Run, TakeUp, is_closed_loop, links_of,
-  pulleys_lead_runs,
+  Belt, Conveyor, Drive, Part, Place, Pulley, Run, TakeUp, is_closed_loop, lengths_can_meet,
+  links_of, pulleys_lead_runs,
 }
 import ./route { Amount, Link }
 import ./statement { Keyword, Problem, Quantity, Statement, begins_with, float, plain }
@@ -72,7 +72,8 @@ fn assemble(statements: [Statement]) -> Conveyor {
 
   belt_line = the_only(statements, :belt, "belt line")
   take_up_line = the_only(statements, :takeup, "tensioning device (a takeup line)")
-  parts = read_parts(belt_line, all_of(statements, :run), all_of(statements, :pulley))
+  run_lines = all_of(statements, :run)
+  parts = read_parts(belt_line, run_lines, all_of(statements, :pulley))
   places = places_by_name(parts)
   drive_lines = all_of(statements, :drive)
   if drive_lines.is_empty() {
@@ -92,6 +93,7 @@ fn assemble(statements: [Statement]) -> Conveyor {
   condition_lines = all_of(statements, :condition)
   check_names_differ(condition_lines)
   conditions = condition_lines.map(line => read_condition(line, parts, drives))
+  check_lengths(parts, run_lines)
   Conveyor(belt, parts, drives, take_up, conditions)
 }
 
@@ -188,6 +190,22 @@ fn open_loop(fault: route.Fault, runs: [Statement]) -> Problem {
   }
 
   Problem { line, message: "the belt isn't one closed loop: {reason}" }
+}
+
+fn check_lengths(parts: [Part], runs: [Statement]) {
+  claim succeeds == lengths_can_meet(parts)
+
+  all = parts.sum(part => part.length())
+  for part in parts {
+    others = all - part.length()
+    if part.length() > others * 2 {
+      :run(run) = part else panic("only a run has a length")
+      line = runs.first_where(each => each.names[0] == run.from) else panic("a run has a line")
+      fail line.problem(
+        "the belt isn't one closed loop: this run is {plain(run.length)}m long, which is more than twice the {plain(others)}m of all the others together"
+      )
+    }
+  }
 }
 
 fn read_pulley(pulley: Statement) -> Pulley {

@@ -170,6 +170,16 @@ test "any run can be twice as long as all of the others together, and no longer"
   }
 }
 
+test "a loop of one run can't meet" {
+  text = ramp
+    .replace("run tail head length=25m rise=7m", "run tail tail length=25m")
+    .replace("run head", "# run head")
+    .replace("pulley head", "# pulley head")
+    .replace("head,tail", "tail")
+    .replace("tail,head", "tail")
+  expect parse(text) fails Problem { line: 4, .. }
+}
+
 test "other mistakes" {
   expect refusal("belt ", "# ") == "0: there has to be exactly one belt line, but there's none"
   expect refusal("drive", "#") == "0: there has to be a drive line"

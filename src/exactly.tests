@@ -69,7 +69,8 @@ fn Level.sizing(self, carriage: Amount, kilonewtons: Amount) -> Sizing {
     belt {motion} mass={@belt_mass()}kg/m strength={kilonewtons}kN sag={percent}% rollers=0kg/m spacing=0m
     pulley tail wrap={@wrap.degrees}deg
     pulley head wrap=359deg
-    run tail span length={@metres()}m friction={@bed_friction()}
+    run tail half length={Amount(0.5) * @metres()}m friction={@bed_friction()}
+    run half span length={Amount(0.5) * @metres()}m friction={@bed_friction()}
     run span head length=1m friction=0.3 bags={5 * @bags}kg/m spacing={times(percent, 0.08) * @spacing}m
     run head tail length=0.001m friction=0
     drive main at=head grip=1 efficiency=90%

@@ -42,8 +42,12 @@ pub data DriveLine { grip: Small, efficiency: Small, share: Small? }
 pub data ConditionLine { friction: Small?, grip: Small? }
 pub type ConditionLines = List<ConditionLine> where it.size <= 2
 
+// The program refuses a run that's more than twice as long as the others together.
+pub type Stations = [Station; 4]
+  where it.all(long => 3 * long.length() <= 2 * it.sum(each => each.length()))
+
 pub data Sample {
-  stations: [Station; 4],
+  stations: Stations,
   belt: BeltLine,
   main: DriveLine,
   booster: DriveLine?,

@@ -1374,6 +1374,56 @@ test "a loop whose lengths can't meet is refused, with the long run's line" with
   }
 }
 
+test "of two layouts whose peaks differ only by rounding, the take-up's first choice is best"
+    with scenarios {
+  text = """
+    belt speed=1m/s mass=10kg/m strength=20kN start=4s brake=4s friction=0.03 rollers=5kg/m spacing=1m
+    pulley east wrap=180deg
+    pulley west wrap=180deg
+    run east west length=30m bags=30kg/m
+    run west mid length=15m bags=30kg/m
+    run mid east length=15m bags=30kg/m
+    drive main at=east,west grip=0.35 efficiency=80%
+    takeup at=east,west plate=20kg
+    """
+  expect run_on(text) == CommandResult {
+    stdout: """
+      Best layout
+        Drive main      at west
+        Take-up         at east
+        Counterweight   33 plates, 660.0 kg with the carriage
+        Governing case  sag after west, starting, bags on west>east
+        At most         196 plates, for strength at west, starting, bags on east>west
+
+      Without power, trusting 50% of the friction
+        No loading runs backward.
+        No loading runs forward.
+
+      Lightest counterweight for each layout
+        Drive at  Take-up at  Plates  Mass kg  Peak N  Governing case
+        west      east            33    660.0    3971  sag after west, starting, bags on west>east
+        east      west            33    660.0    3971  sag after east, starting, bags on east>west
+
+      Motor power, the most under any loading
+        Drive  Running kW  Starting kW  Holding back kW  Braking force N
+        main         0.99         1.84             0.00                0
+
+      Pulley loads in the best layout, the most under any loading
+        Pulley  Load N  Entering N  Leaving N  While
+        east      6472        3236       3236  running
+        west      6962        3971       2991  starting
+
+      Load cases, with the force in N that the drives give together
+        Case  Running  Starting  Braking  Without power  Loading
+        A         265       490       40  stays          empty
+        B         794      1469      119  stays          full
+        C         530       980       80  stays          bags on west>east
+        D         530       980       80  stays          bags on east>west
+
+      """,
+  }
+}
+
 // Changes one byte of a description, or cuts it short.
 test "damaged input is either refused or answered" (position: u16, new_byte: u8?) {
   var input = copy each(ramp, wet_chute).bytes

@@ -54,7 +54,9 @@
   it really slides. A tie picks the name, and never changes the plates, a peak or a force.
 - Where two tied conditions lie on either side of a whole plate, the one that sets the plates is named.
 - `spare` is written as `share` is, so `spare=2.0` is 2 plates.
-- Layouts that tie on plates and peak tension keep the order of the `at` lists, the take-up's first.
+- Each place in the list of layouts goes to the first, by the `at` lists, that ties with the best of
+  those left. So three peaks that are 0.0008 N apart don't all tie. Layouts that don't work are
+  ordered in the same way, by the plates that they would need and the peak that those would give.
 - A loading that would run forward without power is flagged too.
 - Motor power is at the shaft, and while starting it's the peak at the end of the ramp. The power
   for holding back and the braking force are at the rim, with no credit for losses.

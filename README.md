@@ -31,7 +31,8 @@ the warning's printed force, rounded up to a whole newton.
 The report goes on to the lightest counterweight for every layout, motor power, pulley loads, and the
 load cases: empty, full, climbs only, descents only, and those that turned out worst. `--tensions` adds
 each case's tension at each point of the best layout, if one works. The best layout has the fewest
-plates, and then the lowest peak tension.
+plates, and then the lowest peak tension. Peaks within 0.001 N tie, and layouts that tie keep the
+order of the `at` lists, the take-up's first.
 
 It exits with 0 if a layout works (even with a warning), 1 if none does, 2 for bad input and 3 if
 the report couldn't be written. A FILE of `-` is standard input.
@@ -211,7 +212,8 @@ numbers, it's proved that:
 - The pulley loads and the tables of tensions start from the pull of the plates to hang.
 - A layout is ruled out only if no number of plates would do.
 - If any layout works, the one that's ranked first does, and none works with fewer plates. Those
-  that work are ranked by their plates, and then by the peak tension that was worked out for them.
+  that work are ranked by their plates, and then by the peak tension that was worked out for them,
+  to within 0.001 N.
 - If any loading would make the belt run without power in any condition, the report has the warning
   for that direction. If none would, no warning is found.
 - The force that's found for a warning is at least the push of every such loading. The worst loading

@@ -1,9 +1,10 @@
 // Tries each way to place the drives and the take-up, and ranks them.
+import sorted { SortedSet }
 import ./coasting
 import ./condition { Condition }
 import ./conveyor { Conveyor, Drive, Place, TakeUp }
 import ./counterweight { Sizing, Stack }
-import ./loading { Force, is_possible }
+import ./loading { Force, is_possible, tie_margin }
 import ./physics
 import ./safety { Demand, Rig }
 import ./state { Direction, Motion, State }
@@ -370,7 +371,20 @@ pub fn compare(conveyor: Conveyor) -> List<Design> {
   }
 
   hardest = all_hardest_pushes(conveyor)
-  rank(layouts.map(layout => design(conveyor, hardest, layout)))
+  designs = layouts.map(layout => design(conveyor, hardest, layout))
+  prove every layout: Layout {
+    if layout.is_offered(conveyor.take_up, conveyor.drives) {
+      any each in designs { identical(each.layout, layout) }
+    }
+  }
+
+  prove every each in designs {
+    every plates: Size {
+      each.layout.is_safe(conveyor, plates) == (each.sizing.fewest <= plates <= each.sizing.most)
+    }
+  }
+
+  rank(designs)
 }
 
 // If any design works, the first does, and none that works has fewer plates.
@@ -382,24 +396,67 @@ pub spec fn leads(first: Design, designs: [Design]) -> Bool {
   }
 }
 
-// The designs that work come first, by their plates and then by their peak tension.
+// The designs that work come first, by their plates and then by their peak tension, unless those
+// tie.
 pub spec fn is_ranked(designs: [Design]) -> Bool {
   every at, later in designs {
     every earlier in designs[..at] {
       if later.sizing.works() {
         earlier.sizing.works()
           and (earlier.sizing.fewest < later.sizing.fewest
-            or (earlier.sizing.fewest == later.sizing.fewest and earlier.peak <= later.peak))
+            or (earlier.sizing.fewest == later.sizing.fewest
+              and earlier.peak <= later.peak + tie_margin))
       }
     }
   }
 }
 
+// Each place goes to the first design that ties with the best of those that are left.
 fn rank(take designs: List<Design>) -> List<Design> {
   claim is_permutation(result, old designs)
   claim if result.size > 0 { leads(result[0], result) }
   claim is_ranked(result)
 
-  designs.sort_by(each => (not each.sizing.works(), each.sizing.fewest, each.peak))
-  designs
+  peaks = tied_peaks(designs)
+  var entries = List<(Design, Force)>()
+  for at, each in take designs {
+    invariant identical(entries.map(entry => entry.0), (old designs)[..at])
+    invariant every entry in entries { entry.0.peak - tie_margin <= entry.1 <= entry.0.peak }
+
+    entries.push((each, peaks[at]))
+  }
+
+  spec unsorted = entries
+  entries.sort_by(((each, peak)) => (not each.sizing.works(), each.sizing.fewest, peak))
+  spec in_order = entries
+  proof permutation_map(in_order, unsorted, entry => entry.0)
+  var ranked = List<Design>()
+  for at, entry in take entries {
+    invariant identical(ranked, in_order[..at].map(each => each.0))
+
+    ranked.push(entry.0)
+  }
+
+  ranked
+}
+
+// The peak to sort each design by. One that ties with a later, lower one borrows that one's peak,
+// so that a stable sort leaves it ahead. A borrowed peak isn't lent again, or ties would add up.
+fn tied_peaks(designs: [Design]) -> List<Force> {
+  claim result.size == designs.size
+  claim every at, peak in result { designs[at].peak - tie_margin <= peak <= designs[at].peak }
+
+  var peaks = designs.map(each => each.peak), lenders = SortedSet<(Bool, i128, Force)>.new()
+  for at, each in reverse designs {
+    (works, plates) = (each.sizing.works(), each.sizing.fewest)
+    own = (works, plates, each.peak)
+    low = (works, plates, each.peak - tie_margin)
+    if lenders.iter().at_least(low).first() is some(lender) and low <= lender <= own {
+      peaks[at] = lender.2
+    } else {
+      _ = lenders.add(own)
+    }
+  }
+
+  peaks
 }

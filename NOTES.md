@@ -1,10 +1,7 @@
 # Notes
 
 ## Open questions
-- **What should I be told to hang if the spares that I ask for would break the belt?** The ticket
-  adds them all, but past "At most" that breaks rule 1. So today I get just the spares that fit,
-  which may be 0, and a line that says so. The example with `spare=20` gets 43 plates, and not 52.
-  The layout stays the same, even if another has room for them all, and the exit code is still 0.
+None.
 
 ## Rules that must always hold
 1. With the counterweight that I'm given, with or without its spares, the belt doesn't slip, sag or

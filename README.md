@@ -103,12 +103,15 @@ If a layout works, "Best layout" then tells the fitter what to hang:
 Pulley loads and the `--tensions` tables are for the plates to hang. The rest of the report still
 describes the lightest counterweight, including the peaks and the choice of the best layout.
 
-You're never told to hang more than "At most", since that would exceed the belt's strength. If the
-spares don't all fit, you get those that do, which may be 0, and the exit code is still 0. With
-`spare=20`, the example says:
+You're never told to hang more than "At most", since that would exceed the moving belt's strength. If
+the spares don't all fit, you get those that do, which may be 0. The layout stays the same, even if
+another has room for them all, and the exit code is still 0. With `spare=20`, the example says:
 
       To hang         43 plates, 1135.0 kg with the carriage (11 spare)
                       but not the 20 spare that you asked for, which is too much for strength
+
+Only grip is checked at rest, with spares too. **A stopped belt can be tighter than `strength`, and
+load its pulleys more than is printed.**
 
 ## Conditions
 

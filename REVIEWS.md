@@ -156,3 +156,8 @@ Two more that you've settled behave as described. A stopped loading that wouldn'
 the plates for 6 of 39,648 belts, all with two drives, and added up to 6. Trying every layout grows
 fast: six drives and a take-up on 10 pulleys take 7 s and 0.9 GB, and ten drives and a take-up on 10
 pulleys take 11 s and 8 GB before they're refused.
+
+## 2027-01-09, what became of these
+
+Both bugs above are fixed, and so are the three gaps of the second look. Each one's input is a test in
+src/main.tests. The owner settled the two gaps about spares, which stay as README.md describes them.

@@ -14,9 +14,7 @@ pub fn hardest(pushes: [Effect]) -> Force {
 
   claim any forces: List<Force> { is_possible(pushes, forces) and forces.sum() == result }
 
-  most = pushes.map(push => push.most())
-  prove is_possible(pushes, most)
-  most.sum()
+  pushes.map(push => push.most()).sum()
 }
 
 // Returns the loading that pushes hardest, or none if the belt stays put under every loading.

@@ -99,7 +99,7 @@ pub fn size(rigs: [Rig], stack: Stack) -> Sizing {
       rig.is_safe(pull) == (windows[at].least.pull <= pull <= windows[at].most.pull)
     } by {
       a_failure_is_unsafe(rig, windows[at].least, pull)
-      a_failure_is_unsafe(rig, windows[at].most, pull)
+      a_failure_is_unsafe(rig, windows[at].most, pull)  // The same goes for the other end.
     }
   }
 

@@ -426,10 +426,8 @@ fn rank(take designs: List<Design>) -> List<Design> {
     entries.push((each, peaks[at]))
   }
 
-  spec unsorted = entries
   entries.sort_by(((each, peak)) => (not each.sizing.works(), each.sizing.fewest, peak))
   spec in_order = entries
-  proof permutation_map(in_order, unsorted, entry => entry.0)
   var ranked = List<Design>()
   for at, entry in take entries {
     invariant identical(ranked, in_order[..at].map(each => each.0))

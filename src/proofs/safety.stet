@@ -218,7 +218,7 @@ proof fn above_both(
 
   // The leaving end has the weight `gone`, and the entering end has the rest.
   prove up * (length * behind) >= up * (gone * low)
-  prove down * (length * ahead) <= down * ((length - gone) * high)
-  prove gone * (base + up * low) >= 0
+  prove down * (length * ahead) <= down * ((length - gone) * high)  // The stretch ahead.
+  prove gone * (base + up * low) >= 0  // The leaving end's margin, by its weight.
   prove (length - gone) * (base - down * high) >= 0  // The entering end's margin, by its weight.
 }

@@ -3,10 +3,19 @@ import server/scenarios { CommandResult, run_command }
 import ./samples { chute, descent, level, mornings, ramp, terminal, wet_chute }
 import ./statement { Quantity }
 
-fn run_on(input: Str, arguments: Str = "-") -> CommandResult {
+pub fn run_on(input: Str, arguments: Str = "-") -> CommandResult {
   var result = CommandResult {}
   scenarios.run(main, autostart: false, () => { result = run_command(arguments, input: input) })
   result
+}
+
+const reports = embed "../test/reports/"
+
+// A whole report, from test/reports. A test first shows the lines that it's about, and then
+// compares all that was printed with one of these.
+pub fn saved_report(name: Str) -> Text {
+  (_, bytes) = reports.first_where(file => file.0 == "{name}.report") else panic("no {name}.report")
+  bytes.utf8() else panic("{name}.report isn't text")
 }
 
 fn with_spare(input: Str, count: Int) -> Text { input.replace("plate=", "spare={count} plate=") }
@@ -226,163 +235,6 @@ test "--tensions follows each case around the loop" with scenarios {
       leaving head   3547  3547
       entering tail  3039  3039
       leaving tail   3139  3139
-    """)
-}
-
-// Stopped and full, the belt enters the foot 2256 N below the pull and leaves it 733 N below. It
-// grips if those are at most 3.003 to 1, which takes a pull of 3016 N, or 30.8 plates. The other
-// figures are those of a moving belt with 31 plates.
-test "the plates are enough for the brake to hold a stopped belt" with scenarios {
-  expect run_on(chute, "- --tensions") == CommandResult {
-    stdout: """
-      Best layout
-        Drive main      at foot
-        Take-up         at top
-        Counterweight   31 plates, 620.0 kg with the carriage
-        Governing case  grip at foot holding back, stopped, full
-        At most         203 plates, for strength at top, running, full
-
-      Without power, trusting 50% of the friction
-        No loading runs backward.
-        WARNING: the belt runs forward. It takes a brake of 1523 N to hold it.
-          Worst loading: full
-
-      Lightest counterweight for each layout
-        Drive at  Take-up at  Plates  Mass kg  Peak N  Governing case
-        foot      top             31    620.0    3040  grip at foot holding back, stopped, full
-
-      Motor power, the most under any loading
-        Drive  Running kW  Starting kW  Holding back kW  Braking force N
-        main         0.70         0.85             0.30              615
-
-      Pulley loads in the best layout, the most under any loading
-        Pulley  Load N  Entering N  Leaving N  While
-        top       6080        3040       3040  running
-        foot      5100        2774       2326  braking
-
-      Load cases, with the force in N that the drives give together
-        Case  Running  Starting  Braking  Without power  Loading
-        A         563       678      448  stays          empty
-        B        -300        15     -615  RUNS FORWARD   full
-
-      Tension in N around the best layout, running
-        Point             A     B
-        leaving top    3040  3040
-        entering foot  2824  1961
-        leaving foot   2261  2261
-        entering top   3040  3040
-        leaving top    3040  3040
-
-      Tension in N around the best layout, starting
-        Point             A     B
-        leaving top    3040  3040
-        entering foot  2874  2211
-        leaving foot   2196  2196
-        entering top   3040  3040
-        leaving top    3040  3040
-
-      Tension in N around the best layout, braking
-        Point             A     B
-        leaving top    3040  3040
-        entering foot  2774  1711
-        leaving foot   2326  2326
-        entering top   3040  3040
-        leaving top    3040  3040
-
-      """,
-  }
-}
-
-test "no layout works if the plates that hold the stopped belt would break it" with scenarios {
-  result = run_on(chute.replace("20kN", "2.5kN"))
-  expect result.exit_code == 1
-  expect result.stdout.starts_with("No layout works.\n")
-  expect result.stdout.contains("""
-    Lightest counterweight for each layout
-      Drive at  Take-up at  Plates  Mass kg  Peak N  Governing case
-      foot      top           none        -       -  needs 31 plates for grip at foot holding back, stopped, full
-                                                     but over 25 plates is too much for strength at top, running, full
-    """)
-}
-
-test "a stopped belt can change which layout is best" with scenarios {
-  report = run_on("""
-    belt speed=1m/s mass=10kg/m strength=20kN start=5s brake=5s
-    pulley top wrap=180deg drag=40N
-    pulley foot wrap=210deg drag=60N
-    pulley bend wrap=180deg drag=50N
-    run top foot length=25m rise=-6m bags=40kg/m friction=0.25 rollers=0kg/m spacing=0m
-    run foot bend length=10m rise=2m friction=0.03 rollers=3kg/m spacing=0.5m
-    run bend top length=16m rise=4m friction=0.03 rollers=3kg/m spacing=0.5m
-    drive main at=top,foot grip=0.35 efficiency=80%
-    takeup at=bend plate=10kg
-    """).stdout
-  expect report.contains("""
-    Lightest counterweight for each layout
-      Drive at  Take-up at  Plates  Mass kg  Peak N  Governing case
-      top       bend            25    250.0    1744  grip at top, starting, full
-      foot      bend            27    270.0    2165  grip at foot holding back, stopped, full
-    """)
-}
-
-test "drives hold a stopped belt against running backward by their shares" with scenarios {
-  report = run_on("""
-    belt speed=1.5m/s mass=14kg/m strength=20kN start=20s brake=20s friction=0.1 rollers=0kg/m spacing=0m hold=30%
-    pulley tail wrap=180deg drag=150N
-    pulley head wrap=270deg
-    pulley bend wrap=180deg
-    run tail head length=50m rise=13m bags=35kg/m
-    run head bend length=68m rise=-7m
-    run bend tail length=51m rise=-6m friction=0.2 rollers=5kg/m
-    drive small at=tail grip=0.5 efficiency=80%
-    drive large at=head grip=0.35 efficiency=80% share=3
-    takeup at=bend plate=10kg
-    """).stdout
-  expect report.starts_with("""
-    Best layout
-      Drive small     at tail
-      Drive large     at head
-      Take-up         at bend
-      Counterweight   49 plates, 490.0 kg with the carriage
-      Governing case  grip at tail, stopped, full
-      At most         254 plates, for strength at head, starting, full
-
-    Without power, trusting 30% of the friction
-      WARNING: the belt runs backward. It takes a backstop or brake of 2876 N to hold it.
-        Worst loading: full
-        Each drive needs its own: 719 N for small, 2157 N for large
-      No loading runs forward.
-    """)
-}
-
-test "a stopped belt isn't checked for sag" with scenarios {
-  report = run_on("""
-    belt speed=1m/s mass=10kg/m strength=20kN start=20s brake=20s friction=0.1 rollers=3kg/m spacing=1m hold=12.5%
-    pulley top wrap=180deg drag=40N
-    pulley foot wrap=200deg drag=60N
-    run top foot length=25m rise=-7m bags=40kg/m
-    run foot top length=25m rise=7m friction=0.03
-    drive main at=foot grip=0.35 efficiency=80%
-    takeup at=top plate=20kg carriage=30kg
-    """).stdout
-  expect report.starts_with("""
-    Best layout
-      Drive main      at foot
-      Take-up         at top
-      Counterweight   53 plates, 1090.0 kg with the carriage
-      Governing case  sag before foot, braking, full
-      At most         202 plates, for strength at top, running, full
-    """)
-}
-
-test "a stopped belt needs no more plates if enough of its friction is trusted" with scenarios {
-  expect run_on(chute.replace("brake=", "hold=99.5% brake=")).stdout.starts_with("""
-    Best layout
-      Drive main      at foot
-      Take-up         at top
-      Counterweight   17 plates, 340.0 kg with the carriage
-      Governing case  grip at foot holding back, braking, full
-      At most         203 plates, for strength at top, running, full
     """)
 }
 
@@ -1245,114 +1097,6 @@ test "a slider bed needs no rollers on either line, but keeps those that it's gi
         A         193       257      129  stays          empty
         B        1363      1527     1199  stays          full
         C        1010      1134      886  stays          bags on foot>head
-
-      """,
-  }
-}
-
-test "a stopped belt has to grip a drive whose own drag is all that holds it" with scenarios {
-  text = """
-    belt speed=0.5m/s mass=3kg/m strength=20kN start=2s brake=2s
-    pulley top wrap=180deg
-    pulley foot wrap=180deg drag=300N
-    run top foot length=4m rise=-1m bags=30kg/m friction=0.25 rollers=0kg/m spacing=0m
-    run foot top length=4m rise=1m friction=0.03 rollers=3kg/m spacing=0.5m
-    drive main at=foot grip=0.25 efficiency=80%
-    takeup at=top plate=10kg
-    """
-  expect run_on(text) == CommandResult {
-    stdout: """
-      Best layout
-        Drive main      at foot
-        Take-up         at top
-        Counterweight   6 plates, 60.0 kg with the carriage
-        Governing case  grip at foot holding back, stopped, full
-        At most         407 plates, for strength at foot, starting, full
-
-      Without power, trusting 50% of the friction
-        No loading runs backward.
-        No loading runs forward.
-
-      Lightest counterweight for each layout
-        Drive at  Take-up at  Plates  Mass kg  Peak N  Governing case
-        foot      top              6     60.0     317  grip at foot holding back, stopped, full
-
-      Motor power, the most under any loading
-        Drive  Running kW  Starting kW  Holding back kW  Braking force N
-        main         0.21         0.23             0.00                0
-
-      Pulley loads in the best layout, the most under any loading
-        Pulley  Load N  Entering N  Leaving N  While
-        top        588         294        294  running
-        foot       569         317        252  starting
-
-      Load cases, with the force in N that the drives give together
-        Case  Running  Starting  Braking  Without power  Loading
-        A         335       344      326  stays          empty
-        B         326       365      287  stays          full
-
-      """,
-  }
-}
-
-test "so does one that's warned of in another condition, and only in the layouts that need it"
-    with scenarios {
-  text = """
-    belt speed=0.5m/s mass=3kg/m strength=20kN start=2s brake=2s
-    pulley top wrap=180deg
-    pulley foot wrap=180deg drag=400N
-    pulley bend wrap=180deg
-    run top foot length=4m rise=-1m bags=30kg/m friction=0.25 rollers=0kg/m spacing=0m
-    run foot bend length=1m friction=0.03 rollers=3kg/m spacing=0.25m
-    run bend top length=3m rise=1m friction=0.03 rollers=3kg/m spacing=0.25m
-    drive main at=foot,bend grip=0.25 efficiency=80%
-    takeup at=top plate=5kg spare=1
-    condition warm friction=80%
-    """
-  expect run_on(text) == CommandResult {
-    stdout: """
-      Best layout
-        Drive main      at foot
-        Take-up         at top
-        Counterweight   14 plates, 70.0 kg with the carriage
-        To hang         15 plates, 75.0 kg with the carriage (1 spare)
-        Governing case  grip at foot holding back, stopped, full (warm)
-        At most         814 plates, for strength at foot, starting, full (usual)
-
-      Without power, trusting 50% of the friction
-        No loading runs backward.
-        WARNING: the belt runs forward. It takes a brake of 7 N to hold it.
-          Worst loading: full (warm)
-
-      Lightest counterweight for each layout
-        Drive at  Take-up at  Plates  Mass kg  Peak N  Governing case
-        foot      top             14     70.0     366  grip at foot holding back, stopped, full (warm)
-        bend      top             18     90.0     867  grip at bend, starting, full (usual)
-
-      Plates for each condition alone, in the first layout
-        Condition  Grip needs  Sag needs  Strength allows
-        usual              12          4              814
-        warm               14          5              815
-
-      Motor power, the most under any loading
-        Drive  Running kW  Starting kW  Holding back kW  Braking force N
-        main         0.27         0.29             0.00                0
-
-      Pulley loads in the best layout, the most under any loading
-        Pulley  Load N  Entering N  Leaving N  While
-        top        735         368        368  running (usual)
-        foot       716         390        325  starting (usual)
-        bend       677         339        339  braking (warm)
-
-      Load cases, with the force in N that the drives give together (usual)
-        Case  Running  Starting  Braking  Without power  Loading
-        A         435       444      426  stays          empty
-        B         426       465      387  stays          full
-
-      Load cases, with the force in N that the drives give together (warm)
-        Case  Running  Starting  Braking  Without power  Loading
-        A         348       357      339  stays          empty
-        B         282       321      243  RUNS FORWARD   full
 
       """,
   }

@@ -19,8 +19,9 @@ expect_text() {
 }
 
 examples=$(dirname "$0")/../examples
+reports=$(dirname "$0")/reports
 expect_exit 0 "$PROGRAM" "$examples/terminal.belt"
-diff "$(dirname "$0")/terminal.report" out
+diff "$reports/terminal.report" out
 
 # README.md shows how this report begins.
 sed -n '/^## /q; /^    Best layout/,/Worst loading/s/^    //p' "$examples/../README.md" > shown
@@ -28,7 +29,7 @@ expect_text shown 'Best layout'
 grep . out | head -n "$(wc -l < shown)" | diff shown -
 
 expect_exit 0 "$PROGRAM" "$examples/mornings.belt"
-diff "$(dirname "$0")/mornings.report" out
+diff "$reports/mornings.report" out
 
 # README.md shows this example's conditions, and parts of its report.
 sed -n '/^## Conditions/,/^## The model/s/^    //p' "$examples/../README.md" > shown

@@ -238,308 +238,6 @@ test "--tensions follows each case around the loop" with scenarios {
     """)
 }
 
-test "the plates suit every condition, and each limit names its own" with scenarios {
-  expect run_on(mornings).stdout.starts_with("""
-    Best layout
-      Drive main      at head
-      Take-up         at low
-      Counterweight   38 plates, 1010.0 kg with the carriage
-      Governing case  grip at head, starting, bags on tail>brow and dip>head (wet)
-      At most         40 plates, for strength at head, starting, bags on tail>brow and dip>head (cold)
-    """)
-}
-
-test "a condition that slides is warned of and checked at rest, even if no other is"
-    with scenarios {
-  expect run_on(wet_chute, "- --tensions").stdout.starts_with("""
-    Best layout
-      Drive main      at foot
-      Take-up         at top
-      Counterweight   31 plates, 310.0 kg with the carriage
-      Governing case  grip at foot holding back, stopped, full (wet)
-      At most         370 plates, for strength at foot, starting, full (usual)
-
-    Without power, trusting 50% of the friction
-      No loading runs backward.
-      WARNING: the belt runs forward. It takes a brake of 538 N to hold it.
-        Worst loading: full (wet)
-
-    Lightest counterweight for each layout
-      Drive at  Take-up at  Plates  Mass kg  Peak N  Governing case
-      foot      top             31    310.0    3341  grip at foot holding back, stopped, full (wet)
-
-    Plates for each condition alone, in the first layout
-      Condition  Grip needs  Sag needs  Strength allows
-      usual              29         22              370
-      wet                31         21              407
-
-    Motor power, the most under any loading
-      Drive  Running kW  Starting kW  Holding back kW  Braking force N
-      main         2.53         2.92             0.00              213
-
-    Pulley loads in the best layout, the most under any loading
-      Pulley  Load N  Entering N  Leaving N  While
-      top       3040        1520       1520  running (usual)
-      foot      4358        3341       1066  starting (usual)
-
-    Load cases
-    """)
-}
-
-test "the load cases, and then the tensions, are given for each condition in turn" with scenarios {
-  expect run_on(wet_chute, "- --tensions").stdout.ends_with("""
-    Load cases, with the force in N that the drives give together (usual)
-      Case  Running  Starting  Braking  Without power  Loading
-      A         764       879      649  stays          empty
-      B        2021      2336     1706  stays          full
-
-    Load cases, with the force in N that the drives give together (wet)
-      Case  Running  Starting  Braking  Without power  Loading
-      A         305       420      190  stays          empty
-      B         102       417     -213  RUNS FORWARD   full
-
-    Tension in N around the best layout, running (usual)
-      Point             A     B
-      leaving top    1520  1520
-      entering foot  1834  3091
-      leaving foot   1131  1131
-      entering top   1520  1520
-      leaving top    1520  1520
-
-    Tension in N around the best layout, starting (usual)
-      Point             A     B
-      leaving top    1520  1520
-      entering foot  1884  3341
-      leaving foot   1066  1066
-      entering top   1520  1520
-      leaving top    1520  1520
-
-    Tension in N around the best layout, braking (usual)
-      Point             A     B
-      leaving top    1520  1520
-      entering foot  1784  2841
-      leaving foot   1196  1196
-      entering top   1520  1520
-      leaving top    1520  1520
-
-    Tension in N around the best layout, running (wet)
-      Point             A     B
-      leaving top    1520  1520
-      entering foot  1469  1266
-      leaving foot   1188  1188
-      entering top   1520  1520
-      leaving top    1520  1520
-
-    Tension in N around the best layout, starting (wet)
-      Point             A     B
-      leaving top    1520  1520
-      entering foot  1519  1516
-      leaving foot   1123  1123
-      entering top   1520  1520
-      leaving top    1520  1520
-
-    Tension in N around the best layout, braking (wet)
-      Point             A     B
-      leaving top    1520  1520
-      entering foot  1419  1016
-      leaving foot   1253  1253
-      entering top   1520  1520
-      leaving top    1520  1520
-
-    """)
-}
-
-test "no layout works if one condition needs more plates than another allows" with scenarios {
-  text = terminal.replace("at=head,tail,low", "at=head").replace("at=high,low,tail", "at=low")
-    + "condition winter friction=130%\ncondition summer friction=70%\n"
-  expect run_on(text) == CommandResult {
-    exit_code: 1,
-    stdout: """
-      No layout works.
-
-      Without power, trusting 50% of the friction
-        WARNING: the belt runs backward. It takes a backstop or brake of 3651 N to hold it.
-          Worst loading: bags on foot>bridge and dip>head (summer)
-        WARNING: the belt runs forward. It takes a brake of 2016 N to hold it.
-          Worst loading: bags on brow>dip (summer)
-
-      Lightest counterweight for each layout
-        Drive at  Take-up at  Plates  Mass kg  Peak N  Governing case
-        head      low           none        -       -  needs 38 plates for sag before dip, braking, bags on tail>foot and bridge>dip (summer)
-                                                       but over 36 plates is too much for strength at head, starting, bags on tail>brow and dip>head (winter)
-
-      Plates for each condition alone, in the first layout
-        Condition  Grip needs  Sag needs  Strength allows
-        usual              31         32               43
-        winter             35         28               36
-        summer             34         38               49
-
-      Motor power, the most under any loading
-        Drive  Running kW  Starting kW  Holding back kW  Braking force N
-        main        14.71        19.84             1.93             3469
-
-      Load cases, with the force in N that the drives give together (usual)
-        Case  Running  Starting  Braking  Without power  Loading
-        A        1738      3268      208  stays          empty
-        B        5042      8344     1741  RUNS BACKWARD  full
-        C        6780      8966     4594  RUNS BACKWARD  bags on foot>bridge and dip>head
-        D        -660      1263    -2584  RUNS FORWARD   bags on brow>dip
-        E           0      2646    -2645  RUNS FORWARD   bags on tail>foot and bridge>dip
-        F        7441     10349     4533  RUNS BACKWARD  bags on tail>brow and dip>head
-
-      Load cases, with the force in N that the drives give together (winter)
-        Case  Running  Starting  Braking  Without power  Loading
-        A        2260      3790      730  stays          empty
-        B        6040      9342     2738  stays          full
-        C        7476      9662     5289  RUNS BACKWARD  bags on foot>bridge and dip>head
-        D         -35      1889    -1958  RUNS FORWARD   bags on brow>dip
-        E         824      3470    -1821  RUNS FORWARD   bags on tail>foot and bridge>dip
-        F        8335     11243     5427  RUNS BACKWARD  bags on tail>brow and dip>head
-
-      Load cases, with the force in N that the drives give together (summer)
-        Case  Running  Starting  Braking  Without power  Loading
-        A        1217      2747     -313  stays          empty
-        B        4045      7346      743  RUNS BACKWARD  full
-        C        6085      8271     3899  RUNS BACKWARD  bags on foot>bridge and dip>head
-        D       -1286       638    -3210  RUNS FORWARD   bags on brow>dip
-        E        -823      1822    -3469  RUNS FORWARD   bags on tail>foot and bridge>dip
-        F        6547      9455     3639  RUNS BACKWARD  bags on tail>brow and dip>head
-
-      """,
-  }
-}
-
-test "a condition that only ties with the usual one isn't named" with scenarios {
-  text = """
-    condition frost friction=180% grip=62.5%
-    belt speed=1.5m/s mass=12kg/m strength=30kN start=6s brake=6s friction=0.03 rollers=5kg/m spacing=1m
-    pulley tail wrap=180deg
-    pulley head wrap=210deg drag=120N mass=50kg
-    pulley snub wrap=220deg drag=100N mass=40kg
-    pulley bend wrap=180deg
-    run tail head length=80m rise=4m bags=40kg/m
-    run head snub length=5m rise=-1m
-    run snub bend length=10m rise=-2m
-    run bend tail length=67m rise=-1m spacing=2m
-    drive first at=head grip=0.35 efficiency=85% share=2
-    drive second at=snub grip=0.3 efficiency=80%
-    takeup at=bend,tail plate=20kg carriage=40kg
-    condition same
-    """
-  expect run_on(text) == CommandResult {
-    stdout: """
-      Best layout
-        Drive first     at head
-        Drive second    at snub
-        Take-up         at tail
-        Counterweight   31 plates, 660.0 kg with the carriage
-        Governing case  sag after tail, running, full (usual)
-        At most         246 plates, for strength at head, starting, full (frost)
-
-      Without power, trusting 50% of the friction
-        WARNING: the belt runs backward. It takes a backstop or brake of 585 N to hold it.
-          Worst loading: full (usual)
-          Each drive needs its own: 390 N for first, 195 N for second
-        No loading runs forward.
-
-      Lightest counterweight for each layout
-        Drive at   Take-up at  Plates  Mass kg  Peak N  Governing case
-        head,snub  tail            31    660.0    8828  sag after tail, running, full (usual)
-        head,snub  bend            32    680.0    9696  sag after tail, braking, full (usual)
-
-      Plates for each condition alone, in the first layout
-        Condition  Grip needs  Sag needs  Strength allows
-        usual              10         31              257
-        frost              25         31              246
-        same               10         31              257
-
-      Motor power, the most under any loading
-        Drive   Running kW  Starting kW  Holding back kW  Braking force N
-        first         6.02         7.79             0.00                0
-        second        3.20         4.14             0.00                0
-
-      Pulley loads in the best layout, the most under any loading
-        Pulley  Load N  Entering N  Leaving N  While
-        tail      6472        3236       3236  running (usual)
-        head     13054        8828       4640  starting (frost)
-        snub      7191        4118       3532  braking (usual)
-        bend      6607        3304       3304  braking (usual)
-
-      Load cases, with the force in N that the drives give together (usual)
-        Case  Running  Starting  Braking  Without power  Loading
-        A        1029      1740      318  stays          empty
-        B        3538      5049     2027  RUNS BACKWARD  full
-
-      Load cases, with the force in N that the drives give together (frost)
-        Case  Running  Starting  Braking  Without power  Loading
-        A        1852      2563     1141  stays          empty
-        B        5113      6624     3602  stays          full
-
-      Load cases, with the force in N that the drives give together (same)
-        Case  Running  Starting  Braking  Without power  Loading
-        A        1029      1740      318  stays          empty
-        B        3538      5049     2027  RUNS BACKWARD  full
-
-      """,
-  }
-}
-
-test "a condition alone needs no fewer than 0 plates, and may allow none" with scenarios {
-  expect run_on(level + "\ncondition seized friction=400% grip=200%") == CommandResult {
-    exit_code: 1,
-    stdout: """
-      No layout works.
-
-      Without power, trusting 50% of the friction
-        No loading runs backward.
-        No loading runs forward.
-
-      Lightest counterweight for each layout
-        Drive at  Take-up at  Plates  Mass kg  Peak N  Governing case
-        head      tail          none        -       -  needs 0 plates for grip at head, starting, full (seized)
-                                                       but the bare carriage is too much for strength at head, starting, full (seized)
-
-      Plates for each condition alone, in the first layout
-        Condition  Grip needs  Sag needs  Strength allows
-        usual               0          0               24
-        seized              0          0             none
-
-      Motor power, the most under any loading
-        Drive  Running kW  Starting kW  Holding back kW  Braking force N
-        main         3.68         4.05             0.00                0
-
-      Load cases, with the force in N that the drives give together (usual)
-        Case  Running  Starting  Braking  Without power  Loading
-        A         294       414      174  stays          empty
-        B         735      1035      435  stays          full
-
-      Load cases, with the force in N that the drives give together (seized)
-        Case  Running  Starting  Braking  Without power  Loading
-        A        1177      1297     1057  stays          empty
-        B        2942      3242     2642  stays          full
-
-      """,
-  }
-}
-
-test "a bad condition is refused with its line's number" with scenarios {
-  (lines, message) = each(
-    (
-      "condition dry grip=120%\ncondition sticky grip=200.1%\n",
-      "line 9: this condition takes the grip of the drive main out of its range, from 0.01 to 1",
-    ),
-    (
-      "condition usual friction=90%\n",
-      "line 8: a condition can't be named usual, which is the belt as it's described",
-    ),
-    (
-      "condition cold friction=130%\n# and again\ncondition cold grip=80%\n",
-      "line 10: there's already a condition named cold",
-    ),
-  )
-  expect run_on(level + "\n" + lines) == CommandResult { exit_code: 2, stderr: "belt: {message}\n" }
-}
-
 test "spares change what to hang and the pulley loads, and nothing else" with scenarios {
   expect run_on(with_spare(terminal, 2)) == CommandResult {
     stdout: """

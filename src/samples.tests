@@ -47,6 +47,23 @@ pub const level = """
   takeup at=tail plate=10kg carriage=200kg
   """
 
+// A long, gentle climb with two drives, which has more friction and less grip in a frost.
+pub const frosty = """
+  condition frost friction=180% grip=62.5%
+  belt speed=1.5m/s mass=12kg/m strength=30kN start=6s brake=6s friction=0.03 rollers=5kg/m spacing=1m
+  pulley tail wrap=180deg
+  pulley head wrap=210deg drag=120N mass=50kg
+  pulley snub wrap=220deg drag=100N mass=40kg
+  pulley bend wrap=180deg
+  run tail head length=80m rise=4m bags=40kg/m
+  run head snub length=5m rise=-1m
+  run snub bend length=10m rise=-2m
+  run bend tail length=67m rise=-1m spacing=2m
+  drive first at=head grip=0.35 efficiency=85% share=2
+  drive second at=snub grip=0.3 efficiency=80%
+  takeup at=bend,tail plate=20kg carriage=40kg
+  """
+
 // The README's examples.
 pub const terminal: Str = embed "../examples/terminal.belt"
 pub const mornings: Str = embed "../examples/mornings.belt"

@@ -1,4 +1,4 @@
-import ./samples { ramp }
+import ./samples { ramp, with_spare }
 
 // What is said of the ramp after one piece of its text is replaced.
 fn refusal(from: Str, to: Str) -> Text {
@@ -193,22 +193,20 @@ test "other mistakes" {
   expect refusal("spacing=1m", "") == "4: this run needs spacing=, since the belt line has none"
 }
 
-fn with_spare(value: Str) -> Text { ramp.replace("carriage=", "spare={value} carriage=") }
-
 test "spare is a whole number from 0 to 100, and is 0 if it's left out" {
   count = each(0..=100)
-  expect parse(with_spare("{count}{each("", ".0")}")).take_up.spare == count
-  expect parse(ramp) == parse(with_spare("0"))
+  expect parse(with_spare(ramp, "{count}{each("", ".0")}")).take_up.spare == count
+  expect parse(ramp) == parse(with_spare(ramp, 0))
 }
 
 test "any other spare is refused" {
   value = each("-1", "101", "100.000001", "", "two", "2kg", "2%", "1,2", "2.0000001")
-  expect parse(with_spare(value)) fails Problem {
+  expect parse(with_spare(ramp, value)) fails Problem {
     line: 7,
     message: "spare has to be from 0 to 100, with at most 6 decimals, and not '{value}'",
   }
 
-  expect parse(with_spare(each("0.000001", "1.5", "99.999999"))) fails Problem {
+  expect parse(with_spare(ramp, each("0.000001", "1.5", "99.999999"))) fails Problem {
     line: 7,
     message: "spare has to be a whole number",
   }

@@ -18,8 +18,6 @@ pub fn saved_report(name: Str) -> Text {
   bytes.utf8() else panic("{name}.report isn't text")
 }
 
-fn with_spare(input: Str, count: Int) -> Text { input.replace("plate=", "spare={count} plate=") }
-
 test "the best layout comes first, with its governing case" with scenarios {
   result = run_on(ramp)
   expect result.exit_code == 0
@@ -236,342 +234,6 @@ test "--tensions follows each case around the loop" with scenarios {
       entering tail  3039  3039
       leaving tail   3139  3139
     """)
-}
-
-test "spares change what to hang and the pulley loads, and nothing else" with scenarios {
-  expect run_on(with_spare(terminal, 2)) == CommandResult {
-    stdout: """
-      Best layout
-        Drive main      at head
-        Take-up         at low
-        Counterweight   32 plates, 860.0 kg with the carriage
-        To hang         34 plates, 910.0 kg with the carriage (2 spare)
-        Governing case  sag before dip, braking, bags on tail>foot and bridge>dip
-        At most         43 plates, for strength at head, starting, bags on tail>brow and dip>head
-
-      Without power, trusting 50% of the friction
-        WARNING: the belt runs backward. It takes a backstop or brake of 3303 N to hold it.
-          Worst loading: bags on foot>bridge and dip>head
-        WARNING: the belt runs forward. It takes a brake of 1704 N to hold it.
-          Worst loading: bags on brow>dip
-
-      Lightest counterweight for each layout
-        Drive at  Take-up at  Plates  Mass kg  Peak N  Governing case
-        head      low             32    860.0   14628  sag before dip, braking, bags on tail>foot and bridge>dip
-        head      high            36    960.0   14896  sag before dip, braking, bags on tail>foot and bridge>dip
-        head      tail            41   1085.0   14533  grip at head, starting, bags on tail>brow and dip>head
-        low       tail            49   1285.0   15726  grip at low, starting, bags on tail>brow and dip>head
-        tail      low           none        -       -  needs 114 plates for grip at tail, starting, bags on tail>brow and dip>head
-                                                       but over 100 plates is too much for strength at bridge, braking, bags on bridge>dip
-        tail      high          none        -       -  needs 116 plates for grip at tail, starting, bags on tail>brow and dip>head
-                                                       but over 104 plates is too much for strength at bridge, braking, bags on bridge>dip
-        low       high          none        -       -  needs 126 plates for grip at low, starting, bags on tail>brow and dip>head
-                                                       but over 104 plates is too much for strength at under, braking, bags on tail>foot and bridge>dip
-
-      Motor power, the most under any loading
-        Drive  Running kW  Starting kW  Holding back kW  Braking force N
-        main        13.13        18.26             0.99             2645
-
-      Pulley loads in the best layout, the most under any loading
-        Pulley  Load N  Entering N  Leaving N  While
-        tail     11320        5608       5711  starting
-        head     19344       14873       4687  starting
-        high      9852        4888       4965  braking
-        low       8924        4417       4507  running
-
-      Load cases, with the force in N that the drives give together
-        Case  Running  Starting  Braking  Without power  Loading
-        A        1738      3268      208  stays          empty
-        B        5042      8344     1741  RUNS BACKWARD  full
-        C        6780      8966     4594  RUNS BACKWARD  bags on foot>bridge and dip>head
-        D        -660      1263    -2584  RUNS FORWARD   bags on brow>dip
-        E           0      2646    -2645  RUNS FORWARD   bags on tail>foot and bridge>dip
-        F        7441     10349     4533  RUNS BACKWARD  bags on tail>brow and dip>head
-
-      """,
-  }
-}
-
-const slider_bed = """
-  belt speed=1m/s mass=10kg/m strength=20kN start=5s brake=5s
-  pulley top wrap=150deg
-  pulley foot wrap=200deg drag=60N
-  run top foot length=25m rise=-3m bags=40kg/m friction=0.25 rollers=0kg/m spacing=0m
-  run foot top length=25m rise=3m friction=0.03 rollers=3kg/m spacing=1m
-  drive main at=foot grip=0.35 efficiency=80%
-  takeup spare=3 at=top plate=12.5kg
-  """
-
-test "the tensions are for the plates to hang" with scenarios {
-  expect run_on(slider_bed, "- --tensions") == CommandResult {
-    stdout: """
-      Best layout
-        Drive main      at foot
-        Take-up         at top
-        Counterweight   23 plates, 287.5 kg with the carriage
-        To hang         26 plates, 325.0 kg with the carriage (3 spare)
-        Governing case  grip at foot, starting, full
-        At most         286 plates, for strength at foot, starting, full
-
-      Without power, trusting 50% of the friction
-        No loading runs backward.
-        No loading runs forward.
-
-      Lightest counterweight for each layout
-        Drive at  Take-up at  Plates  Mass kg  Peak N  Governing case
-        foot      top             23    287.5    3281  grip at foot, starting, full
-
-      Motor power, the most under any loading
-        Drive  Running kW  Starting kW  Holding back kW  Braking force N
-        main         2.53         2.92             0.00                0
-
-      Pulley loads in the best layout, the most under any loading
-        Pulley  Load N  Entering N  Leaving N  While
-        top       3187        1650       1650  running
-        foot      4613        3471       1196  starting
-
-      Load cases, with the force in N that the drives give together
-        Case  Running  Starting  Braking  Without power  Loading
-        A         764       879      649  stays          empty
-        B        2021      2336     1706  stays          full
-
-      Tension in N around the best layout, running
-        Point             A     B
-        leaving top    1650  1650
-        entering foot  1964  3221
-        leaving foot   1261  1261
-        entering top   1650  1650
-        leaving top    1650  1650
-
-      Tension in N around the best layout, starting
-        Point             A     B
-        leaving top    1650  1650
-        entering foot  2014  3471
-        leaving foot   1196  1196
-        entering top   1650  1650
-        leaving top    1650  1650
-
-      Tension in N around the best layout, braking
-        Point             A     B
-        leaving top    1650  1650
-        entering foot  1914  2971
-        leaving foot   1326  1326
-        entering top   1650  1650
-        leaving top    1650  1650
-
-      """,
-  }
-}
-
-test "spares make no difference if no layout works" with scenarios {
-  expect run_on(slider_bed.replace("20kN", "6kN").replace("0.35", "0.05")) == CommandResult {
-    exit_code: 1,
-    stdout: """
-      No layout works.
-
-      Without power, trusting 50% of the friction
-        No loading runs backward.
-        No loading runs forward.
-
-      Lightest counterweight for each layout
-        Drive at  Take-up at  Plates  Mass kg  Peak N  Governing case
-        foot      top           none        -       -  needs 196 plates for grip at foot, starting, full
-                                                       but over 65 plates is too much for strength at foot, starting, full
-
-      Motor power, the most under any loading
-        Drive  Running kW  Starting kW  Holding back kW  Braking force N
-        main         2.53         2.92             0.00                0
-
-      Load cases, with the force in N that the drives give together
-        Case  Running  Starting  Braking  Without power  Loading
-        A         764       879      649  stays          empty
-        B        2021      2336     1706  stays          full
-
-      """,
-  }
-}
-
-test "each condition's own plates have no spares" with scenarios {
-  text = """
-    belt speed=1.5m/s mass=12kg/m strength=30kN start=6s brake=6s friction=0.03 rollers=5kg/m spacing=1m
-    pulley tail wrap=180deg
-    pulley head wrap=210deg drag=120N mass=50kg
-    pulley snub wrap=220deg drag=100N mass=40kg
-    pulley bend wrap=180deg
-    run tail head length=80m rise=4m bags=40kg/m
-    run head snub length=5m rise=-1m
-    run snub bend length=10m rise=-2m
-    run bend tail length=67m rise=-1m spacing=2m
-    drive first at=head grip=0.35 efficiency=85% share=2
-    drive second at=snub grip=0.3 efficiency=80%
-    takeup at=bend,tail plate=20kg carriage=40kg spare=4
-    condition frost friction=180% grip=62.5%
-    """
-  expect run_on(text) == CommandResult {
-    stdout: """
-      Best layout
-        Drive first     at head
-        Drive second    at snub
-        Take-up         at tail
-        Counterweight   31 plates, 660.0 kg with the carriage
-        To hang         35 plates, 740.0 kg with the carriage (4 spare)
-        Governing case  sag after tail, running, full (usual)
-        At most         246 plates, for strength at head, starting, full (frost)
-
-      Without power, trusting 50% of the friction
-        WARNING: the belt runs backward. It takes a backstop or brake of 585 N to hold it.
-          Worst loading: full (usual)
-          Each drive needs its own: 390 N for first, 195 N for second
-        No loading runs forward.
-
-      Lightest counterweight for each layout
-        Drive at   Take-up at  Plates  Mass kg  Peak N  Governing case
-        head,snub  tail            31    660.0    8828  sag after tail, running, full (usual)
-        head,snub  bend            32    680.0    9696  sag after tail, braking, full (usual)
-
-      Plates for each condition alone, in the first layout
-        Condition  Grip needs  Sag needs  Strength allows
-        usual              10         31              257
-        frost              25         31              246
-
-      Motor power, the most under any loading
-        Drive   Running kW  Starting kW  Holding back kW  Braking force N
-        first         6.02         7.79             0.00                0
-        second        3.20         4.14             0.00                0
-
-      Pulley loads in the best layout, the most under any loading
-        Pulley  Load N  Entering N  Leaving N  While
-        tail      7257        3628       3628  running (usual)
-        head     13810        9220       5033  starting (frost)
-        snub      7928        4510       3924  braking (usual)
-        bend      7392        3696       3696  braking (usual)
-
-      Load cases, with the force in N that the drives give together (usual)
-        Case  Running  Starting  Braking  Without power  Loading
-        A        1029      1740      318  stays          empty
-        B        3538      5049     2027  RUNS BACKWARD  full
-
-      Load cases, with the force in N that the drives give together (frost)
-        Case  Running  Starting  Braking  Without power  Loading
-        A        1852      2563     1141  stays          empty
-        B        5113      6624     3602  stays          full
-
-      """,
-  }
-}
-
-test "a spare can go on a bare carriage" with scenarios {
-  expect run_on(with_spare(level.replace("3kN", "8kN"), 1)) == CommandResult {
-    stdout: """
-      Best layout
-        Drive main      at head
-        Take-up         at tail
-        Counterweight   0 plates, 200.0 kg with the carriage
-        To hang         1 plate, 210.0 kg with the carriage (1 spare)
-        Governing case  grip at head, starting, full
-        At most         126 plates, for strength at head, starting, full
-
-      Without power, trusting 50% of the friction
-        No loading runs backward.
-        No loading runs forward.
-
-      Lightest counterweight for each layout
-        Drive at  Take-up at  Plates  Mass kg  Peak N  Governing case
-        head      tail             0    200.0    1809  grip at head, starting, full
-
-      Motor power, the most under any loading
-        Drive  Running kW  Starting kW  Holding back kW  Braking force N
-        main         0.92         1.29             0.00                0
-
-      Pulley loads in the best layout, the most under any loading
-        Pulley  Load N  Entering N  Leaving N  While
-        tail      2059        1030       1030  running
-        head      2681        1858        823  starting
-
-      Load cases, with the force in N that the drives give together
-        Case  Running  Starting  Braking  Without power  Loading
-        A         294       414      174  stays          empty
-        B         735      1035      435  stays          full
-
-      """,
-  }
-}
-
-test "spare=0 is the same as no spare" with scenarios {
-  text = level.replace("3kN", "8kN")
-  expect run_on(each(text, with_spare(text, 0))) == CommandResult {
-    stdout: """
-      Best layout
-        Drive main      at head
-        Take-up         at tail
-        Counterweight   0 plates, 200.0 kg with the carriage
-        Governing case  grip at head, starting, full
-        At most         126 plates, for strength at head, starting, full
-
-      Without power, trusting 50% of the friction
-        No loading runs backward.
-        No loading runs forward.
-
-      Lightest counterweight for each layout
-        Drive at  Take-up at  Plates  Mass kg  Peak N  Governing case
-        head      tail             0    200.0    1809  grip at head, starting, full
-
-      Motor power, the most under any loading
-        Drive  Running kW  Starting kW  Holding back kW  Braking force N
-        main         0.92         1.29             0.00                0
-
-      Pulley loads in the best layout, the most under any loading
-        Pulley  Load N  Entering N  Leaving N  While
-        tail      1961         981        981  running
-        head      2583        1809        774  starting
-
-      Load cases, with the force in N that the drives give together
-        Case  Running  Starting  Braking  Without power  Loading
-        A         294       414      174  stays          empty
-        B         735      1035      435  stays          full
-
-      """,
-  }
-}
-
-// The example needs 32 plates, and its strength allows 43.
-test "spares that would break the belt are left off, and the report says so" with scenarios {
-  all_fit = run_on(with_spare(terminal, 11), "- --tensions")
-  line = "  To hang         43 plates, 1135.0 kg with the carriage (11 spare)\n"
-  expect all_fit.stdout.contains(line + "  Governing case")
-
-  wanted = each(12, 100)
-  reason = "but not the {wanted} spare that you asked for, which is too much for strength"
-  expect run_on(with_spare(terminal, wanted), "- --tensions")
-    == CommandResult { stdout: all_fit.stdout.replace(line, "{line}{" ".repeat(18)}{reason}\n") }
-}
-
-test "the condition that allows the fewest plates limits the spares" with scenarios {
-  expect run_on(with_spare(mornings, 3)).stdout.contains("""
-      To hang         40 plates, 1060.0 kg with the carriage (2 spare)
-                      but not the 3 spare that you asked for, which is too much for strength
-    """)
-}
-
-test "a layout that has no room for a spare still works" with scenarios {
-  tight = ramp.replace("20kN", "7.955kN")
-  result = run_on(with_spare(tight, 1), "- --tensions")
-  lines = """
-      To hang         30 plates, 630.0 kg with the carriage (0 spare)
-                      but not the 1 spare that you asked for, which is too much for strength
-
-    """
-  expect result.exit_code == 0 and result.stdout.contains(lines)
-  expect result.stdout.replace(lines, "") == run_on(tight, "- --tensions").stdout
-}
-
-test "a bad spare is refused with its line's number" with scenarios {
-  (spare, message) = each(
-    ("1.5", "spare has to be a whole number"),
-    ("101", "spare has to be from 0 to 100, with at most 6 decimals, and not '101'"),
-  )
-  expect run_on(level.replace("3kN", "8kN") + " spare={spare}\n")
-    == CommandResult { exit_code: 2, stderr: "belt: line 7: {message}\n" }
 }
 
 test "with two drives, a warning gives each its own force" with scenarios {

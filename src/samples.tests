@@ -1,4 +1,6 @@
-// A small conveyor that the tests share, with numbers that are easy to work by hand.
+// The descriptions of conveyors that several tests share.
+
+// A climb, with numbers that are easy to work by hand.
 pub const ramp = """
   belt speed=2m/s mass=10kg/m strength=20kN start=4s brake=2s friction=0.05 rollers=5kg/m spacing=1m
   pulley tail wrap=180deg drag=100N mass=40kg
@@ -24,8 +26,8 @@ pub const chute = """
   takeup at=top plate=20kg
   """
 
-// A gentler descent, which only runs away when it's wet.
-pub const wet_chute = """
+// A gentler descent, which its friction holds.
+pub const gentle_chute = """
   belt speed=1m/s mass=10kg/m strength=20kN start=5s brake=5s
   pulley top wrap=180deg
   pulley foot wrap=200deg drag=60N
@@ -33,8 +35,10 @@ pub const wet_chute = """
   run foot top length=25m rise=3m friction=0.03 rollers=3kg/m spacing=1m
   drive main at=foot grip=0.35 efficiency=80%
   takeup at=top plate=10kg
-  condition wet friction=40% grip=50%
   """
+
+// The same, with a wet morning on which it runs away.
+pub const wet_chute: Text = gentle_chute + "\ncondition wet friction=40% grip=50%"
 
 // A short slider bed, whose carriage is heavy enough by itself.
 pub const level = """
@@ -67,3 +71,8 @@ pub const frosty = """
 // The README's examples.
 pub const terminal: Str = embed "../examples/terminal.belt"
 pub const mornings: Str = embed "../examples/mornings.belt"
+
+// Adds `spare` to a description's takeup line.
+pub fn with_spare<T: Shown>(description: Str, spare: T) -> Text {
+  description.replace("plate=", "spare={spare} plate=")
+}

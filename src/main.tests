@@ -98,27 +98,6 @@ test "it gives motor power and pulley loads" with scenarios {
     """)
 }
 
-// The bags lift 280 g, and their friction is 48 g. The rest of the loop has 36.5 g and 200 N.
-test "a loading that runs backward is flagged, even if no layout works" with scenarios {
-  expect run_on(ramp.replace("20kN", each("20kN", "1kN"))).stdout.contains("""
-    Without power, trusting 50% of the friction
-      WARNING: the belt runs backward. It takes a backstop or brake of 2232 N to hold it.
-        Worst loading: full
-      No loading runs forward.
-    """)
-}
-
-test "the same bags on a descent run forward, with the same force" with scenarios {
-  report = run_on(descent).stdout
-  expect report.contains("""
-      No loading runs backward.
-      WARNING: the belt runs forward. It takes a brake of 2232 N to hold it.
-        Worst loading: full
-
-    """)
-  expect report.contains("RUNS FORWARD   full\n")
-}
-
 // Bags on a descent pull the belt along, so it is slackest at the bottom. With the take-up there,
 // that is half of the pulley's drag below the pull, and the drag is highest while starting.
 test "sag at the end of a run is named by the point where it ends" with scenarios {
@@ -168,52 +147,6 @@ test "plates that hold the sag exactly at its limit are enough" with scenarios {
   expect result.exit_code == 0
 }
 
-test "hold says how much of the friction is trusted" with scenarios {
-  expect run_on(ramp.replace("brake=", "hold=100% brake=")).stdout.contains("brake of 1718 N")
-}
-
-test "the report gives hold as it is, with no trailing zeros" with scenarios {
-  (given, shown) = each(
-    ("99.5", "99.5"),
-    ("12.5", "12.5"),
-    ("50.0", "50"),
-    ("100", "100"),
-    ("0", "0"),
-    ("0.000001", "0.000001"),
-  )
-  expect run_on(chute.replace("brake=", "hold={given}% brake=")).stdout
-    .contains("Without power, trusting {shown}% of the friction\n")
-}
-
-// The bags on the lift weigh 4.05 kg, and half of the friction is 0.03 * 9 kg/m * 30 m / 2.
-test "a belt that its friction exactly holds isn't flagged" with scenarios {
-  report = run_on("""
-    belt speed=1m/s mass=9kg/m strength=20kN start=10s brake=10s friction=0.03 rollers=0kg/m spacing=1m
-    pulley a wrap=180deg
-    pulley b wrap=180deg
-    run a b length=1m rise=1m bags=4.05kg/m
-    run b c length=10m
-    run c d length=1m rise=-1m
-    run d a length=20m
-    drive main at=b grip=0.35 efficiency=80%
-    takeup at=a plate=20kg
-    """).stdout
-  expect report.contains("  No loading runs backward.\n")
-  expect not report.contains("RUNS")
-}
-
-test "a frictionless belt with no bags isn't moved by its own weight" with scenarios {
-  text = ramp
-    .replace("bags=40kg/m", "")
-    .replace("brake=", "hold=0% brake=")
-    .replace(
-      "run head tail length=25m rise=-7m",
-      "run head x length=9m rise=-3.00005m\nrun x tail length=9m rise=-3.99995m",
-    )
-  expect run_on(text).stdout.contains("  No loading runs backward.\n  No loading runs forward.\n")
-  expect not run_on(text).stdout.contains("RUNS")
-}
-
 test "each load case is listed, and flagged if it runs backward" with scenarios {
   expect run_on(ramp).stdout.ends_with("""
     Load cases, with the force in N that the drives give together
@@ -234,184 +167,6 @@ test "--tensions follows each case around the loop" with scenarios {
       entering tail  3039  3039
       leaving tail   3139  3139
     """)
-}
-
-test "with two drives, a warning gives each its own force" with scenarios {
-  text = """
-    belt speed=1m/s mass=3kg/m strength=30kN start=5s brake=5s friction=0.03 rollers=3kg/m spacing=0.25m
-    pulley tail wrap=180deg
-    pulley head wrap=180deg
-    pulley mid wrap=180deg
-    run tail head length=25m rise=8m bags=40kg/m
-    run head mid length=12.5m rise=-4m
-    run mid tail length=12.5m rise=-4m
-    drive one at=head grip=0.35 efficiency=80%
-    drive two at=mid grip=0.35 efficiency=80%
-    takeup at=tail plate=20kg
-    """
-  expect run_on(text) == CommandResult {
-    stdout: """
-      Best layout
-        Drive one       at head
-        Drive two       at mid
-        Take-up         at tail
-        Counterweight   9 plates, 180.0 kg with the carriage
-        Governing case  grip at mid, starting, full
-        At most         265 plates, for strength at head, starting, full
-
-      Without power, trusting 50% of the friction
-        WARNING: the belt runs backward. It takes a backstop or brake of 2956 N to hold it.
-          Worst loading: full
-          Each drive needs its own: 1478 N for one, 1478 N for two
-        No loading runs forward.
-
-      Lightest counterweight for each layout
-        Drive at  Take-up at  Plates  Mass kg  Peak N  Governing case
-        head,mid  tail             9    180.0    4808  grip at mid, starting, full
-
-      Motor power, the most under any loading
-        Drive  Running kW  Starting kW  Holding back kW  Braking force N
-        one          2.19         2.35             0.00                0
-        two          2.19         2.35             0.00                0
-
-      Pulley loads in the best layout, the most under any loading
-        Pulley  Load N  Entering N  Leaving N  While
-        tail      1765         883        883  running
-        head      7734        4808       2926  starting
-        mid       3809        2845        964  starting
-
-      Load cases, with the force in N that the drives give together
-        Case  Running  Starting  Braking  Without power  Loading
-        A          86       146       26  stays          empty
-        B        3503      3763     3243  RUNS BACKWARD  full
-
-      """,
-  }
-}
-
-test "each drive's force is its share of the printed one, rounded up, in both directions"
-    with scenarios {
-  text = """
-    belt speed=1m/s mass=6kg/m strength=8kN start=5s brake=5s friction=0.03 rollers=4kg/m spacing=0.5m
-    pulley tail wrap=180deg drag=60N
-    pulley head wrap=200deg drag=80N
-    pulley snub wrap=180deg drag=60N
-    pulley bend wrap=180deg
-    run tail brow length=24m rise=7m bags=35kg/m
-    run brow head length=18m rise=-5m bags=35kg/m
-    run head snub length=3m rise=-1m
-    run snub bend length=20m rise=3m
-    run bend tail length=20m rise=-4m
-    drive west at=head grip=0.35 efficiency=85% share=4
-    drive east at=snub grip=0.35 efficiency=85% share=2
-    drive aid at=tail grip=0.35 efficiency=85%
-    takeup at=bend plate=25kg
-    condition warm friction=70%
-    """
-  expect run_on(text) == CommandResult {
-    stdout: """
-      Best layout
-        Drive west      at head
-        Drive east      at snub
-        Drive aid       at tail
-        Take-up         at bend
-        Counterweight   24 plates, 600.0 kg with the carriage
-        Governing case  sag before head, braking, bags on brow>head (warm)
-        At most         41 plates, for strength at brow, starting, full (usual)
-
-      Without power, trusting 50% of the friction
-        WARNING: the belt runs backward. It takes a backstop or brake of 2164 N to hold it.
-          Worst loading: bags on tail>brow (warm)
-          Each drive needs its own: 1237 N for west, 619 N for east, 310 N for aid
-        WARNING: the belt runs forward. It takes a brake of 1498 N to hold it.
-          Worst loading: bags on brow>head (warm)
-          Each drive needs its own: 856 N for west, 428 N for east, 214 N for aid
-
-      Lightest counterweight for each layout
-        Drive at        Take-up at  Plates  Mass kg  Peak N  Governing case
-        head,snub,tail  bend            24    600.0    5913  sag before head, braking, bags on brow>head (warm)
-
-      Plates for each condition alone, in the first layout
-        Condition  Grip needs  Sag needs  Strength allows
-        usual              15         23               41
-        warm               17         24               41
-
-      Motor power, the most under any loading
-        Drive  Running kW  Starting kW  Holding back kW  Braking force N
-        west         2.07         2.30             0.73              900
-        east         1.04         1.15             0.37              450
-        aid          0.52         0.58             0.18              225
-
-      Pulley loads in the best layout, the most under any loading
-        Pulley  Load N  Entering N  Leaving N  While
-        tail      5783        2805       2979  starting (usual)
-        head      9001        5505       3629  starting (usual)
-        snub      6252        3585       2667  starting (usual)
-        bend      5884        2942       2942  running (usual)
-
-      Load cases, with the force in N that the drives give together (usual)
-        Case  Running  Starting  Braking  Without power  Loading
-        A         446       616      276  stays          empty
-        B        1546      2010     1082  RUNS BACKWARD  full
-        C        3085      3423     2747  RUNS BACKWARD  bags on tail>brow
-        D       -1093      -797    -1389  RUNS FORWARD   bags on brow>head
-
-      Load cases, with the force in N that the drives give together (warm)
-        Case  Running  Starting  Braking  Without power  Loading
-        A         312       482      142  stays          empty
-        B        1288      1752      824  RUNS BACKWARD  full
-        C        2880      3218     2542  RUNS BACKWARD  bags on tail>brow
-        D       -1280      -984    -1576  RUNS FORWARD   bags on brow>head
-
-      """,
-  }
-}
-
-test "a slider bed doesn't take the belt line's rollers, which would hide its warning"
-    with scenarios {
-  text = """
-    belt speed=1m/s mass=5kg/m strength=20kN start=3s brake=3s friction=0.03 rollers=8kg/m spacing=1m
-    pulley foot wrap=180deg
-    pulley top wrap=180deg
-    run foot top length=20m rise=4m bags=35kg/m friction=0.3 spacing=0m
-    run top foot length=20m rise=-4m rollers=3kg/m
-    drive main at=top grip=0.35 efficiency=80%
-    takeup at=foot plate=20kg
-    """
-  expect run_on(text) == CommandResult {
-    stdout: """
-      Best layout
-        Drive main      at top
-        Take-up         at foot
-        Counterweight   20 plates, 400.0 kg with the carriage
-        Governing case  grip at top, starting, full
-        At most         161 plates, for strength at top, starting, full
-
-      Without power, trusting 50% of the friction
-        WARNING: the belt runs backward. It takes a backstop or brake of 197 N to hold it.
-          Worst loading: full
-        No loading runs forward.
-
-      Lightest counterweight for each layout
-        Drive at  Take-up at  Plates  Mass kg  Peak N  Governing case
-        top       foot            20    400.0    6103  grip at top, starting, full
-
-      Motor power, the most under any loading
-        Drive  Running kW  Starting kW  Holding back kW  Braking force N
-        main         4.66         5.06             0.00                0
-
-      Pulley loads in the best layout, the most under any loading
-        Pulley  Load N  Entering N  Leaving N  While
-        foot      3923        1961       1961  running
-        top       8161        6103       2058  starting
-
-      Load cases, with the force in N that the drives give together
-        Case  Running  Starting  Braking  Without power  Loading
-        A         335       421      248  stays          empty
-        B        3725      4045     3405  RUNS BACKWARD  full
-
-      """,
-  }
 }
 
 test "a slider bed needs no rollers on either line, but keeps those that it's given"

@@ -1,7 +1,7 @@
-// These tests run the real main on a simulated machine.
+// Runs the real main on a simulated machine. The tests here are of what it refuses, and those in
+// command/ are of its reports.
 import server/scenarios { CommandResult, run_command }
-import ./samples { chute, descent, level, mornings, ramp, terminal, wet_chute }
-import ./statement { Quantity }
+import ./samples { chute, ramp }
 
 pub fn run_on(input: Str, arguments: Str = "-") -> CommandResult {
   var result = CommandResult {}
@@ -25,7 +25,7 @@ test "bad input prints no report, and exits with 2" with scenarios {
   }
 }
 
-test "so does a mistake that isn't on one line" with scenarios {
+test "a mistake that isn't on one line is refused with no line's number" with scenarios {
   (input, message) = each(
     (
       ramp.replace("takeup", "#"),
@@ -43,14 +43,14 @@ test "so does a mistake that isn't on one line" with scenarios {
   expect run_on(input) == CommandResult { exit_code: 2, stderr: "belt: {message}\n" }
 }
 
-test "so does a carriage return that would hide a line in a comment" with scenarios {
+test "a carriage return that would hide a line in a comment is refused" with scenarios {
   expect run_on(chute + "\n# the spare\rtakeup at=foot plate=5kg\n") == CommandResult {
     exit_code: 2,
     stderr: "belt: line 8: a carriage return can only be at the end of a line\n",
   }
 }
 
-test "so does a missing file" with scenarios {
+test "a missing file is refused" with scenarios {
   expect run_on("", "x")
     == CommandResult { exit_code: 2, stderr: "belt: \"x\": no such file or folder\n" }
 }
@@ -69,47 +69,4 @@ test "a loop whose lengths can't meet is refused, with the long run's line" with
     exit_code: 2,
     stderr: "belt: line 5: the belt isn't one closed loop: this run is 250m long, which is more than twice the 25m of all the others together\n",
   }
-}
-
-// Changes one byte of a description, or cuts it short.
-test "damaged input is either refused or answered" (position: u16, new_byte: u8?) {
-  var input = copy each(ramp, wet_chute).bytes
-  index = Int(position) % input.size
-  if new_byte is some(byte) { input[index] = byte } else { input.truncate(index) }
-  conveyor = description.parse(input.utf8() else return) catch _ { return }
-  designs = layouts.compare(conveyor) catch _ { return }
-  expect report.write(conveyor, designs, true).contains("Load cases")
-}
-
-test "each number can be at either end of its range" (is_high: [Bool; 24], is_steep: Bool) {
-  var values = Map<Quantity, Text>()
-  for quantity in Quantity.all {
-    amount = if is_high[Int(quantity)] { quantity.high } else { quantity.low }
-    values[quantity] = "{quantity.key}={amount}{quantity.unit}"
-  }
-
-  rise = if not is_steep { "0" } else if is_high[Int(Quantity.length)] { "100000" } else { "0.001" }
-  run = settings(values, [:length, :bags, :friction, :rollers, :spacing])
-  pulley = settings(values, [:wrap, :drag, :pulley_mass])
-
-  // A condition can only scale a number away from the end of its range that it's at.
-  friction = if is_high[Int(Quantity.friction)] or is_high[Int(Quantity.drag)] { 1 } else { 1000 }
-  grip = if is_high[Int(Quantity.grip)] { 1 } else { 1000 }
-  condition = each("", "condition far friction={friction}% grip={grip}%")
-  conveyor = description.parse("""
-    belt {settings(values, [:speed, :belt_mass, :strength, :sag, :start, :brake, :hold])}
-    pulley a {pulley}
-    pulley b {pulley}
-    run a b {run} rise={rise}m
-    run b a {run} rise=-{rise}m
-    drive main at=a,b {settings(values, [:grip, :efficiency, :share])}
-    takeup at=a,b {settings(values, [:plate, :carriage, :spare])}
-    {condition}
-    """)
-  text = report.write(conveyor, layouts.compare(conveyor), true)
-  expect not text.contains("NaN") and not text.contains("Infinity")
-}
-
-fn settings(values: Map<Quantity, Text>, wanted: [Quantity]) -> Text {
-  wanted.map(quantity => values.get(quantity) else panic("every quantity has a value")).join(" ")
 }

@@ -123,7 +123,7 @@ test "only one carriage return can end a line" {
 
 test "any other kind of line break in a comment is part of that comment" {
   mark = each("\u{b}", "\u{c}", "\u{85}", "\u{2028}", "\u{2029}")
-  expect parse(ramp + "\n# the spare{mark}takeup at=head plate=5kg") == parse(ramp)
+  expect parse(ramp + "\n# the old one{mark}takeup at=head plate=5kg") == parse(ramp)
 }
 
 test "there has to be exactly one tensioning device" {

@@ -87,19 +87,41 @@ test "if no layout works, it says why and exits with 1" with scenarios {
   expect run_on(ramp.replace("20kN", "1kN")).stdout.contains("but the bare carriage is too much")
 }
 
-test "of two layouts whose peaks differ only by rounding, the take-up's first choice is best"
-    with scenarios {
+test "of two layouts that need no plates, the one with the lower peak is best" with scenarios {
   text = """
-    belt speed=1m/s mass=10kg/m strength=20kN start=4s brake=4s friction=0.03 rollers=5kg/m spacing=1m
-    pulley east wrap=180deg
-    pulley west wrap=180deg
-    run east west length=30m bags=30kg/m
-    run west mid length=15m bags=30kg/m
-    run mid east length=15m bags=30kg/m
-    drive main at=east,west grip=0.35 efficiency=80%
-    takeup at=east,west plate=20kg
+    belt speed=2m/s mass=10kg/m strength=20kN start=4s brake=4s friction=0.05 rollers=5kg/m spacing=1m
+    pulley tail wrap=180deg
+    pulley head wrap=180deg
+    run tail head length=25m rise=1m bags=40kg/m
+    run head tail length=25m rise=-1m rollers=2kg/m spacing=2m
+    drive main at=head,tail grip=0.35 efficiency=80%
+    takeup at=tail,head plate=20kg carriage=2000kg
     """
   result = run_on(text)
+  expect result.stdout.contains("""
+    Lightest counterweight for each layout
+      Drive at  Take-up at  Plates  Mass kg  Peak N  Governing case
+      tail      head             0   2000.0   10006  sag after tail, starting, full
+      head      tail             0   2000.0   11658  sag after tail, running, full
+    """)
+  expect result == CommandResult { stdout: saved_report("heavy_carriage") }
+}
+
+// The two halves of its loop are the same, but one is written as two runs.
+const even_loop = """
+  belt speed=1m/s mass=10kg/m strength=20kN start=4s brake=4s friction=0.03 rollers=5kg/m spacing=1m
+  pulley east wrap=180deg
+  pulley west wrap=180deg
+  run east west length=30m bags=30kg/m
+  run west mid length=15m bags=30kg/m
+  run mid east length=15m bags=30kg/m
+  drive main at=east,west grip=0.35 efficiency=80%
+  takeup at=east,west plate=20kg
+  """
+
+test "of two layouts whose peaks differ only by rounding, the take-up's first choice is best"
+    with scenarios {
+  result = run_on(even_loop)
   expect result.stdout.contains("""
     Best layout
       Drive main      at west
@@ -112,6 +134,19 @@ test "of two layouts whose peaks differ only by rounding, the take-up's first ch
       east      west            33    660.0    3971  sag after east, starting, bags on east>west
     """)
   expect result == CommandResult { stdout: saved_report("tied_layouts") }
+}
+
+test "layouts that tie and don't work also keep the order of the take-up's list" with scenarios {
+  result = run_on(even_loop.replace("20kN", "3kN"))
+  expect result.stdout.contains("""
+    Lightest counterweight for each layout
+      Drive at  Take-up at  Plates  Mass kg  Peak N  Governing case
+      west      east          none        -       -  needs 33 plates for sag after west, starting, bags on west>east
+                                                     but over 23 plates is too much for strength at west, starting, bags on east>west
+      east      west          none        -       -  needs 33 plates for sag after east, starting, bags on east>west
+                                                     but over 23 plates is too much for strength at east, starting, bags on west>east
+    """)
+  expect result == CommandResult { exit_code: 1, stdout: saved_report("tied_layouts_too_weak") }
 }
 
 test "it gives motor power and pulley loads" with scenarios {

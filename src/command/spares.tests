@@ -97,6 +97,33 @@ test "the condition that allows the fewest plates limits the spares" with scenar
     """)
 }
 
+test "the pulley loads are for the spares that every condition has room for" with scenarios {
+  text = """
+    belt speed=1.5m/s mass=8kg/m strength=7.5kN start=4s brake=3s friction=0.03 rollers=5kg/m spacing=0.8m
+    pulley tail wrap=180deg
+    pulley head wrap=200deg drag=120N mass=50kg
+    run tail head length=40m rise=5m bags=35kg/m
+    run head tail length=40m rise=-5m rollers=2kg/m spacing=2m
+    drive main at=head grip=0.35 efficiency=85%
+    takeup at=tail plate=25kg carriage=40kg spare=20
+    condition cold friction=140%
+    """
+  result = run_on(text)
+  expect result.stdout.contains("""
+      To hang         30 plates, 790.0 kg with the carriage (14 spare)
+                      but not the 20 spare that you asked for, which is too much for strength
+      Governing case  sag after tail, running, full (usual)
+      At most         30 plates, for strength at head, starting, full (cold)
+    """)
+  expect result.stdout.contains("""
+    Pulley loads in the best layout, the most under any loading
+      Pulley  Load N  Entering N  Leaving N  While
+      tail      7747        3874       3874  running (usual)
+      head     11282        7487       3952  starting (cold)
+    """)
+  expect result == CommandResult { stdout: saved_report("cold_with_spares") }
+}
+
 test "a layout that has no room for a spare still works" with scenarios {
   tight = ramp.replace("20kN", "7.955kN")
   result = run_on(with_spare(tight, 1), "- --tensions")

@@ -37,6 +37,9 @@ pub data BeltLine {
   hold: Small?,
 }
 
+// In the order of `Sample.drives`.
+pub const drive_names: List<Text> = ["main", "booster"]
+
 pub data DriveLine { grip: Small, efficiency: Small, share: Small? }
 
 pub data ConditionLine { friction: Small?, grip: Small? }
@@ -161,7 +164,7 @@ pub fn Morning.written_out(self) -> Text {
   text.add("\ntakeup at=0,1,2 plate={5 + sample.plate}kg carriage={5 * sample.carriage}kg")
   if sample.spare is not none { text.add(" spare={sample.spare_plates()}") }
   for index, drive in sample.drives() {
-    text.add("\ndrive {["main", "booster"][index]} at=0,1,2")
+    text.add("\ndrive {drive_names[index]} at=0,1,2")
     text.add(" grip={@drive_grip(index).to_fixed(6)} efficiency={drive.percent()}%")
     if drive.share is some(share) { text.add(" share={1 + share}") }
   }

@@ -1,58 +1,13 @@
-// Reads the printed report back, and checks what it says against the slow model.
-import ./description
-import ./layouts
-import ./model { Morning, Pace, Placing, Sample, Walk, rounding }
+// Checks what the printed report says against the slow model. readback.tests does the reading.
+import ./model { Morning, Pace, Placing, Sample, Walk, drive_names, rounding }
+import ./readback {
+  about_the_lightest, brakes, count_and_rest, each_drive, ending, first_layout, in_morning,
+  load_cases, loading_of, number, placing_of, report_of, section, whole,
+}
 import ./samples { ramp }
 
 // A force is printed to the nearest newton.
 const printing = rounding + 0.5
-
-fn report_of(text: Str) -> Text {
-  conveyor = description.parse(text)
-  write(conveyor, layouts.compare(conveyor), true)
-}
-
-// The cells of each line under a heading, or no lines if the report doesn't have that heading.
-fn section(report: Str, heading: Str) -> List<List<Text>> {
-  text = report.split_text("\n\n").first_where(each => each.starts_with(heading)) else return []
-  text.lines()[1..].map(line => {
-    line.split_text("  ").filter(cell => not cell.is_blank()).map(cell => cell.trim() + "")
-  })
-}
-
-fn whole(text: Str) -> Int { text.to_int() else panic("'{text}' isn't a whole number") }
-fn number(text: Str) -> F64 { text.to_float() else panic("'{text}' isn't a number") }
-
-fn placing_of(row: [Text]) -> Placing {
-  Placing { drives: row[0].split(',').map(whole), take_up: whole(row[1]) }
-}
-
-// Turns "bags on 0>2 and 3>0" into the model's bits.
-fn loading_of(text: Str) -> Int {
-  if text == "empty" { return 0 }
-  if text == "full" { return 255 }
-  var bits = 0
-  for stretch in text.trim_prefix("bags on ").split_text(" and ") {
-    (from, to) = (whole(stretch[..1]), whole(stretch[2..]))
-    for run in from..if to > from { to } else { to + 4 } { bits |= 3 << (2 * (run % 4)) }
-  }
-
-  bits
-}
-
-// How a case or a title ends in this condition.
-fn ending(morning: Morning) -> Text {
-  if morning.sample.conditions.is_empty() { "" } else { " ({morning.name})" }
-}
-
-// Splits "full (wet)" into "full" and the condition, which has to be named if there's a choice.
-fn in_morning(sample: Sample, text: Str) -> (Text, Morning) {
-  for morning in sample.mornings() {
-    if text.strip_suffix(ending(morning)) is some(rest) { return (rest, morning) }
-  }
-
-  panic("'{text}' names no condition")
-}
 
 // The model's margin in a case such as "sag before 2, braking, bags on 0>2 (wet)".
 fn margin(sample: Sample, placing: Placing, plates: F64, named: Str) -> F64 {
@@ -95,12 +50,6 @@ fn check_most(sample: Sample, placing: Placing, plates: F64, case: Str) {
   expect margin(sample, placing, plates + 1.0, case) < rounding
 }
 
-// Splits "43 plates, for strength at 1, …" into the 43 and what follows the separator.
-fn count_and_rest(text: Str, separator: Str) -> (F64, Text) {
-  (count, some(rest)) = text.cut_text(separator) else panic("'{text}' has no '{separator}'")
-  (number(count.cut(' ').0), rest)
-}
-
 test "each layout's line is true of the model, and the best come first" (sample: Sample) {
   set_time_limit(120s)
   rows = section(report_of(sample.description()), "Lightest counterweight")[1..]
@@ -119,9 +68,10 @@ test "each layout's line is true of the model, and the best come first" (sample:
       ranks.push((true, fewest, 0.0))
     } else {
       (plates, peak) = (number(row[2]), number(row[4]))
-      spare = sample.worst(placing, plates).strength
+      strength_margin = sample.worst(placing, plates).strength
       check_fewest(sample, placing, plates, row[5])
-      expect spare > -rounding and spare.is_near(sample.strength_margin(peak), printing)
+      expect strength_margin > -rounding
+      expect strength_margin.is_near(sample.strength_margin(peak), printing)
       expect number(row[3]) == sample.kilograms(plates)
       ranks.push((false, plates, peak))
     }
@@ -143,9 +93,7 @@ test "the recommendation is the first layout, if that works" (sample: Sample) {
 
   placing = placing_of(first)
   var expected = List<List<Text>>()
-  for drive, at in placing.drives {
-    expected.push(["Drive {["main", "booster"][drive]}", "at {at}"])
-  }
+  for drive, at in placing.drives { expected.push(["Drive {drive_names[drive]}", "at {at}"]) }
 
   plates = whole(first[2]).with_noun("plate", "plates").replace(",", "")
   expected.push(["Take-up", "at {placing.take_up}"])
@@ -185,33 +133,6 @@ test "spares change only what to hang, the pulley loads and the tensions" (sampl
   } else {
     expect about_the_lightest(report) == about_the_lightest(without)
   }
-}
-
-fn about_the_lightest(report: Str) -> List<Text> {
-  report.split_text("\n\n")
-    .filter(part => not part.starts_with("Pulley loads") and not part.starts_with("Tension in N"))
-    .flat_map(part => part.lines().map(line => line + ""))
-    .filter(line => not line.contains(" spare"))
-}
-
-const each_drive = "Each drive needs its own: "
-
-// The force of the brake that the fitter is told to put on each drive, against a slide one way. A
-// force that names no drive is one brake, which goes on the first.
-fn brakes(sample: Sample, report: Str, way: Str) -> List<F64> {
-  lines = section(report, "Without power").map(cells => cells[0])
-  var forces = sample.drives().map(_ => 0.0)
-  at = lines.find_where(line => line.starts_with("WARNING: the belt runs {way}")) else return forces
-  if lines.get(at + 2)?.strip_prefix(each_drive) is some(list) {
-    for item in list.split_text(", ") {
-      (force, name) = count_and_rest(item, " N for ")
-      forces[["main", "booster"].find(name) else panic("'{name}' isn't a drive")] = force
-    }
-  } else {
-    forces[0] = number(lines[at].trim_suffix(" N to hold it.").cut_last(' ').1 else "")
-  }
-
-  forces
 }
 
 test "the warnings are true of the model" (sample: Sample) {
@@ -304,16 +225,6 @@ fn check_stays_put(
   }
 }
 
-// The layout that's listed first and the plates to hang, which are none if it doesn't work.
-fn first_layout(report: Str) -> (Placing, F64?) {
-  row = section(report, "Lightest counterweight")[1]
-  for cells in section(report, "Best layout") {
-    if cells[0] == "To hang" { return (placing_of(row), count_and_rest(cells[1], ", ").0) }
-  }
-
-  (placing_of(row), row[2].to_float())
-}
-
 test "each condition's own plates are the model's, for each check alone" (sample: Sample) {
   set_time_limit(120s)
   report = report_of(sample.description())
@@ -358,7 +269,7 @@ test "motor power is the most that the model asks of each drive" (sample: Sample
     [name, running, starting, holding_back, braking] = rows[index] else panic("not a motor")
     at_rim = sample.share(index) * sample.speed() / 1000.0
     at_shaft = at_rim * 100.0 / drive.percent()
-    expect name == ["main", "booster"][index]
+    expect name == drive_names[index]
     expect number(running).is_near(at_shaft * worst.driving[Int(Pace.running)], 0.0051)
     expect number(starting).is_near(at_shaft * worst.driving[Int(Pace.starting)], 0.0051)
     expect number(holding_back).is_near(at_rim * worst.holding_back[Int(Pace.running)], 0.0051)
@@ -423,13 +334,6 @@ test "the load cases are the usual ones and then the worst ones, each once" (sam
   for morning in sample.mornings() {
     expect load_cases(report, morning).map(row => loading_of(row[5]) & full) == expected
   }
-}
-
-fn load_cases(report: Str, morning: Morning) -> List<List<Text>> {
-  section(
-    report,
-    "Load cases, with the force in N that the drives give together{ending(morning)}\n",
-  )[1..]
 }
 
 test "each load case has the model's forces and tensions" (sample: Sample) {

@@ -1,3 +1,9 @@
+import ./description
+import ./loading { newtons }
+import ./model { Sample, rounding }
+import ./physics
+import ./state { Direction }
+
 const climb = Effect { empty: -10, full: 50 }
 const level = Effect { empty: -10, full: -60 }
 
@@ -28,4 +34,12 @@ test "of conditions that tie, a warning names the first that really slides" {
   expect warning_of([8000, 9000]) == Warning { force: 9000, condition: 0, loading: [true] }
   expect warning_of([7999, 9000])?.condition == 1
   expect warning_of([0, 1])?.condition == 1
+}
+
+test "the warning for each direction agrees with the model" (sample: Sample) {
+  for direction in Direction.all {
+    pushes = physics.all_pushes(description.parse(sample.description()), direction)
+    excess = newtons(warning(pushes)?.force else 0)
+    expect excess.is_near(max(sample.hardest_push(direction == :backward), 0.0), rounding)
+  }
 }

@@ -1,5 +1,6 @@
 import ./description
-import ./layouts
+import ./layouts { point_of, points_of }
+import ./model { Pace, Sample, rounding }
 import ./samples { descent, ramp }
 
 fn motors_of(text: Str) -> List<[F64; 4]> {
@@ -32,6 +33,27 @@ test "each of a motor's figures comes from the condition that's worst for it" {
     == [[2790.0, 3827.0, 4463.0, 4062.0]]
 }
 
+test "every layout's motors do the most that the model asks of them" (sample: Sample) {
+  set_time_limit(120s)
+  conveyor = description.parse(sample.description())
+  for each in layouts.compare(conveyor) {
+    worst = sample.worst(points_of(each.layout), F64(each.sizing.fewest))
+    rigs = each.layout.rigs(conveyor, layouts.all_hardest_pushes(conveyor))
+    for index, drive in conveyor.drives {
+      found = motor(conveyor, drive, rigs)
+      at_rim = sample.drives()[index].percent() / 100.0 / sample.speed()
+      share = sample.share(index)
+      expect (found.running * at_rim / share).is_near(worst.driving[Int(Pace.running)], rounding)
+      expect (found.starting * at_rim / share).is_near(worst.driving[Int(Pace.starting)], rounding)
+      expect (found.holding_back / sample.speed() / share).is_near(
+        worst.holding_back[Int(Pace.running)],
+        rounding,
+      )
+      expect (found.braking_force / share).is_near(worst.holding_back[Int(Pace.braking)], rounding)
+    }
+  }
+}
+
 fn head_load(lines: Str) -> PulleyLoad {
   conveyor = description.parse("{ramp}\n{lines}")
   best = layouts.compare(conveyor)[0]
@@ -53,4 +75,20 @@ test "a pulley's load is the resultant of its strands" {
   expect physics.pulley_load(pulley, ends).is_near(700.0, 1e-9)
   expect physics.pulley_load(Pulley { ..pulley, wrap: 90.0.to_radians() }, ends)
     .is_near(500.0, 1e-9)
+}
+
+test "every layout's pulley loads are the model's highest, with the plates to hang" (
+  sample: Sample,
+) {
+  set_time_limit(120s)
+  conveyor = description.parse(sample.description())
+  for each in layouts.compare(conveyor) {
+    hung = sample.worst(points_of(each.layout), F64(each.to_hang))
+    rigs = each.layout.rigs(conveyor, layouts.all_hardest_pushes(conveyor))
+    steps = each.layout.by_part(List.filled_by(conveyor.parts.size, step => step))
+    for place in conveyor.take_up.places {
+      peak = peak_load(place.pulley, steps[place.at], rigs, each.pull)
+      expect peak.load.is_near(hung.pulley_loads[point_of(place)], rounding)
+    }
+  }
 }

@@ -1,10 +1,7 @@
-import ./coasting
 import ./description
-import ./duty
 import ./loading { newtons }
-import ./model { Pace, Placing, Sample, Small, rounding }
+import ./model { Placing, Sample, Small, rounding }
 import ./samples { ramp }
-import ./state { Direction }
 
 // Gives each design's drives, take-up and plates.
 fn summary(text: Str) -> List<Text> {
@@ -133,44 +130,40 @@ test "a drive and the take-up can't share a pulley" {
   }
 }
 
-test "every layout agrees with a slow model that tries each loading" (sample: Sample) {
+// The model's points for a layout of its conveyor.
+pub fn points_of(layout: Layout) -> Placing {
+  Placing { take_up: point_of(layout.take_up), drives: layout.drives.map(point_of) }
+}
+
+pub fn point_of(place: Place) -> Int {
+  place.pulley.name.to_int() else panic("not the model's pulley")
+}
+
+test "each of the model's six layouts gets one design" (sample: Sample) {
+  placings = compare(description.parse(sample.description())).map(each => points_of(each.layout))
+  expect placings.size == 6 and Set.of(placings).size == 6
+}
+
+test "every layout's plates are the fewest that pass in the model, and work if they can" (
+  sample: Sample,
+) {
   set_time_limit(120s)
-  conveyor = description.parse(sample.description())
-  designs = compare(conveyor)
-  var placings = List<Placing>()
-  for each in designs {
-    placing = points_of(each.layout)
-    placings.push_unique(placing)
-    plates = F64(each.sizing.fewest)
+  for each in compare(description.parse(sample.description())) {
+    (placing, plates) = (points_of(each.layout), F64(each.sizing.fewest))
     worst = sample.worst(placing, plates)
     expect worst.grip_or_sag() > -rounding
     expect plates == 0.0 or sample.worst(placing, plates - 1.0).grip_or_sag() < rounding
     expect if each.sizing.works() { worst.strength > -rounding } else { worst.strength < rounding }
-    expect (conveyor.belt.strength - newtons(each.peak)).is_near(worst.strength, rounding)
-
-    hung = sample.worst(placing, F64(each.to_hang))
-    rigs = each.layout.rigs(conveyor, all_hardest_pushes(conveyor))
-    steps = each.layout.by_part(List.filled_by(conveyor.parts.size, step => step))
-    for place in conveyor.take_up.places {
-      peak = duty.peak_load(place.pulley, steps[place.at], rigs, each.pull)
-      expect peak.load.is_near(hung.pulley_loads[point_of(place)], rounding)
-    }
-
-    for index, drive in conveyor.drives {
-      motor = duty.motor(conveyor, drive, rigs)
-      at_rim = sample.drives()[index].percent() / 100.0 / sample.speed()
-      share = sample.share(index)
-      expect (motor.running * at_rim / share).is_near(worst.driving[Int(Pace.running)], rounding)
-      expect (motor.starting * at_rim / share).is_near(worst.driving[Int(Pace.starting)], rounding)
-      expect (motor.holding_back / sample.speed() / share).is_near(
-        worst.holding_back[Int(Pace.running)],
-        rounding,
-      )
-      expect (motor.braking_force / share).is_near(worst.holding_back[Int(Pace.braking)], rounding)
-    }
   }
+}
 
-  expect designs.size == 6 and placings.size == 6
+test "every layout's peak is the model's highest tension" (sample: Sample) {
+  set_time_limit(120s)
+  conveyor = description.parse(sample.description())
+  for each in compare(conveyor) {
+    worst = sample.worst(points_of(each.layout), F64(each.sizing.fewest))
+    expect (conveyor.belt.strength - newtons(each.peak)).is_near(worst.strength, rounding)
+  }
 }
 
 test "a layout passes with just the plates that pass every condition written out" (sample: Sample) {
@@ -190,21 +183,5 @@ test "a layout passes with just the plates that pass every condition written out
     expect sizings.map(sizing => sizing.most_pull).min() == each.sizing.most_pull
     named = each.sizing.governing
     expect sizings[named.condition].governing.limit.pull == named.limit.pull
-  }
-}
-
-fn points_of(layout: Layout) -> Placing {
-  Placing { take_up: point_of(layout.take_up), drives: layout.drives.map(point_of) }
-}
-
-fn point_of(place: Place) -> Int {
-  place.pulley.name.to_int() else panic("not the model's pulley")
-}
-
-test "the warning for each direction agrees with the model" (sample: Sample) {
-  for direction in Direction.all {
-    pushes = physics.all_pushes(description.parse(sample.description()), direction)
-    excess = newtons(coasting.warning(pushes)?.force else 0)
-    expect excess.is_near(max(sample.hardest_push(direction == :backward), 0.0), rounding)
   }
 }

@@ -1,5 +1,3 @@
-import ./statement { float }
-
 type Hundredths = Int where 0 <= it <= 10_000_000
 type Percent = Int where 1 <= it <= 1000
 type Millionths = Int where 0 <= it <= 1_000_000_000_000

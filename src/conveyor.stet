@@ -1,9 +1,9 @@
 // A conveyor as the engineer describes it, in metres, kilograms, seconds, newtons and radians.
 // A percentage is held as a fraction, unless its name says otherwise. The numbers that a condition
 // scales are exact.
+import ./amount { Amount, float }
 import ./condition { Condition, usual }
-import ./route { Amount, Link, is_closed }
-import ./statement { float }
+import ./route { Link, is_closed }
 import ./tension { Share }
 
 pub data Belt {

@@ -1,11 +1,12 @@
 // Reads the engineer's description of a conveyor. README.md gives the format.
-import ./condition { Condition, stays_in_range, usual }
+import ./amount { Amount, float, plain }
+import ./condition { Condition, usual }
 import ./conveyor {
   Belt, Conveyor, Drive, Part, Place, Pulley, Run, TakeUp, is_closed_loop, lengths_can_meet,
   links_of, pulleys_lead_runs,
 }
-import ./route { Amount, Link }
-import ./statement { Keyword, Problem, Quantity, Statement, begins_with, float, plain }
+import ./route { Link }
+import ./statement { Keyword, Problem, Quantity, Statement, begins_with, stays_in_range }
 import ./tension { Share }
 
 // That the result is one closed loop is claimed of every Conveyor.

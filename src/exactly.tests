@@ -3,6 +3,7 @@
 //
 // They are worked out in exact decimals, with forces in kilograms. Each belt starts and stops at a
 // tenth of gravity, so that inertia comes out in kilograms too.
+import ./amount { Amount }
 import ./coasting
 import ./condition { usual }
 import ./counterweight { Sizing }
@@ -10,7 +11,6 @@ import ./description
 import ./layouts
 import ./model { Small }
 import ./physics
-import ./route { Amount }
 import ./state { Direction, State }
 
 const motion = "speed=0.980665m/s start=1s brake=1s"

@@ -1,11 +1,11 @@
 // The formulas that turn a conveyor's parts into forces. This is where floats become whole numbers.
+import ./amount { float }
 import ./condition { Condition }
 import ./conveyor { Belt, Conveyor, Part, Pulley, Run, TakeUp }
 import ./counterweight { Stack }
 import ./loading { Effect, per_newton }
 import ./safety { Grip, Tension, grip_unit }
 import ./state { Direction, Motion, State }
-import ./statement { float }
 import ./tension { Ends }
 
 const gravity = 9.80665

@@ -1,4 +1,5 @@
 // Writes the report, a section at a time.
+import ./amount { plain }
 import ./cases
 import ./coasting
 import ./conveyor { Conveyor, Drive }
@@ -8,7 +9,6 @@ import ./loading { newtons }
 import ./physics
 import ./safety { Rig }
 import ./state { Direction }
-import ./statement { plain }
 import ./tension { Circuit }
 import ./wording { columns, fixed }
 

@@ -1,8 +1,7 @@
 // Checks that the runs of a belt form one closed loop, and puts them in the order of travel.
+import ./amount { Amount }
 
 part proofs/route
-
-pub type Amount = Decimal(6)
 
 // A run between two named points, and the metres that it climbs.
 pub data Link { from: Text, to: Text, rise: Amount }

@@ -1,5 +1,5 @@
 // Reads one line of a description, such as `run tail head length=40m rise=2m  # the climb`.
-import ./route { Amount }
+import ./amount { Amount, float, hundred_percent, plain }
 
 // What's wrong with a description. It has no line if it's about the whole.
 pub data Problem { line: Int?, message: Text }
@@ -42,6 +42,13 @@ pub table Quantity | key: Str     | unit: Str | low: Amount | high: Amount {
 }
 
 pub fn Quantity.range(self) -> Text { "from {plain(@low)}{@unit} to {plain(@high)}{@unit}" }
+
+// Whether a percentage of a setting is still in that setting's range, with no rounding.
+pub fn stays_in_range(quantity: Quantity, amount: Amount, percent: Amount) -> Bool {
+  i128(quantity.low.units) * hundred_percent
+    <= i128(amount.units) * percent.units
+    <= i128(quantity.high.units) * hundred_percent
+}
 
 pub type Statement {
   pub readonly line: Int,
@@ -136,6 +143,3 @@ pub fn Statement.whole_number(self, quantity: Quantity, default: Amount) -> Int 
   if amount.round(0, :down) != amount { fail @problem("{quantity.key} has to be a whole number") }
   amount.to_int(:down)
 }
-
-pub fn float(amount: Amount) -> F64 { F64(amount.units) / 1e6 }
-pub fn plain(amount: Amount) -> Text { amount.text().without_trailing_zeros() }

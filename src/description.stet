@@ -73,8 +73,8 @@ fn assemble(statements: [Statement]) -> Conveyor {
 
   belt_line = the_only(statements, :belt, "belt line")
   take_up_line = the_only(statements, :takeup, "tensioning device (a takeup line)")
-  run_lines = all_of(statements, :run)
-  parts = read_parts(belt_line, run_lines, all_of(statements, :pulley))
+  Listing { parts, lines } =
+    read_parts(belt_line, all_of(statements, :run), all_of(statements, :pulley))
   places = places_by_name(parts)
   drive_lines = all_of(statements, :drive)
   if drive_lines.is_empty() {
@@ -94,7 +94,10 @@ fn assemble(statements: [Statement]) -> Conveyor {
   condition_lines = all_of(statements, :condition)
   check_names_differ(condition_lines)
   conditions = condition_lines.map(line => read_condition(line, parts, drives))
-  check_lengths(parts, run_lines)
+
+  // Lengths that can't meet only suggest a slip, and may blame the wrong line for it. So they're
+  // checked last, and a description that has a plain mistake too is told of that one.
+  check_lengths(parts, lines)
   Conveyor(belt, parts, drives, take_up, conditions)
 }
 
@@ -153,13 +156,16 @@ fn read_belt(belt: Statement) -> Belt {
   }
 }
 
-fn read_parts(belt: Statement, runs: [Statement], pulleys: [Statement]) -> List<Part> {
+// The parts in the order of travel, and the number of each one's line.
+data Listing { parts: List<Part>, lines: List<Int> }
+
+fn read_parts(belt: Statement, runs: [Statement], pulleys: [Statement]) -> Listing {
   claim if succeeds {
-    is_closed_loop(result) and links_of(result).size == runs.size
+    is_closed_loop(result.parts) and links_of(result.parts).size == runs.size
   }
 
   links = runs.map(run => Link { from: run.names[0], to: run.names[1], rise: run.amount(:rise, 0) })
-  order = route.close(links) catch fault { fail open_loop(fault, runs) }
+  order = route.close(links) catch fault { fail explain(fault, runs) }
 
   check_names_differ(pulleys)
   points = Set.of(links.map(link => link.from))
@@ -168,42 +174,48 @@ fn read_parts(belt: Statement, runs: [Statement], pulleys: [Statement]) -> List<
   }
 
   by_name = Map.of(pulleys, pulley => (pulley.names[0], pulley))
-  var parts = List<Part>()
+  var parts = List<Part>(), lines = List<Int>()
   for passed, at in order {
     invariant links_of(parts) == order[..passed].map(each => links[each])
     invariant pulleys_lead_runs(parts)
 
-    if by_name.get(links[at].from) is some(pulley) { parts.push(:pulley(read_pulley(pulley))) }
+    if by_name.get(links[at].from) is some(pulley) {
+      parts.push(:pulley(read_pulley(pulley)))
+      lines.push(pulley.line)
+    }
+
     parts.push(:run(read_run(runs[at], belt)))
+    lines.push(runs[at].line)
   }
 
-  parts
+  Listing { parts, lines }
 }
 
-fn open_loop(fault: route.Fault, runs: [Statement]) -> Problem {
-  (line, reason): (Int?, Text) = match fault {
-    :no_links => (none, "there's no run line")
-    :fork(at) => (runs[at].line, "another run also leaves {runs[at].names[0]}")
-    :merge(at) => (runs[at].line, "another run also reaches {runs[at].names[1]}")
-    :dead_end(at) => (runs[at].line, "no run leaves {runs[at].names[1]}")
-    :apart(at) => (runs[at].line, "this run isn't on the loop through {runs[0].names[0]}")
-    :gap(rise) => (none, "its rises add up to {plain(rise)}m, and not to 0m")
-  }
-
+fn open_loop(line: Int?, reason: Str) -> Problem {
   Problem { line, message: "the belt isn't one closed loop: {reason}" }
 }
 
-fn check_lengths(parts: [Part], runs: [Statement]) {
+fn explain(fault: route.Fault, runs: [Statement]) -> Problem {
+  match fault {
+    :no_links => open_loop(none, "there's no run line")
+    :fork(at) => open_loop(runs[at].line, "another run also leaves {runs[at].names[0]}")
+    :merge(at) => open_loop(runs[at].line, "another run also reaches {runs[at].names[1]}")
+    :dead_end(at) => open_loop(runs[at].line, "no run leaves {runs[at].names[1]}")
+    :apart(at) => open_loop(runs[at].line, "this run isn't on the loop through {runs[0].names[0]}")
+    :gap(rise) => open_loop(none, "its rises add up to {plain(rise)}m, and not to 0m")
+  }
+}
+
+fn check_lengths(parts: [Part], lines: [Int]) {
   claim succeeds == lengths_can_meet(parts)
 
   all = parts.sum(part => part.length())
-  for part in parts {
-    others = all - part.length()
-    if part.length() > others * 2 {
-      :run(run) = part else panic("only a run has a length")
-      line = runs.first_where(each => each.names[0] == run.from) else panic("a run has a line")
-      fail line.problem(
-        "the belt isn't one closed loop: this run is {plain(run.length)}m long, which is more than twice the {plain(others)}m of all the others together"
+  for at, part in parts {
+    (own, others) = (part.length(), all - part.length())
+    if own > others * 2 {
+      fail open_loop(
+        lines[at],
+        "this run is {plain(own)}m long, which is more than twice the {plain(others)}m of all the others together",
       )
     }
   }
@@ -236,16 +248,24 @@ fn read_run(run: Statement, belt: Statement) -> Run {
   }
 }
 
-// A slider bed has no rollers, unless its own line gives them.
+// A slider bed has no rollers, unless its own line gives them. A missing spacing isn't refused
+// here, so that a run that lacks both is asked for them in the order of its settings.
 fn read_rollers(run: Statement, belt: Statement) -> Amount {
-  is_slider_bed = (run.has(:spacing) or belt.has(:spacing)) and inherited(run, belt, :spacing) == 0
+  is_slider_bed = given(run, belt, :spacing) == 0
   if is_slider_bed { run.amount(:rollers, 0) } else { inherited(run, belt, :rollers) }
 }
 
-fn inherited(run: Statement, belt: Statement, quantity: Quantity) -> Amount {
+// A run's own setting, or else the belt line's. It's none if neither has one.
+fn given(run: Statement, belt: Statement, quantity: Quantity) -> Amount? {
   if run.has(quantity) { return run.amount(quantity) }
   if belt.has(quantity) { return belt.amount(quantity) }
-  fail run.problem("this run needs {quantity.key}=, since the belt line has none")
+  none
+}
+
+// The same, for a setting that one of them has to have.
+fn inherited(run: Statement, belt: Statement, quantity: Quantity) -> Amount {
+  given(run, belt, quantity)
+    else fail run.problem("this run needs {quantity.key}=, since the belt line has none")
 }
 
 fn read_drive(drive: Statement, places: Map<Text, Place>) -> Drive {

@@ -81,6 +81,11 @@ test "a run only takes the belt line's rollers, or needs any, if it isn't a slid
   }
 }
 
+test "a run that lacks both rollers and spacing is asked for rollers first" {
+  expect refusal("rollers=5kg/m spacing=1m", "")
+    == "4: this run needs rollers=, since the belt line has none"
+}
+
 test "each setting of a pulley, a drive and the take-up is read" {
   a = Place { at: 3, pulley: Pulley { name: "a", wrap: 200.0.to_radians(), drag: 0.0, mass: 0.0 } }
   c = Place { at: 1, pulley: Pulley { name: "c", wrap: 90.0.to_radians(), drag: 25.0, mass: 26.0 } }

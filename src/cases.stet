@@ -51,7 +51,10 @@ pub fn summary(
   ]
   for index, case in cases {
     forces = Motion.all.map(motion => {
-      fixed(newtons(total_under(rig.circuits[Int(motion)].drags, design.layout.by_step(case))), 0)
+      fixed(
+        newtons(total_under(rig.circuits.of(:moving(motion)).drags, design.layout.by_step(case))),
+        0,
+      )
     })
 
     without_power = unpowered(conveyor, conveyor.conditions[condition], case)
@@ -83,7 +86,9 @@ pub fn tensions(
   layout = design.layout
   parts = layout.by_step(conveyor.parts)
   tables = Motion.all.map(motion => {
-    walks = cases.map(case => rig.circuits[Int(motion)].tensions(layout.by_step(case), design.pull))
+    walks = cases.map(
+      case => rig.circuits.of(:moving(motion)).tensions(layout.by_step(case), design.pull)
+    )
     var rows: List<List<Text>> = [["Point"] + List.filled_by(cases.size, letter)]
     for point in 0..=parts.size {
       rows.push([point_name(parts, point)] + walks.map(walk => fixed(walk[point], 0)))

@@ -1,11 +1,12 @@
 import ./loading { Effect }
+import ./safety { Circuits, steady }
 import ./tension { Circuit }
 
 // A loop whose pull has to be from 600 to `strength` - 900.
 fn rig_of(strength: Tension) -> Rig {
   drags = [(300, 900), (0, 0), (100, 100), (0, 0)].map(((empty, full)) => Effect { empty, full })
   circuit = Circuit(drags, [0, 1, 0, 0], 0)
-  Rig([:moving(:running)], [circuit], [:span(50), :driven(3_000_000), :span(10), :idle], strength)
+  Rig(steady(circuit), [:span(50), :driven(3_000_000), :span(10), :idle], strength)
 }
 
 fn plates(strength: Tension, carriage: Tension, plate: Tension) -> (i128, i128) {
@@ -35,11 +36,13 @@ test "spares are added up to the most plates that work, and no further" {
 // 8100 + `moving`.
 fn asking(moving: Int, stopped: Int = -1) -> Rig {
   plain = rig_of(9000)
-  circuits = [moving, stopped].map(more => {
-    Circuit(plain.circuits[0].drags, plain.circuits[0].shares, -more)
-  })
+  (drags, shares) = (plain.circuits.running.drags, plain.circuits.running.shares)
+  circuits = Circuits {
+    ..steady(Circuit(drags, shares, -moving)),
+    stopped_backward: Circuit(drags, shares, -stopped),
+  }
 
-  Rig([:moving(:running), :stopped(:backward)], circuits, plain.demands, 9000)
+  Rig(circuits, plain.demands, 9000)
 }
 
 fn sized(rigs: [Rig], carriage: Tension = 0) -> Sizing {
@@ -49,7 +52,7 @@ fn sized(rigs: [Rig], carriage: Tension = 0) -> Sizing {
 // The governing condition, and whether its case is the stopped one.
 fn named(rigs: [Rig], carriage: Tension = 0) -> (Int, Bool) {
   cause = sized(rigs, carriage).governing
-  (cause.condition, cause.limit.case.state == 1)
+  (cause.condition, cause.limit.case.state is :stopped(_))
 }
 
 fn is_stopped_named(more: Int, carriage: Tension) -> Bool { named([asking(0, more)], carriage).1 }

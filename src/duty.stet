@@ -28,7 +28,7 @@ pub fn motor(conveyor: Conveyor, drive: Drive, rigs: [Rig]) -> Motor {
 data RimForces { least: F64, most: F64 }
 
 fn rim_forces(drive: Drive, rigs: [Rig], motion: Motion) -> RimForces {
-  circuits = rigs.map(rig => rig.circuits[Int(motion)])
+  circuits = rigs.map(rig => rig.circuits.of(:moving(motion)))
   least = circuits.map(circuit => circuit.drags.sum(drag => drag.least())).min()
     else panic("there's a rig")
   most = circuits.map(circuit => circuit.drags.sum(drag => drag.most())).max()
@@ -54,7 +54,7 @@ pub data PulleyLoad { load: F64, ends: Ends, motion: Motion, condition: Size }
 pub fn peak_load(pulley: Pulley, step: Size, rigs: [Rig], pull: Force) -> PulleyLoad {
   peaks = List.filled_by(rigs.size, condition => {
     loads = Motion.all.flat_map(motion => {
-      rigs[condition].circuits[Int(motion)].corners(step, pull).map(ends => PulleyLoad {
+      rigs[condition].circuits.of(:moving(motion)).corners(step, pull).map(ends => PulleyLoad {
         load: physics.pulley_load(pulley, ends),
         ends,
         motion,

@@ -139,7 +139,7 @@ fn Level.is_checked(self, direction: Direction, hold: Amount, bags: Amount, drag
     .replace("takeup at=a", "takeup at=c")
   conveyor = description.parse(text)
   layout = layouts.compare(conveyor)[0].layout
-  layout.states(conveyor, usual, layouts.hardest_pushes(conveyor, usual)).has(:stopped(direction))
+  layout.rigs(conveyor, layouts.all_hardest_pushes(conveyor))[0].circuits.has(:stopped(direction))
 }
 
 test "a belt that's exactly held without its drive isn't checked at rest, and a hair more is" (
@@ -167,9 +167,7 @@ fn Level.governing_state(self, hold: Amount) -> State {
     drive main at=foot grip=0.35 efficiency=90%
     takeup at=top plate={@plate_mass()}kg
     """)
-  best = layouts.compare(conveyor)[0]
-  states = best.layout.states(conveyor, usual, layouts.hardest_pushes(conveyor, usual))
-  states[best.sizing.governing.limit.case.state]
+  layouts.compare(conveyor)[0].sizing.governing.limit.case.state
 }
 
 test "a moving case that asks for exactly as much as a stopped one is named" (level: Level) {

@@ -6,7 +6,7 @@ import ./conveyor { Conveyor, Drive, Place, TakeUp }
 import ./counterweight { Sizing, Stack }
 import ./loading { Force, is_possible, tie_margin }
 import ./physics
-import ./safety { Demand, Rig }
+import ./safety { Circuits, Demand, Rig }
 import ./state { Direction, Motion, State }
 import ./statement { Problem }
 import ./tension { Circuit, Share }
@@ -135,68 +135,61 @@ pub fn all_hardest_pushes(conveyor: Conveyor) -> List<List<Force>> {
   conveyor.conditions.map(condition => hardest_pushes(conveyor, condition))
 }
 
-// The states that a layout is checked in, in one condition. The motions come first, in the order of
-// `Motion.all`.
-pub fn Layout.states(
+// Whether a layout's stopped belt is checked against a slide this way, in one condition.
+fn Layout.leans_on_drives(
   self,
   conveyor: Conveyor,
   condition: Condition,
   hardest: [Force],
-) -> List<State> {
+  direction: Direction,
+) -> Bool {
   spec is_own = hardest == hardest_pushes(conveyor, condition)
-  claim every motion: Motion { result.get(Int(motion)) == State.moving(motion) }
-  claim every direction: Direction {
-    if is_own {
-      result.has(:stopped(direction)) == @needs_grip(conveyor, condition, direction)
-    }
-  }
+  claim if is_own { result == @needs_grip(conveyor, condition, direction) }
 
   // So a belt that's warned of is always checked.
-  claim every direction: Direction {
-    if is_own and can_slide(conveyor, condition, direction) { result.has(:stopped(direction)) }
-  }
+  claim if is_own and can_slide(conveyor, condition, direction) { result }
 
   held = @drives.sum(place => i128(physics.held_by(place.pulley, conveyor.belt, condition)))
-  var found = Motion.all.map(motion => State.moving(motion))
-  for direction in Direction.all {
-    if hardest[Int(direction)] + held > 0 { found.push(:stopped(direction)) }
-  }
-
-  found
+  hardest[Int(direction)] + held > 0
 }
 
 // A rig for each condition. The pushes are those of `all_hardest_pushes`.
 pub fn Layout.rigs(self, conveyor: Conveyor, hardest: [List<Force>]) -> List<Rig> {
   claim result.size == conveyor.conditions.size
   claim every at, condition in conveyor.conditions {
-    identical(result[at], @rig(conveyor, condition, @states(conveyor, condition, hardest[at])))
+    identical(result[at], @rig(conveyor, condition, hardest[at]))
   }
 
-  List.filled_by(conveyor.conditions.size, at => {
-    condition = conveyor.conditions[at]
-    @rig(conveyor, condition, @states(conveyor, condition, hardest[at]))
-  })
+  List.filled_by(
+    conveyor.conditions.size,
+    at => @rig(conveyor, conveyor.conditions[at], hardest[at]),
+  )
 }
 
-// The states are those of `Layout.states`.
-pub fn Layout.rig(self, conveyor: Conveyor, condition: Condition, states: [State]) -> Rig {
+// The pushes are those of `hardest_pushes`.
+pub fn Layout.rig(self, conveyor: Conveyor, condition: Condition, hardest: [Force]) -> Rig {
   spec count = conveyor.parts.size
-  claim result.strength == physics.strength(conveyor.belt)
-  claim result.states == states and result.demands.size == count
+  spec circuits = result.circuits
+  claim result.strength == physics.strength(conveyor.belt) and result.demands.size == count
+  claim every motion: Motion { circuits.has(:moving(motion)) }
+  claim every direction: Direction {
+    circuits.has(:stopped(direction)) == @leans_on_drives(conveyor, condition, hardest, direction)
+  }
 
   // Each step has the drag of its own part, in its circuit's state.
-  claim every index, circuit in result.circuits {
-    every step, drag in circuit.drags {
-      drag == physics.drag(
-        conveyor.parts[@part_at(step, count)],
-        conveyor.belt,
-        condition,
-        states[index],
-      )
+  claim every state: State {
+    if circuits.has(state) {
+      every step, drag in circuits.of(state).drags {
+        drag == physics.drag(conveyor.parts[@part_at(step, count)], conveyor.belt, condition, state)
+      }
     }
   }
 
-  claim every circuit in result.circuits { circuit.offset == circuit.drags[count - 1].empty / 2 }
+  claim every state: State {
+    if circuits.has(state) {
+      circuits.of(state).offset == circuits.of(state).drags[count - 1].empty / 2
+    }
+  }
 
   // Every run is checked for sag.
   spec is_offered = @is_offered(conveyor.take_up, conveyor.drives)
@@ -212,7 +205,7 @@ pub fn Layout.rig(self, conveyor: Conveyor, condition: Condition, states: [State
       if is_offered and @drives[index].at == @part_at(step, count) {
         demand is :driven(grip)
           and grip == physics.grip(condition.grip(drive.grip), @drives[index].pulley)
-          and every circuit in result.circuits { circuit.shares[step] == drive.share }
+          and circuits.all_give(step, drive.share)
       }
     }
   }
@@ -221,7 +214,7 @@ pub fn Layout.rig(self, conveyor: Conveyor, condition: Condition, states: [State
   claim every step, demand in result.demands {
     if not any place in @drives { place.at == @part_at(step, count) } {
       (demand is :idle or conveyor.parts[@part_at(step, count)] is :run(_))
-        and every circuit in result.circuits { circuit.shares[step] == 0 }
+        and circuits.all_give(step, 0)
     }
   }
 
@@ -259,14 +252,44 @@ pub fn Layout.rig(self, conveyor: Conveyor, condition: Condition, states: [State
     demands[place.at] = :driven(physics.grip(condition.grip(drive.grip), place.pulley))
   }
 
-  circuits = states.map(state => {
-    drags = conveyor.parts.map(part => physics.drag(part, belt, condition, state))
+  Rig(@circuits(conveyor, condition, hardest, shares), @by_step(demands), physics.strength(belt))
+}
 
-    // The pull is the mean of the take-up's two strands, which differ by that pulley's own drag.
-    Circuit(@by_step(drags), @by_step(shares), drags[@take_up.at].empty / 2)
-  })
+fn Layout.circuits(
+  self,
+  conveyor: Conveyor,
+  condition: Condition,
+  hardest: [Force],
+  shares: [Share],
+) -> Circuits {
+  Circuits {
+    running: @circuit(conveyor, condition, shares, :moving(:running)),
+    starting: @circuit(conveyor, condition, shares, :moving(:starting)),
+    braking: @circuit(conveyor, condition, shares, :moving(:braking)),
+    stopped_backward: if @leans_on_drives(conveyor, condition, hardest, :backward) {
+      @circuit(conveyor, condition, shares, :stopped(:backward))
+    } else {
+      none
+    },
+    stopped_forward: if @leans_on_drives(conveyor, condition, hardest, :forward) {
+      @circuit(conveyor, condition, shares, :stopped(:forward))
+    } else {
+      none
+    },
+  }
+}
 
-  Rig(states, circuits, @by_step(demands), physics.strength(belt))
+fn Layout.circuit(
+  self,
+  conveyor: Conveyor,
+  condition: Condition,
+  shares: [Share],
+  state: State,
+) -> Circuit {
+  drags = conveyor.parts.map(part => physics.drag(part, conveyor.belt, condition, state))
+
+  // The pull is the mean of the take-up's two strands, which differ by that pulley's own drag.
+  Circuit(@by_step(drags), @by_step(shares), drags[@take_up.at].empty / 2)
 }
 
 // A layout with the fewest plates that stop it slipping and sagging, and the highest tension that
@@ -282,7 +305,7 @@ pub fn Layout.stack(self, conveyor: Conveyor) -> Stack {
 pub spec fn Layout.is_safe(self, conveyor: Conveyor, plates: Int) -> Bool {
   opaque
   every condition in conveyor.conditions {
-    @rig(conveyor, condition, @states(conveyor, condition, hardest_pushes(conveyor, condition)))
+    @rig(conveyor, condition, hardest_pushes(conveyor, condition))
       .is_safe(@stack(conveyor).pull_of(plates))
   }
 }

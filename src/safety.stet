@@ -1,6 +1,6 @@
 // Finds how hard the counterweight may pull for grip, sag and strength to hold in every case.
 import ./loading { Effect, Force, Loading, is_possible, under }
-import ./state { State }
+import ./state { State, all_states }
 import ./tension { Circuit, Gauge, never_below_floor, worst_reads_floor }
 
 part proofs/safety
@@ -15,39 +15,72 @@ pub type Tension = Int where it >= 0  // In micronewtons.
 // micronewtons, which on a slider bed is just below 0.
 pub type Demand = span(Int) | driven(Grip) | idle
 
-// One layout, with a circuit for each state.
+// A circuit for each state that the belt is checked in. That's every motion, and at rest, only the
+// directions in which it leans on its drives.
+pub data Circuits {
+  running: Circuit,
+  starting: Circuit,
+  braking: Circuit,
+  stopped_backward: Circuit? = none,
+  stopped_forward: Circuit? = none,
+}
+
+pub fn Circuits.has(self, state: State) -> Bool {
+  match state {
+    :moving(_) => true
+    :stopped(:backward) => @stopped_backward is not none
+    :stopped(:forward) => @stopped_forward is not none
+  }
+}
+
+pub fn Circuits.of(self, state: State) -> read Circuit {
+  require @has(state)
+
+  match state {
+    :moving(:running) => @running
+    :moving(:starting) => @starting
+    :moving(:braking) => @braking
+    :stopped(:backward) => @stopped_backward else panic("it has this state")
+    :stopped(:forward) => @stopped_forward else panic("it has this state")
+  }
+}
+
+// Whether a step does this share of the driving in every state.
+pub spec fn Circuits.all_give(self, step: Int, share: Int) -> Bool {
+  every state: State {
+    if @has(state) { @of(state).shares.get(step) is some(own) and own == share }
+  }
+}
+
+// One layout in one condition.
 pub type Rig {
-  pub readonly states: List<State>,
-  pub readonly circuits: List<Circuit>,
+  pub readonly circuits: Circuits,
   pub readonly demands: List<Demand>,
   pub readonly strength: Tension,
 }
-  claim @states.size == @circuits.size
-  claim @states.any(state => state is :moving(_)) and @demands.any(demand => demand is not :idle)
-  claim every circuit in @circuits { circuit.drags.size == @demands.size }
+  claim @demands.any(demand => demand is not :idle)
+  claim every state: State {
+    if @circuits.has(state) { @circuits.of(state).drags.size == @demands.size }
+  }
 
-pub fn Rig.new(
-  take states: List<State>,
-  take circuits: List<Circuit>,
-  take demands: List<Demand>,
-  strength: Tension,
-) -> Rig {
-  require states.size == circuits.size
-  require states.any(state => state is :moving(_)), demands.any(demand => demand is not :idle)
-  require circuits.all(circuit => circuit.drags.size == demands.size)
+pub fn Rig.new(take circuits: Circuits, take demands: List<Demand>, strength: Tension) -> Rig {
+  require demands.any(demand => demand is not :idle)
+  require all_states.all(state => {
+    not circuits.has(state) or circuits.of(state).drags.size == demands.size
+  })
 
-  Rig { states, circuits, demands, strength }
+  Rig { circuits, demands, strength }
 }
 
 // Whether the belt neither breaks, sags nor slips at a step, in one state under one loading. A
 // stopped belt only has to grip, and only against its own slide.
-pub spec fn Rig.holds_at(self, state: Int, step: Int, drags: [Force], pull: Int) -> Bool {
-  require 0 <= state < @circuits.size, 0 <= step < @demands.size, drags.size == @demands.size
+pub spec fn Rig.holds_at(self, state: State, step: Int, drags: [Force], pull: Int) -> Bool {
+  require @circuits.has(state), 0 <= step < @demands.size, drags.size == @demands.size
 
-  circuit = @circuits[state]
+  circuit = @circuits.of(state)
   entering = circuit.tension_at(step, drags, pull)
   leaving = circuit.tension_at(step + 1, drags, pull)
-  if @states[state] is :stopped(direction) {
+  if state is :stopped(direction) {
     :driven(grip) = @demands[step] else return true
     return match direction {
       :backward => entering * grip_unit <= leaving * grip
@@ -66,10 +99,12 @@ pub spec fn Rig.holds_at(self, state: Int, step: Int, drags: [Force], pull: Int)
 // Whether it holds at every step, in every state, however the bags lie. `never_breaks` and
 // `holds_partway` show that this covers the rest of the belt too.
 pub spec fn Rig.is_safe(self, pull: Int) -> Bool {
-  every state in 0..@circuits.size {
+  every state: State {
     every step in 0..@demands.size {
       every drags: List<Force> {
-        if is_possible(@circuits[state].drags, drags) { @holds_at(state, step, drags, pull) }
+        if @circuits.has(state) and is_possible(@circuits.of(state).drags, drags) {
+          @holds_at(state, step, drags, pull)
+        }
       }
     }
   }
@@ -85,17 +120,16 @@ table applies(rule: Rule, state: State) -> Bool {
   _             | :stopped(_)         => false
 }
 
-// `state` is a position among the rig's states.
-pub data Case { state: Size, step: Size, rule: Rule }
+pub data Case { state: State, step: Size, rule: Rule }
 
 // A rule is met when its gauge reads at least this, before scaling.
 data Check { gauge: Gauge, least: Int }
 
 // Returns none if the rule doesn't apply to the state or the step.
 fn Rig.check(self, case: Case) -> Check? {
-  require case.state < @states.size, case.step < @demands.size
+  require case.step < @demands.size
 
-  if not applies(case.rule, @states[case.state]) { return none }
+  if not applies(case.rule, case.state) { return none }
   (entering, leaving, least) = match (case.rule, @demands[case.step]) {
     (:sag_entering, :span(tension)) => (1, 0, tension)
     (:sag_leaving, :span(tension)) => (0, 1, tension)
@@ -112,27 +146,30 @@ fn Rig.check(self, case: Case) -> Check? {
 data Bound { case: Case, gauge: Gauge, pull: Force }
 
 fn Rig.bound(self, case: Case) -> Bound? {
-  require case.state < @circuits.size, case.step < @demands.size
+  require @circuits.has(case.state), case.step < @demands.size
 
   claim (result is none) == (@check(case) is none)
   claim if result is some(bound) { bound.case == case and @is_exact(bound) }
 
   Check { gauge, least } = try @check(case)
-  circuit = @circuits[case.state]
-  spare = circuit.lowest(gauge) - i128(least) * circuit.scale
+  circuit = @circuits.of(case.state)
+  margin = circuit.lowest(gauge) - i128(least) * circuit.scale
   slope = (gauge.entering + gauge.leaving) * circuit.scale
-  pull = if case.rule is :strength { spare.floor_div(-slope) } else { -spare.floor_div(slope) }
+  pull = if case.rule is :strength { margin.floor_div(-slope) } else { -margin.floor_div(slope) }
   Bound { case, gauge, pull }
 }
 
 fn Rig.bounds(self) -> List<Bound> {
   claim every bound in result { @is_exact(bound) }
-  claim every state in 0..@circuits.size { @covers_steps(result, state, @demands.size) }
+  claim every state: State { @covers_state(result, state) }
 
   var bounds = List<Bound>()
-  for state in 0..@circuits.size {
+  for at, state in all_states {
+    invariant every done in 0..at { @covers_state(bounds, all_states[done]) }
+
+    if not @circuits.has(state) { continue }
     for step in 0..@demands.size {
-      invariant every done in 0..state { @covers_steps(bounds, done, @demands.size) }
+      invariant every done in 0..at { @covers_state(bounds, all_states[done]) }
       invariant @covers_steps(bounds, state, step)
 
       bounds.append(@bounds_at(state, step))
@@ -142,8 +179,8 @@ fn Rig.bounds(self) -> List<Bound> {
   bounds
 }
 
-fn Rig.bounds_at(self, state: Size, step: Size) -> List<Bound> {
-  require state < @circuits.size, step < @demands.size
+fn Rig.bounds_at(self, state: State, step: Size) -> List<Bound> {
+  require @circuits.has(state), step < @demands.size
 
   claim every bound in result { @is_exact(bound) }
   claim every rule: Rule { @covers(result, Case { state, step, rule }) }
@@ -160,10 +197,10 @@ pub data Window { least: Limit, most: Limit, moving: Limit }
 
 pub spec fn Rig.fails_as(self, limit: Limit, pull: Int) -> Bool {
   Case { state, step, .. } = limit.case
-  state < @circuits.size
+  @circuits.has(state)
     and step < @demands.size
     and limit.loading.size == @demands.size
-    and not @holds_at(state, step, under(@circuits[state].drags, limit.loading), pull)
+    and not @holds_at(state, step, under(@circuits.of(state).drags, limit.loading), pull)
 }
 
 pub proof fn a_failure_is_unsafe(rig: Rig, limit: Limit, pull: Int) {
@@ -198,9 +235,9 @@ pub fn Rig.window(self) -> Window {
     safe_within(self, bounds, pull)
   }
 
-  moving = if @is_stopped(least) {
-    needs.filter(bound => not @is_stopped(bound)).max_by(bound => bound.pull)
-      else panic("some state is moving")
+  moving = if least.case.state is :stopped(_) {
+    needs.filter(bound => bound.case.state is :moving(_)).max_by(bound => bound.pull)
+      else panic("a moving belt has a demand")
   } else {
     least
   }
@@ -225,8 +262,6 @@ fn pulls(bounds: [Bound], rules: [Rule]) -> List<Force> {
   bounds.filter(bound => rules.has(bound.case.rule)).map(bound => bound.pull)
 }
 
-fn Rig.is_stopped(self, bound: Bound) -> Bool { @states[bound.case.state] is :stopped(_) }
-
 fn Rig.limit(self, bound: Bound) -> Limit {
   proved require @is_exact(bound)
 
@@ -235,7 +270,7 @@ fn Rig.limit(self, bound: Bound) -> Limit {
     if not allows(bound, pull) { @fails_as(result, pull) }
   }
 
-  loading = @circuits[bound.case.state].worst_loading(bound.gauge)
+  loading = @circuits.of(bound.case.state).worst_loading(bound.gauge)
   limit = Limit { pull: bound.pull, case: bound.case, loading }
   prove every pull: Force {
     if not allows(bound, pull) { @fails_as(limit, pull) }

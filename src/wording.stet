@@ -3,7 +3,6 @@ import unicode { Align }
 import ./conveyor { Conveyor, Part }
 import ./counterweight { Cause }
 import ./layouts { Layout }
-import ./state { Motion }
 
 // As in "grip at head, starting, bags on foot>top (wet)".
 pub fn case(conveyor: Conveyor, layout: Layout, cause: Cause) -> Text {
@@ -21,8 +20,11 @@ pub fn case(conveyor: Conveyor, layout: Layout, cause: Cause) -> Text {
     :strength => "strength at {entry}"
   }
 
-  // A layout's states begin with the motions, and the rest are stopped.
-  state = if Motion.all.get(limit.case.state) is some(motion) { motion.name } else { "stopped" }
+  state = match limit.case.state {
+    :moving(motion) => motion.name
+    :stopped(_) => "stopped"
+  }
+
   bags = loading(conveyor.parts, layout.by_part(limit.loading))
   "{check}, {state}, {bags}{ending(conveyor, cause.condition)}"
 }

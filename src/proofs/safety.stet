@@ -6,17 +6,17 @@ spec fn allows(bound: Bound, pull: Int) -> Bool {
 
 // Whether a case is met under its worst loading.
 spec fn Rig.passes(self, case: Case, pull: Int) -> Bool {
-  require case.state < @circuits.size, case.step < @demands.size
+  require @circuits.has(case.state), case.step < @demands.size
 
   check = @check(case) else return true
-  circuit = @circuits[case.state]
+  circuit = @circuits.of(case.state)
   circuit.floor(check.gauge, pull) >= check.least * circuit.scale
 }
 
 // Whether a bound is the last pull at which its case is met.
 spec fn Rig.is_exact(self, bound: Bound) -> Bool {
   case = bound.case
-  case.state < @circuits.size
+  @circuits.has(case.state)
     and case.step < @demands.size
     and @check(case) is some(check)
     and check.gauge == bound.gauge
@@ -25,15 +25,19 @@ spec fn Rig.is_exact(self, bound: Bound) -> Bool {
 }
 
 spec fn Rig.covers(self, bounds: [Bound], case: Case) -> Bool {
-  case.state < @states.size
+  @circuits.has(case.state)
     and case.step < @demands.size
     and (@check(case) is none or any bound in bounds { bound.case == case })
 }
 
-spec fn Rig.covers_steps(self, bounds: [Bound], state: Size, steps: Size) -> Bool {
+spec fn Rig.covers_steps(self, bounds: [Bound], state: State, steps: Size) -> Bool {
   every step in 0..steps {
     every rule: Rule { @covers(bounds, Case { state, step, rule }) }
   }
+}
+
+spec fn Rig.covers_state(self, bounds: [Bound], state: State) -> Bool {
+  not @circuits.has(state) or @covers_steps(bounds, state, @demands.size)
 }
 
 proof fn passes_if_allowed(rig: Rig, bound: Bound, pull: Int) {
@@ -44,34 +48,41 @@ proof fn passes_if_allowed(rig: Rig, bound: Bound, pull: Int) {
 
 proof fn fails_beyond(rig: Rig, bound: Bound, limit: Limit, pull: Int) {
   require rig.is_exact(bound), not allows(bound, pull), limit.case == bound.case
-  require rig.circuits[bound.case.state].is_worst(bound.gauge, limit.loading)
+  require rig.circuits.of(bound.case.state).is_worst(bound.gauge, limit.loading)
 
   claim rig.fails_as(limit, pull)
 
   passes_if_allowed(rig, bound, pull)
-  worst_reads_floor(rig.circuits[bound.case.state], bound.gauge, limit.loading, pull)
+  worst_reads_floor(rig.circuits.of(bound.case.state), bound.gauge, limit.loading, pull)
 }
 
 proof fn is_met(rig: Rig, bounds: [Bound], case: Case, drags: [Force], pull: Int) {
-  require case.state < rig.circuits.size, rig.covers(bounds, case)
-  require is_possible(rig.circuits[case.state].drags, drags)
+  require rig.circuits.has(case.state), rig.covers(bounds, case)
+  require is_possible(rig.circuits.of(case.state).drags, drags)
   require every bound in bounds { rig.is_exact(bound) and allows(bound, pull) }
 
   claim if rig.check(case) is some(check) {
-    rig.circuits[case.state].reading(check.gauge, drags, pull)
-      >= check.least * rig.circuits[case.state].scale
+    rig.circuits.of(case.state).reading(check.gauge, drags, pull)
+      >= check.least * rig.circuits.of(case.state).scale
   }
 
   if bounds.find_where(bound => bound.case == case) is some(at) {
     passes_if_allowed(rig, bounds[at], pull)
-    never_below_floor(rig.circuits[case.state], bounds[at].gauge, drags, pull)
+    never_below_floor(rig.circuits.of(case.state), bounds[at].gauge, drags, pull)
   }
 }
 
-proof fn step_holds(rig: Rig, bounds: [Bound], state: Size, step: Size, drags: [Force], pull: Int) {
-  require state < rig.circuits.size, step < rig.demands.size
+proof fn step_holds(
+  rig: Rig,
+  bounds: [Bound],
+  state: State,
+  step: Size,
+  drags: [Force],
+  pull: Int,
+) {
+  require rig.circuits.has(state), step < rig.demands.size
   require rig.covers_steps(bounds, state, rig.demands.size)
-  require is_possible(rig.circuits[state].drags, drags)
+  require is_possible(rig.circuits.of(state).drags, drags)
   require every bound in bounds { rig.is_exact(bound) and allows(bound, pull) }
 
   claim rig.holds_at(state, step, drags, pull)
@@ -84,16 +95,17 @@ proof fn step_holds(rig: Rig, bounds: [Bound], state: Size, step: Size, drags: [
 }
 
 proof fn safe_within(rig: Rig, bounds: [Bound], pull: Int) {
-  require every state in 0..rig.circuits.size { rig.covers_steps(bounds, state, rig.demands.size) }
-
+  require every state: State { rig.covers_state(bounds, state) }
   require every bound in bounds { rig.is_exact(bound) and allows(bound, pull) }
 
   claim rig.is_safe(pull)
 
-  prove every state in 0..rig.circuits.size {
+  prove every state: State {
     every step in 0..rig.demands.size {
       every drags: List<Force> {
-        if is_possible(rig.circuits[state].drags, drags) { rig.holds_at(state, step, drags, pull) }
+        if rig.circuits.has(state) and is_possible(rig.circuits.of(state).drags, drags) {
+          rig.holds_at(state, step, drags, pull)
+        }
       }
     }
   } by {
@@ -103,13 +115,12 @@ proof fn safe_within(rig: Rig, bounds: [Bound], pull: Int) {
 
 // `holds_at` only checks strength where a step begins. That covers where it ends too, even for the
 // last step, since the tension comes back to where it began.
-pub proof fn never_breaks(rig: Rig, state: Size, point: Size, drags: [Force], pull: Int) {
-  require rig.is_safe(pull), state < rig.circuits.size, point <= rig.demands.size
-  require rig.states[state] is :moving(_)
-  require is_possible(rig.circuits[state].drags, drags)
+pub proof fn never_breaks(rig: Rig, state: State, point: Size, drags: [Force], pull: Int) {
+  require rig.is_safe(pull), state is :moving(_), point <= rig.demands.size
+  require is_possible(rig.circuits.of(state).drags, drags)
 
-  claim rig.circuits[state].tension_at(point, drags, pull)
-    <= rig.strength * rig.circuits[state].scale
+  claim rig.circuits.of(state).tension_at(point, drags, pull)
+    <= rig.strength * rig.circuits.of(state).scale
 
   prove rig.holds_at(state, if point < rig.demands.size { point } else { 0 }, drags, pull)
 }
@@ -118,7 +129,7 @@ pub proof fn never_breaks(rig: Rig, state: Size, point: Size, drags: [Force], pu
 // `gone / length` of the way along, and `behind` is the drag of the stretch that leads up to it.
 pub proof fn holds_partway(
   rig: Rig,
-  state: Size,
+  state: State,
   step: Size,
   drags: [Force],
   pull: Int,
@@ -126,10 +137,9 @@ pub proof fn holds_partway(
   length: Size,
   behind: Int,
 ) {
-  require rig.is_safe(pull), state < rig.circuits.size, step < rig.demands.size
-  require rig.states[state] is :moving(_)
+  require rig.is_safe(pull), state is :moving(_), step < rig.demands.size
 
-  spec circuit = rig.circuits[state]
+  spec circuit = rig.circuits.of(state)
 
   require is_possible(circuit.drags, drags), circuit.shares[step] == 0, gone <= length, length > 0
   require fits_stretch(circuit.drags[step], behind, gone, length)
@@ -176,11 +186,10 @@ pub spec fn fits_stretch(run: Effect, drag: Int, stretch: Int, length: Int) -> B
 }
 
 // What safety says of a span's two ends, if its own drag were `own` and the others stayed the same.
-proof fn ends_hold(rig: Rig, state: Size, step: Size, drags: [Force], pull: Int, own: Force) {
-  require rig.is_safe(pull), state < rig.circuits.size, step < rig.demands.size
-  require rig.states[state] is :moving(_)
+proof fn ends_hold(rig: Rig, state: State, step: Size, drags: [Force], pull: Int, own: Force) {
+  require rig.is_safe(pull), state is :moving(_), step < rig.demands.size
 
-  spec circuit = rig.circuits[state]
+  spec circuit = rig.circuits.of(state)
 
   require is_possible(circuit.drags, drags), circuit.shares[step] == 0
   require circuit.drags[step].least() <= own <= circuit.drags[step].most()

@@ -5,7 +5,6 @@ import ./condition { Condition }
 import ./conveyor { Conveyor, Part }
 import ./layouts { Design }
 import ./loading { Loading, newtons, total_under }
-import ./physics
 import ./safety { Rig }
 import ./state { Direction, Motion }
 import ./wording { carries, columns, ending, fixed }
@@ -23,9 +22,7 @@ pub fn choose(conveyor: Conveyor, design: Design) -> List<Loading> {
   ]
 
   for direction in Direction.all {
-    if coasting.warning(physics.all_pushes(conveyor, direction)) is some(warning) {
-      candidates.push(warning.loading)
-    }
+    if coasting.warning(conveyor, direction) is some(warning) { candidates.push(warning.loading) }
   }
 
   var chosen = List<Loading>()
@@ -67,7 +64,7 @@ pub fn summary(
 
 fn unpowered(conveyor: Conveyor, condition: Condition, case: Loading) -> Text {
   for direction in Direction.all {
-    if total_under(physics.pushes(conveyor, condition, direction), case) > 0 {
+    if total_under(conveyor.pushes(condition, direction), case) > 0 {
       return "runs {direction.name}".upper_ascii()
     }
   }

@@ -2,8 +2,12 @@
 // A percentage is held as a fraction, unless its name says otherwise. The numbers that a condition
 // scales are exact.
 import ./amount { Amount, float }
+import ./coasting { Push }
 import ./condition { Condition, usual }
+import ./loading { Effect }
+import ./physics
 import ./route { Link, is_closed }
+import ./state { Direction }
 import ./tension { Share }
 
 pub data Belt {
@@ -54,10 +58,16 @@ pub type Conveyor {
   pub readonly drives: List<Drive>,
   pub readonly take_up: TakeUp,
   pub readonly conditions: List<Condition>,
+  // The hardest push in each condition. Every layout and both warnings need these, so they're found
+  // just once.
+  backward: List<Push>,
+  forward: List<Push>,
 }
   claim @conditions.size > 0 and @conditions[0] == usual
   claim is_closed_loop(@parts) and lengths_can_meet(@parts)
   claim are_on(@take_up.places, @parts) and every drive in @drives { are_on(drive.places, @parts) }
+  claim are_hardest(@backward, @belt, @parts, @conditions, :backward)
+  claim are_hardest(@forward, @belt, @parts, @conditions, :forward)
 
 // `others` are the conditions besides the usual one.
 pub fn Conveyor.new(
@@ -71,7 +81,47 @@ pub fn Conveyor.new(
   proved require are_on(take_up.places, parts)
     and every drive in drives { are_on(drive.places, parts) }
 
-  Conveyor { belt, parts, drives, take_up, conditions: [usual] + others }
+  conditions = [usual] + others
+  backward = find_hardest(belt, parts, conditions, :backward)
+  forward = find_hardest(belt, parts, conditions, :forward)
+  Conveyor { belt, parts, drives, take_up, conditions, backward, forward }
+}
+
+pub fn Conveyor.pushes(self, condition: Condition, direction: Direction) -> List<Effect> {
+  physics.pushes(@parts, @belt, condition, direction)
+}
+
+// The hardest that any loading pushes the unpowered belt this way, in each condition.
+pub fn Conveyor.hardest_pushes(self, direction: Direction) -> [Push] {
+  claim are_hardest(result, @belt, @parts, @conditions, direction)
+
+  match direction {
+    :backward => @backward
+    :forward => @forward
+  }
+}
+
+fn find_hardest(
+  belt: Belt,
+  parts: [Part],
+  conditions: [Condition],
+  direction: Direction,
+) -> List<Push> {
+  claim are_hardest(result, belt, parts, conditions, direction)
+
+  conditions.map(condition => coasting.hardest(physics.pushes(parts, belt, condition, direction)))
+}
+
+pub spec fn are_hardest(
+  found: [Push],
+  belt: Belt,
+  parts: [Part],
+  conditions: [Condition],
+  direction: Direction,
+) -> Bool {
+  found.size == conditions.size and every at, condition in conditions {
+    found[at].is_hardest(physics.pushes(parts, belt, condition, direction))
+  }
 }
 
 // The runs go once around a loop, and each pulley is just before the run that leaves it.

@@ -5,7 +5,7 @@ import ./samples { descent, ramp }
 
 fn motors_of(text: Str) -> List<[F64; 4]> {
   conveyor = description.parse(text)
-  rigs = layouts.compare(conveyor)[0].layout.rigs(conveyor, layouts.all_hardest_pushes(conveyor))
+  rigs = layouts.compare(conveyor)[0].layout.rigs(conveyor)
   conveyor.drives.map(drive => {
     found = motor(conveyor, drive, rigs)
     [
@@ -38,7 +38,7 @@ test "every layout's motors do the most that the model asks of them" (sample: Sa
   conveyor = description.parse(sample.description())
   for each in layouts.compare(conveyor) {
     worst = sample.worst(points_of(each.layout), F64(each.sizing.fewest))
-    rigs = each.layout.rigs(conveyor, layouts.all_hardest_pushes(conveyor))
+    rigs = each.layout.rigs(conveyor)
     for index, drive in conveyor.drives {
       found = motor(conveyor, drive, rigs)
       at_rim = sample.drives()[index].percent() / 100.0 / sample.speed()
@@ -57,7 +57,7 @@ test "every layout's motors do the most that the model asks of them" (sample: Sa
 fn head_load(lines: Str) -> PulleyLoad {
   conveyor = description.parse("{ramp}\n{lines}")
   best = layouts.compare(conveyor)[0]
-  rigs = best.layout.rigs(conveyor, layouts.all_hardest_pushes(conveyor))
+  rigs = best.layout.rigs(conveyor)
   peak_load(best.layout.drives[0].pulley, 1, rigs, best.pull)
 }
 
@@ -84,7 +84,7 @@ test "every layout's pulley loads are the model's highest, with the plates to ha
   conveyor = description.parse(sample.description())
   for each in layouts.compare(conveyor) {
     hung = sample.worst(points_of(each.layout), F64(each.to_hang))
-    rigs = each.layout.rigs(conveyor, layouts.all_hardest_pushes(conveyor))
+    rigs = each.layout.rigs(conveyor)
     steps = each.layout.by_part(List.filled_by(conveyor.parts.size, step => step))
     for place in conveyor.take_up.places {
       peak = peak_load(place.pulley, steps[place.at], rigs, each.pull)

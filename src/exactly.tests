@@ -5,12 +5,10 @@
 // tenth of gravity, so that inertia comes out in kilograms too.
 import ./amount { Amount }
 import ./coasting
-import ./condition { usual }
 import ./counterweight { Sizing }
 import ./description
 import ./layouts
 import ./model { Small }
-import ./physics
 import ./state { Direction, State }
 
 const motion = "speed=0.980665m/s start=1s brake=1s"
@@ -117,7 +115,7 @@ fn Level.with_lift(self, direction: Direction, hold: Amount, bags: Amount) -> Te
 
 fn Level.slides(self, direction: Direction, hold: Amount, bags: Amount) -> Bool {
   conveyor = description.parse(@with_lift(direction, hold, bags))
-  coasting.worst_slide(physics.pushes(conveyor, usual, direction)) is not none
+  coasting.warning(conveyor, direction) is not none
 }
 
 test "a belt that its friction exactly holds stays, and with a hair more it slides" (
@@ -139,7 +137,7 @@ fn Level.is_checked(self, direction: Direction, hold: Amount, bags: Amount, drag
     .replace("takeup at=a", "takeup at=c")
   conveyor = description.parse(text)
   layout = layouts.compare(conveyor)[0].layout
-  layout.rigs(conveyor, layouts.all_hardest_pushes(conveyor))[0].circuits.has(:stopped(direction))
+  layout.rigs(conveyor)[0].circuits.has(:stopped(direction))
 }
 
 test "a belt that's exactly held without its drive isn't checked at rest, and a hair more is" (

@@ -1,13 +1,13 @@
 // Tries each way to place the drives and the take-up, and ranks them.
 import sorted { SortedSet }
-import ./coasting
+import ./coasting { can_slide }
 import ./condition { Condition }
 import ./conveyor { Conveyor, Drive, Place, TakeUp }
 import ./counterweight { Sizing, Stack }
 import ./loading { Force, is_possible, tie_margin }
 import ./physics
 import ./safety { Circuits, Demand, Rig }
-import ./state { Direction, Motion, State }
+import ./state { Direction, State }
 import ./statement { Problem }
 import ./tension { Circuit, Share }
 
@@ -95,13 +95,6 @@ pub fn Layout.by_part<T: Copy>(self, by_step: [T]) -> List<T> {
   by_step[first..] + by_step[..first]
 }
 
-// Whether some loading pushes the belt this way harder than its friction holds it.
-pub spec fn can_slide(conveyor: Conveyor, condition: Condition, direction: Direction) -> Bool {
-  any forces: List<Force> {
-    is_possible(physics.pushes(conveyor, condition, direction), forces) and forces.sum() > 0
-  }
-}
-
 // Whether some loading would run the belt this way if the drives' pulleys had no drag. Their drag
 // only holds the belt through their grip, just as a brake does.
 pub spec fn Layout.needs_grip(
@@ -112,75 +105,54 @@ pub spec fn Layout.needs_grip(
 ) -> Bool {
   held = @drives.sum(place => physics.held_by(place.pulley, conveyor.belt, condition))
   any forces: List<Force> {
-    is_possible(physics.pushes(conveyor, condition, direction), forces) and forces.sum() + held > 0
+    is_possible(conveyor.pushes(condition, direction), forces) and forces.sum() + held > 0
   }
 }
 
-// The hardest that any loading pushes the belt in each direction, in the order of `Direction.all`.
-pub fn hardest_pushes(conveyor: Conveyor, condition: Condition) -> List<Force> {
-  claim every direction: Direction {
-    result.get(Int(direction)) == coasting.hardest(physics.pushes(conveyor, condition, direction))
-  }
+// Whether a layout's stopped belt is checked against a slide this way, in the conveyor's nth
+// condition.
+fn Layout.leans_on_drives(self, conveyor: Conveyor, nth: Size, direction: Direction) -> Bool {
+  require nth < conveyor.conditions.size
 
-  Direction.all.map(direction => coasting.hardest(physics.pushes(conveyor, condition, direction)))
-}
-
-// Those of each condition, which are found once for all of the layouts.
-pub fn all_hardest_pushes(conveyor: Conveyor) -> List<List<Force>> {
-  claim result.size == conveyor.conditions.size
-  claim every at, condition in conveyor.conditions {
-    result[at] == hardest_pushes(conveyor, condition)
-  }
-
-  conveyor.conditions.map(condition => hardest_pushes(conveyor, condition))
-}
-
-// Whether a layout's stopped belt is checked against a slide this way, in one condition.
-fn Layout.leans_on_drives(
-  self,
-  conveyor: Conveyor,
-  condition: Condition,
-  hardest: [Force],
-  direction: Direction,
-) -> Bool {
-  spec is_own = hardest == hardest_pushes(conveyor, condition)
-  claim if is_own { result == @needs_grip(conveyor, condition, direction) }
+  claim result == @needs_grip(conveyor, conveyor.conditions[nth], direction)
 
   // So a belt that's warned of is always checked.
-  claim if is_own and can_slide(conveyor, condition, direction) { result }
+  claim if can_slide(conveyor, conveyor.conditions[nth], direction) { result }
 
+  condition = conveyor.conditions[nth]
   held = @drives.sum(place => i128(physics.held_by(place.pulley, conveyor.belt, condition)))
-  hardest[Int(direction)] + held > 0
+  conveyor.hardest_pushes(direction)[nth].force + held > 0
 }
 
-// A rig for each condition. The pushes are those of `all_hardest_pushes`.
-pub fn Layout.rigs(self, conveyor: Conveyor, hardest: [List<Force>]) -> List<Rig> {
+// A rig for each condition.
+pub fn Layout.rigs(self, conveyor: Conveyor) -> List<Rig> {
   claim result.size == conveyor.conditions.size
-  claim every at, condition in conveyor.conditions {
-    identical(result[at], @rig(conveyor, condition, hardest[at]))
-  }
+  claim every nth, each in result { identical(each, @rig(conveyor, nth)) }
 
-  List.filled_by(
-    conveyor.conditions.size,
-    at => @rig(conveyor, conveyor.conditions[at], hardest[at]),
-  )
+  List.filled_by(conveyor.conditions.size, nth => @rig(conveyor, nth))
 }
 
-// The pushes are those of `hardest_pushes`.
-pub fn Layout.rig(self, conveyor: Conveyor, condition: Condition, hardest: [Force]) -> Rig {
+// The rig in the conveyor's nth condition.
+pub fn Layout.rig(self, conveyor: Conveyor, nth: Size) -> Rig {
+  require nth < conveyor.conditions.size
+
   spec count = conveyor.parts.size
   spec circuits = result.circuits
   claim result.strength == physics.strength(conveyor.belt) and result.demands.size == count
-  claim every motion: Motion { circuits.has(:moving(motion)) }
   claim every direction: Direction {
-    circuits.has(:stopped(direction)) == @leans_on_drives(conveyor, condition, hardest, direction)
+    circuits.has(:stopped(direction)) == @needs_grip(conveyor, conveyor.conditions[nth], direction)
   }
 
   // Each step has the drag of its own part, in its circuit's state.
   claim every state: State {
     if circuits.has(state) {
       every step, drag in circuits.of(state).drags {
-        drag == physics.drag(conveyor.parts[@part_at(step, count)], conveyor.belt, condition, state)
+        drag == physics.drag(
+          conveyor.parts[@part_at(step, count)],
+          conveyor.belt,
+          conveyor.conditions[nth],
+          state,
+        )
       }
     }
   }
@@ -204,7 +176,7 @@ pub fn Layout.rig(self, conveyor: Conveyor, condition: Condition, hardest: [Forc
     every index, drive in conveyor.drives {
       if is_offered and @drives[index].at == @part_at(step, count) {
         demand is :driven(grip)
-          and grip == physics.grip(condition.grip(drive.grip), @drives[index].pulley)
+          and grip == physics.grip(conveyor.conditions[nth].grip(drive.grip), @drives[index].pulley)
           and circuits.all_give(step, drive.share)
       }
     }
@@ -218,7 +190,7 @@ pub fn Layout.rig(self, conveyor: Conveyor, condition: Condition, hardest: [Forc
     }
   }
 
-  belt = conveyor.belt
+  (belt, condition) = (conveyor.belt, conveyor.conditions[nth])
   var shares: List<Share> = List.filled(conveyor.parts.size, 0)
   var demands: List<Demand> = conveyor.parts.map(part => match part {
     :run(run) => Demand.span(physics.sag_tension(run, belt))
@@ -252,26 +224,21 @@ pub fn Layout.rig(self, conveyor: Conveyor, condition: Condition, hardest: [Forc
     demands[place.at] = :driven(physics.grip(condition.grip(drive.grip), place.pulley))
   }
 
-  Rig(@circuits(conveyor, condition, hardest, shares), @by_step(demands), physics.strength(belt))
+  Rig(@circuits(conveyor, nth, shares), @by_step(demands), physics.strength(belt))
 }
 
-fn Layout.circuits(
-  self,
-  conveyor: Conveyor,
-  condition: Condition,
-  hardest: [Force],
-  shares: [Share],
-) -> Circuits {
+fn Layout.circuits(self, conveyor: Conveyor, nth: Size, shares: [Share]) -> Circuits {
+  condition = conveyor.conditions[nth]
   Circuits {
     running: @circuit(conveyor, condition, shares, :moving(:running)),
     starting: @circuit(conveyor, condition, shares, :moving(:starting)),
     braking: @circuit(conveyor, condition, shares, :moving(:braking)),
-    stopped_backward: if @leans_on_drives(conveyor, condition, hardest, :backward) {
+    stopped_backward: if @leans_on_drives(conveyor, nth, :backward) {
       @circuit(conveyor, condition, shares, :stopped(:backward))
     } else {
       none
     },
-    stopped_forward: if @leans_on_drives(conveyor, condition, hardest, :forward) {
+    stopped_forward: if @leans_on_drives(conveyor, nth, :forward) {
       @circuit(conveyor, condition, shares, :stopped(:forward))
     } else {
       none
@@ -304,9 +271,8 @@ pub fn Layout.stack(self, conveyor: Conveyor) -> Stack {
 // condition.
 pub spec fn Layout.is_safe(self, conveyor: Conveyor, plates: Int) -> Bool {
   opaque
-  every condition in conveyor.conditions {
-    @rig(conveyor, condition, hardest_pushes(conveyor, condition))
-      .is_safe(@stack(conveyor).pull_of(plates))
+  every nth in 0..conveyor.conditions.size {
+    @rig(conveyor, nth).is_safe(@stack(conveyor).pull_of(plates))
   }
 }
 
@@ -314,8 +280,7 @@ pub spec fn Layout.is_safe(self, conveyor: Conveyor, plates: Int) -> Bool {
 pub spec fn Design.is_sized_for(self, conveyor: Conveyor) -> Bool {
   opaque
   stack = @layout.stack(conveyor)
-  @sizing.is_exact(@layout.rigs(conveyor, all_hardest_pushes(conveyor)), stack)
-    and @pull == stack.pull_of(@to_hang)
+  @sizing.is_exact(@layout.rigs(conveyor), stack) and @pull == stack.pull_of(@to_hang)
 }
 
 // Whether the plates to hang are safe, and leave off a spare only if it wouldn't be.
@@ -329,9 +294,7 @@ pub spec fn Design.has_safe_spares(self, conveyor: Conveyor) -> Bool {
     }
 }
 
-fn design(conveyor: Conveyor, hardest: [List<Force>], layout: Layout) -> Design {
-  proved require hardest == all_hardest_pushes(conveyor)
-
+fn design(conveyor: Conveyor, layout: Layout) -> Design {
   claim identical(result.layout, layout) and result.is_sized_for(conveyor)
   claim result.sizing.fewest >= 0
   claim if result.sizing.works() { layout.is_safe(conveyor, result.sizing.fewest) }
@@ -341,7 +304,7 @@ fn design(conveyor: Conveyor, hardest: [List<Force>], layout: Layout) -> Design 
 
   claim if result.sizing.works() { result.has_safe_spares(conveyor) }
 
-  rigs = layout.rigs(conveyor, hardest)
+  rigs = layout.rigs(conveyor)
   stack = layout.stack(conveyor)
   sizing = counterweight.size(rigs, stack)
   peak = stack.pull(sizing.fewest) - sizing.most_pull + physics.strength(conveyor.belt)
@@ -393,8 +356,7 @@ pub fn compare(conveyor: Conveyor) -> List<Design> {
     }
   }
 
-  hardest = all_hardest_pushes(conveyor)
-  designs = layouts.map(layout => design(conveyor, hardest, layout))
+  designs = layouts.map(layout => design(conveyor, layout))
   prove every layout: Layout {
     if layout.is_offered(conveyor.take_up, conveyor.drives) {
       any each in designs { identical(each.layout, layout) }

@@ -1,7 +1,7 @@
 // The formulas that turn a conveyor's parts into forces. This is where floats become whole numbers.
 import ./amount { float }
 import ./condition { Condition }
-import ./conveyor { Belt, Conveyor, Part, Pulley, Run, TakeUp }
+import ./conveyor { Belt, Part, Pulley, Run, TakeUp }
 import ./counterweight { Stack }
 import ./loading { Effect, per_newton }
 import ./safety { Grip, Tension, grip_unit }
@@ -71,8 +71,13 @@ pub fn drag(part: Part, belt: Belt, condition: Condition, state: State) -> Effec
 // How hard each part pushes a belt that has no power, beyond what its friction holds. The belt's
 // own weight is left out, since it cancels around the loop and would only add rounding. The
 // pushes are rounded down, so that those that exactly cancel can't add up to more than 0.
-pub fn pushes(conveyor: Conveyor, condition: Condition, direction: Direction) -> List<Effect> {
-  conveyor.parts.map(part => push(part, conveyor.belt, condition, direction))
+pub fn pushes(
+  parts: [Part],
+  belt: Belt,
+  condition: Condition,
+  direction: Direction,
+) -> List<Effect> {
+  parts.map(part => push(part, belt, condition, direction))
 }
 
 fn push(part: Part, belt: Belt, condition: Condition, direction: Direction) -> Effect {
@@ -87,10 +92,6 @@ fn push(part: Part, belt: Belt, condition: Condition, direction: Direction) -> E
 // What a pulley's drag takes off the pushes, which is the same in both directions.
 pub fn held_by(pulley: Pulley, belt: Belt, condition: Condition) -> Tension {
   Tension(-push(:pulley(pulley), belt, condition, :forward).empty)
-}
-
-pub fn all_pushes(conveyor: Conveyor, direction: Direction) -> List<List<Effect>> {
-  conveyor.conditions.map(condition => pushes(conveyor, condition, direction))
 }
 
 // The tension that keeps a run's sag within the limit. It doesn't depend on the loading, because

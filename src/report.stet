@@ -1,12 +1,11 @@
 // Writes the report, a section at a time.
 import ./amount { plain }
 import ./cases
-import ./coasting
+import ./coasting { ever_slides }
 import ./conveyor { Conveyor, Drive }
 import ./duty
-import ./layouts { Design, all_hardest_pushes, can_slide }
+import ./layouts { Design }
 import ./loading { newtons }
-import ./physics
 import ./safety { Rig }
 import ./state { Direction }
 import ./tension { Circuit }
@@ -23,7 +22,7 @@ pub fn write(conveyor: Conveyor, designs: [Design], shows_tensions: Bool) -> Tex
 
   best = designs[0]
   works = best.sizing.works()
-  rigs = best.layout.rigs(conveyor, all_hardest_pushes(conveyor))
+  rigs = best.layout.rigs(conveyor)
   var sections: List<Text> = [
     if works { recommendation(conveyor, best) } else { "No layout works.\n" },
     without_power(conveyor),
@@ -46,10 +45,6 @@ pub fn write(conveyor: Conveyor, designs: [Design], shows_tensions: Bool) -> Tex
   sections.join("\n")
 }
 
-pub spec fn ever_slides(conveyor: Conveyor, direction: Direction) -> Bool {
-  any condition in conveyor.conditions { can_slide(conveyor, condition, direction) }
-}
-
 fn without_power(conveyor: Conveyor) -> Text {
   claim if ever_slides(conveyor, :backward) { result.contains("WARNING: the belt runs backward") }
   claim if ever_slides(conveyor, :forward) { result.contains("WARNING: the belt runs forward") }
@@ -63,8 +58,8 @@ fn verdict(conveyor: Conveyor, direction: Direction) -> Text {
   claim ever_slides(conveyor, direction)
     == result.starts_with("  WARNING: the belt runs {direction.name}")
 
-  warning = coasting.warning(physics.all_pushes(conveyor, direction))
-    else return "  No loading runs {direction.name}.\n"
+  warning =
+    coasting.warning(conveyor, direction) else return "  No loading runs {direction.name}.\n"
   cure = match direction {
     :backward => "backstop or brake"
     :forward => "brake"

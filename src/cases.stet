@@ -7,6 +7,7 @@ import ./layouts { Design }
 import ./loading { Loading, newtons, total_under }
 import ./safety { Rig }
 import ./state { Direction, Motion }
+import ./steps { by_part, by_step }
 import ./wording { carries, columns, ending, fixed }
 
 // Each loading is by part, and no two are the same.
@@ -17,8 +18,8 @@ pub fn choose(conveyor: Conveyor, design: Design) -> List<Loading> {
     parts.map(_ => true),
     parts.map(part => part is :run(run) and run.rise > 0),
     parts.map(part => part is :run(run) and run.rise < 0),
-    design.layout.by_part(design.sizing.governing.limit.loading),
-    design.layout.by_part(design.sizing.breaking.limit.loading),
+    by_part(design.layout, design.sizing.governing.limit.loading),
+    by_part(design.layout, design.sizing.breaking.limit.loading),
   ]
 
   for direction in Direction.all {
@@ -49,7 +50,7 @@ pub fn summary(
   for index, case in cases {
     forces = Motion.all.map(motion => {
       fixed(
-        newtons(total_under(rig.circuits.of(:moving(motion)).drags, design.layout.by_step(case))),
+        newtons(total_under(rig.circuits.of(:moving(motion)).drags, by_step(design.layout, case))),
         0,
       )
     })
@@ -81,10 +82,10 @@ pub fn tensions(
   cases: [Loading],
 ) -> Text {
   layout = design.layout
-  parts = layout.by_step(conveyor.parts)
+  parts = by_step(layout, conveyor.parts)
   tables = Motion.all.map(motion => {
     walks = cases.map(
-      case => rig.circuits.of(:moving(motion)).tensions(layout.by_step(case), design.pull)
+      case => rig.circuits.of(:moving(motion)).tensions(by_step(layout, case), design.pull)
     )
     var rows: List<List<Text>> = [["Point"] + List.filled_by(cases.size, letter)]
     for point in 0..=parts.size {

@@ -1,11 +1,13 @@
 import ./description
 import ./layouts { point_of, points_of }
 import ./model { Pace, Sample, rounding }
+import ./rigging { rigs_of }
 import ./samples { descent, ramp }
+import ./steps { by_part }
 
 fn motors_of(text: Str) -> List<[F64; 4]> {
   conveyor = description.parse(text)
-  rigs = layouts.compare(conveyor)[0].layout.rigs(conveyor)
+  rigs = rigs_of(layouts.compare(conveyor)[0].layout, conveyor)
   conveyor.drives.map(drive => {
     found = motor(conveyor, drive, rigs)
     [
@@ -38,7 +40,7 @@ test "every layout's motors do the most that the model asks of them" (sample: Sa
   conveyor = description.parse(sample.description())
   for each in layouts.compare(conveyor) {
     worst = sample.worst(points_of(each.layout), F64(each.sizing.fewest))
-    rigs = each.layout.rigs(conveyor)
+    rigs = rigs_of(each.layout, conveyor)
     for index, drive in conveyor.drives {
       found = motor(conveyor, drive, rigs)
       at_rim = sample.drives()[index].percent() / 100.0 / sample.speed()
@@ -57,7 +59,7 @@ test "every layout's motors do the most that the model asks of them" (sample: Sa
 fn head_load(lines: Str) -> PulleyLoad {
   conveyor = description.parse("{ramp}\n{lines}")
   best = layouts.compare(conveyor)[0]
-  rigs = best.layout.rigs(conveyor)
+  rigs = rigs_of(best.layout, conveyor)
   peak_load(best.layout.drives[0].pulley, 1, rigs, best.pull)
 }
 
@@ -84,10 +86,10 @@ test "every layout's pulley loads are the model's highest, with the plates to ha
   conveyor = description.parse(sample.description())
   for each in layouts.compare(conveyor) {
     hung = sample.worst(points_of(each.layout), F64(each.to_hang))
-    rigs = each.layout.rigs(conveyor)
-    steps = each.layout.by_part(List.filled_by(conveyor.parts.size, step => step))
+    rigs = rigs_of(each.layout, conveyor)
+    step_of = by_part(each.layout, List.filled_by(conveyor.parts.size, step => step))
     for place in conveyor.take_up.places {
-      peak = peak_load(place.pulley, steps[place.at], rigs, each.pull)
+      peak = peak_load(place.pulley, step_of[place.at], rigs, each.pull)
       expect peak.load.is_near(hung.pulley_loads[point_of(place)], rounding)
     }
   }

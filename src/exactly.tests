@@ -9,6 +9,7 @@ import ./counterweight { Sizing }
 import ./description
 import ./layouts
 import ./model { Small }
+import ./rigging { rigs_of }
 import ./state { Direction, State }
 
 const motion = "speed=0.980665m/s start=1s brake=1s"
@@ -137,7 +138,7 @@ fn Level.is_checked(self, direction: Direction, hold: Amount, bags: Amount, drag
     .replace("takeup at=a", "takeup at=c")
   conveyor = description.parse(text)
   layout = layouts.compare(conveyor)[0].layout
-  layout.rigs(conveyor)[0].circuits.has(:stopped(direction))
+  rigs_of(layout, conveyor)[0].circuits.has(:stopped(direction))
 }
 
 test "a belt that's exactly held without its drive isn't checked at rest, and a hair more is" (

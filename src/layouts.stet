@@ -1,15 +1,11 @@
 // Tries each way to place the drives and the take-up, and ranks them.
 import sorted { SortedSet }
-import ./coasting { can_slide }
-import ./condition { Condition }
 import ./conveyor { Conveyor, Drive, Place, TakeUp }
 import ./counterweight { Sizing, Stack }
-import ./loading { Force, is_possible, tie_margin }
+import ./loading { Force, tie_margin }
 import ./physics
-import ./safety { Circuits, Demand, Rig }
-import ./state { Direction, State }
+import ./rigging { rig_of, rigs_of }
 import ./statement { Problem }
-import ./tension { Circuit, Share }
 
 part proofs/layouts
 
@@ -74,191 +70,6 @@ fn Layout.occupies(self, place: Place) -> Bool {
   @take_up.at == place.at or @drives.any(drive => drive.at == place.at)
 }
 
-// A circuit's steps are the conveyor's parts, turned so that the take-up comes last.
-pub spec fn Layout.part_at(self, step: Int, count: Int) -> Int {
-  at = @take_up.at + 1 + step
-  if at < count { at } else { at - count }
-}
-
-pub fn Layout.by_step<T: Copy>(self, by_part: [T]) -> List<T> {
-  claim result.size == by_part.size
-  claim every step, item in result { identical(item, by_part[@part_at(step, result.size)]) }
-
-  by_part[@take_up.at + 1..] + by_part[..@take_up.at + 1]
-}
-
-pub fn Layout.by_part<T: Copy>(self, by_step: [T]) -> List<T> {
-  claim result.size == by_step.size
-  claim every step, item in by_step { identical(item, result[@part_at(step, result.size)]) }
-
-  first = by_step.size - @take_up.at - 1
-  by_step[first..] + by_step[..first]
-}
-
-// Whether some loading would run the belt this way if the drives' pulleys had no drag. Their drag
-// only holds the belt through their grip, just as a brake does.
-pub spec fn Layout.needs_grip(
-  self,
-  conveyor: Conveyor,
-  condition: Condition,
-  direction: Direction,
-) -> Bool {
-  held = @drives.sum(place => physics.held_by(place.pulley, conveyor.belt, condition))
-  any forces: List<Force> {
-    is_possible(conveyor.pushes(condition, direction), forces) and forces.sum() + held > 0
-  }
-}
-
-// Whether a layout's stopped belt is checked against a slide this way, in the conveyor's nth
-// condition.
-fn Layout.leans_on_drives(self, conveyor: Conveyor, nth: Size, direction: Direction) -> Bool {
-  require nth < conveyor.conditions.size
-
-  claim result == @needs_grip(conveyor, conveyor.conditions[nth], direction)
-
-  // So a belt that's warned of is always checked.
-  claim if can_slide(conveyor, conveyor.conditions[nth], direction) { result }
-
-  condition = conveyor.conditions[nth]
-  held = @drives.sum(place => i128(physics.held_by(place.pulley, conveyor.belt, condition)))
-  conveyor.hardest_pushes(direction)[nth].force + held > 0
-}
-
-// A rig for each condition.
-pub fn Layout.rigs(self, conveyor: Conveyor) -> List<Rig> {
-  claim result.size == conveyor.conditions.size
-  claim every nth, each in result { identical(each, @rig(conveyor, nth)) }
-
-  List.filled_by(conveyor.conditions.size, nth => @rig(conveyor, nth))
-}
-
-// The rig in the conveyor's nth condition.
-pub fn Layout.rig(self, conveyor: Conveyor, nth: Size) -> Rig {
-  require nth < conveyor.conditions.size
-
-  spec count = conveyor.parts.size
-  spec circuits = result.circuits
-  claim result.strength == physics.strength(conveyor.belt) and result.demands.size == count
-  claim every direction: Direction {
-    circuits.has(:stopped(direction)) == @needs_grip(conveyor, conveyor.conditions[nth], direction)
-  }
-
-  // Each step has the drag of its own part, in its circuit's state.
-  claim every state: State {
-    if circuits.has(state) {
-      every step, drag in circuits.of(state).drags {
-        drag == physics.drag(
-          conveyor.parts[@part_at(step, count)],
-          conveyor.belt,
-          conveyor.conditions[nth],
-          state,
-        )
-      }
-    }
-  }
-
-  claim every state: State {
-    if circuits.has(state) {
-      circuits.of(state).offset == circuits.of(state).drags[count - 1].empty / 2
-    }
-  }
-
-  // Every run is checked for sag.
-  spec is_offered = @is_offered(conveyor.take_up, conveyor.drives)
-  claim every step, demand in result.demands {
-    if is_offered and conveyor.parts[@part_at(step, count)] is :run(run) {
-      demand is :span(least) and least == physics.sag_tension(run, conveyor.belt)
-    }
-  }
-
-  // Each drive is checked for grip on the pulley that it has here, and does its share there.
-  claim every step, demand in result.demands {
-    every index, drive in conveyor.drives {
-      if is_offered and @drives[index].at == @part_at(step, count) {
-        demand is :driven(grip)
-          and grip == physics.grip(conveyor.conditions[nth].grip(drive.grip), @drives[index].pulley)
-          and circuits.all_give(step, drive.share)
-      }
-    }
-  }
-
-  // No other pulley is checked for grip, and no other part drives.
-  claim every step, demand in result.demands {
-    if not any place in @drives { place.at == @part_at(step, count) } {
-      (demand is :idle or conveyor.parts[@part_at(step, count)] is :run(_))
-        and circuits.all_give(step, 0)
-    }
-  }
-
-  (belt, condition) = (conveyor.belt, conveyor.conditions[nth])
-  var shares: List<Share> = List.filled(conveyor.parts.size, 0)
-  var demands: List<Demand> = conveyor.parts.map(part => match part {
-    :run(run) => Demand.span(physics.sag_tension(run, belt))
-    :pulley(_) => Demand.idle
-  })
-
-  for index, drive in conveyor.drives {
-    invariant shares.size == count and demands.size == count
-    invariant index <= @drives.size
-    invariant every at, part in conveyor.parts {
-      if is_offered and part is :run(run) {
-        demands[at] is :span(least) and least == physics.sag_tension(run, belt)
-      }
-    }
-
-    invariant every done in 0..index {
-      if is_offered {
-        demands[@drives[done].at] is :driven(grip)
-          and grip == physics.grip(condition.grip(conveyor.drives[done].grip), @drives[done].pulley)
-          and shares[@drives[done].at] == conveyor.drives[done].share
-      }
-    }
-
-    invariant every at, part in conveyor.parts {
-      (any place in @drives { place.at == at })
-        or (shares[at] == 0 and (demands[at] is :idle or part is :run(_)))
-    }
-
-    place = @drives[index]
-    shares[place.at] = drive.share
-    demands[place.at] = :driven(physics.grip(condition.grip(drive.grip), place.pulley))
-  }
-
-  Rig(@circuits(conveyor, nth, shares), @by_step(demands), physics.strength(belt))
-}
-
-fn Layout.circuits(self, conveyor: Conveyor, nth: Size, shares: [Share]) -> Circuits {
-  condition = conveyor.conditions[nth]
-  Circuits {
-    running: @circuit(conveyor, condition, shares, :moving(:running)),
-    starting: @circuit(conveyor, condition, shares, :moving(:starting)),
-    braking: @circuit(conveyor, condition, shares, :moving(:braking)),
-    stopped_backward: if @leans_on_drives(conveyor, nth, :backward) {
-      @circuit(conveyor, condition, shares, :stopped(:backward))
-    } else {
-      none
-    },
-    stopped_forward: if @leans_on_drives(conveyor, nth, :forward) {
-      @circuit(conveyor, condition, shares, :stopped(:forward))
-    } else {
-      none
-    },
-  }
-}
-
-fn Layout.circuit(
-  self,
-  conveyor: Conveyor,
-  condition: Condition,
-  shares: [Share],
-  state: State,
-) -> Circuit {
-  drags = conveyor.parts.map(part => physics.drag(part, conveyor.belt, condition, state))
-
-  // The pull is the mean of the take-up's two strands, which differ by that pulley's own drag.
-  Circuit(@by_step(drags), @by_step(shares), drags[@take_up.at].empty / 2)
-}
-
 // A layout with the fewest plates that stop it slipping and sagging, and the highest tension that
 // they lead to. `to_hang` includes the spares, and `pull` is that of those plates.
 pub data Design { layout: Layout, sizing: Sizing, peak: Force, to_hang: i128, pull: Force }
@@ -272,7 +83,7 @@ pub fn Layout.stack(self, conveyor: Conveyor) -> Stack {
 pub spec fn Layout.is_safe(self, conveyor: Conveyor, plates: Int) -> Bool {
   opaque
   every nth in 0..conveyor.conditions.size {
-    @rig(conveyor, nth).is_safe(@stack(conveyor).pull_of(plates))
+    rig_of(self, conveyor, nth).is_safe(@stack(conveyor).pull_of(plates))
   }
 }
 
@@ -280,7 +91,7 @@ pub spec fn Layout.is_safe(self, conveyor: Conveyor, plates: Int) -> Bool {
 pub spec fn Design.is_sized_for(self, conveyor: Conveyor) -> Bool {
   opaque
   stack = @layout.stack(conveyor)
-  @sizing.is_exact(@layout.rigs(conveyor), stack) and @pull == stack.pull_of(@to_hang)
+  @sizing.is_exact(rigs_of(@layout, conveyor), stack) and @pull == stack.pull_of(@to_hang)
 }
 
 // Whether the plates to hang are safe, and leave off a spare only if it wouldn't be.
@@ -304,7 +115,7 @@ fn design(conveyor: Conveyor, layout: Layout) -> Design {
 
   claim if result.sizing.works() { result.has_safe_spares(conveyor) }
 
-  rigs = layout.rigs(conveyor)
+  rigs = rigs_of(layout, conveyor)
   stack = layout.stack(conveyor)
   sizing = counterweight.size(rigs, stack)
   peak = stack.pull(sizing.fewest) - sizing.most_pull + physics.strength(conveyor.belt)

@@ -6,8 +6,10 @@ import ./conveyor { Conveyor, Drive }
 import ./duty
 import ./layouts { Design }
 import ./loading { newtons }
+import ./rigging { rigs_of }
 import ./safety { Rig }
 import ./state { Direction }
+import ./steps { by_part }
 import ./tension { Circuit }
 import ./wording { columns, fixed }
 
@@ -22,7 +24,7 @@ pub fn write(conveyor: Conveyor, designs: [Design], shows_tensions: Bool) -> Tex
 
   best = designs[0]
   works = best.sizing.works()
-  rigs = best.layout.rigs(conveyor)
+  rigs = rigs_of(best.layout, conveyor)
   var sections: List<Text> = [
     if works { recommendation(conveyor, best) } else { "No layout works.\n" },
     without_power(conveyor),
@@ -192,10 +194,10 @@ fn motors(conveyor: Conveyor, rigs: [Rig]) -> Text {
 
 fn pulley_loads(conveyor: Conveyor, design: Design, rigs: [Rig]) -> Text {
   var rows: List<List<Text>> = [["Pulley", "Load N", "Entering N", "Leaving N", "While"]]
-  steps = design.layout.by_part(List.filled_by(conveyor.parts.size, step => step))
+  step_of = by_part(design.layout, List.filled_by(conveyor.parts.size, step => step))
   for at, part in conveyor.parts {
     :pulley(pulley) = part else continue
-    peak = duty.peak_load(pulley, steps[at], rigs, design.pull)
+    peak = duty.peak_load(pulley, step_of[at], rigs, design.pull)
     forces = [peak.load, peak.ends.entering, peak.ends.leaving].map(force => fixed(force, 0))
     rows.push(
       [pulley.name] + forces + [peak.motion.name + wording.ending(conveyor, peak.condition)]

@@ -3,11 +3,12 @@ import unicode { Align }
 import ./conveyor { Conveyor, Part }
 import ./counterweight { Cause }
 import ./layouts { Layout }
+import ./steps { by_part, by_step }
 
 // As in "grip at head, starting, bags on foot>top (wet)".
 pub fn case(conveyor: Conveyor, layout: Layout, cause: Cause) -> Text {
   limit = cause.limit
-  (entry, exit) = match layout.by_step(conveyor.parts)[limit.case.step] {
+  (entry, exit) = match by_step(layout, conveyor.parts)[limit.case.step] {
     :pulley(pulley) => (pulley.name, pulley.name)
     :run(run) => (run.from, run.to)
   }
@@ -25,7 +26,7 @@ pub fn case(conveyor: Conveyor, layout: Layout, cause: Cause) -> Text {
     :stopped(_) => "stopped"
   }
 
-  bags = loading(conveyor.parts, layout.by_part(limit.loading))
+  bags = loading(conveyor.parts, by_part(layout, limit.loading))
   "{check}, {state}, {bags}{ending(conveyor, cause.condition)}"
 }
 

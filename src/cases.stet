@@ -3,7 +3,7 @@
 import ./coasting
 import ./condition { Condition }
 import ./conveyor { Conveyor, Part }
-import ./layouts { Design }
+import ./designs { Design }
 import ./loading { Loading, newtons, total_under }
 import ./safety { Rig }
 import ./state { Direction, Motion }

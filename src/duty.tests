@@ -1,13 +1,14 @@
 import ./description
 import ./layouts { point_of, points_of }
 import ./model { Pace, Sample, rounding }
+import ./ranking
 import ./rigging { rigs_of }
 import ./samples { descent, ramp }
 import ./steps { by_part }
 
 fn motors_of(text: Str) -> List<[F64; 4]> {
   conveyor = description.parse(text)
-  rigs = rigs_of(layouts.compare(conveyor)[0].layout, conveyor)
+  rigs = rigs_of(ranking.compare(conveyor)[0].layout, conveyor)
   conveyor.drives.map(drive => {
     found = motor(conveyor, drive, rigs)
     [
@@ -38,7 +39,7 @@ test "each of a motor's figures comes from the condition that's worst for it" {
 test "every layout's motors do the most that the model asks of them" (sample: Sample) {
   set_time_limit(120s)
   conveyor = description.parse(sample.description())
-  for each in layouts.compare(conveyor) {
+  for each in ranking.compare(conveyor) {
     worst = sample.worst(points_of(each.layout), F64(each.sizing.fewest))
     rigs = rigs_of(each.layout, conveyor)
     for index, drive in conveyor.drives {
@@ -58,7 +59,7 @@ test "every layout's motors do the most that the model asks of them" (sample: Sa
 
 fn head_load(lines: Str) -> PulleyLoad {
   conveyor = description.parse("{ramp}\n{lines}")
-  best = layouts.compare(conveyor)[0]
+  best = ranking.compare(conveyor)[0]
   rigs = rigs_of(best.layout, conveyor)
   peak_load(best.layout.drives[0].pulley, 1, rigs, best.pull)
 }
@@ -84,7 +85,7 @@ test "every layout's pulley loads are the model's highest, with the plates to ha
 ) {
   set_time_limit(120s)
   conveyor = description.parse(sample.description())
-  for each in layouts.compare(conveyor) {
+  for each in ranking.compare(conveyor) {
     hung = sample.worst(points_of(each.layout), F64(each.to_hang))
     rigs = rigs_of(each.layout, conveyor)
     step_of = by_part(each.layout, List.filled_by(conveyor.parts.size, step => step))

@@ -7,8 +7,8 @@ import ./amount { Amount }
 import ./coasting
 import ./counterweight { Sizing }
 import ./description
-import ./layouts
 import ./model { Small }
+import ./ranking
 import ./rigging { rigs_of }
 import ./state { Direction, State }
 
@@ -75,7 +75,7 @@ fn Level.sizing(self, carriage: Amount, kilonewtons: Amount) -> Sizing {
     drive main at=head grip=1 efficiency=90%
     takeup at=tail plate={@plate_mass()}kg carriage={carriage}kg
     """)
-  layouts.compare(conveyor)[0].sizing
+  ranking.compare(conveyor)[0].sizing
 }
 
 // The belt is slackest where the span begins, while it brakes.
@@ -137,7 +137,7 @@ fn Level.is_checked(self, direction: Direction, hold: Amount, bags: Amount, drag
     .replace("pulley a ", "pulley c wrap=180deg drag=196.133N\npulley a drag={drag}N ")
     .replace("takeup at=a", "takeup at=c")
   conveyor = description.parse(text)
-  layout = layouts.compare(conveyor)[0].layout
+  layout = ranking.compare(conveyor)[0].layout
   rigs_of(layout, conveyor)[0].circuits.has(:stopped(direction))
 }
 
@@ -166,7 +166,7 @@ fn Level.governing_state(self, hold: Amount) -> State {
     drive main at=foot grip=0.35 efficiency=90%
     takeup at=top plate={@plate_mass()}kg
     """)
-  layouts.compare(conveyor)[0].sizing.governing.limit.case.state
+  ranking.compare(conveyor)[0].sizing.governing.limit.case.state
 }
 
 test "a moving case that asks for exactly as much as a stopped one is named" (level: Level) {

@@ -1,6 +1,6 @@
 // Odd and extreme descriptions, which are given straight to the reader, the search and the report.
 import ./description
-import ./layouts
+import ./ranking
 import ./report
 import ./samples { ramp, wet_chute }
 import ./statement { Quantity }
@@ -11,7 +11,7 @@ test "damaged input is either refused or answered" (position: u16, new_byte: u8?
   index = Int(position) % input.size
   if new_byte is some(byte) { input[index] = byte } else { input.truncate(index) }
   conveyor = description.parse(input.utf8() else return) catch _ { return }
-  designs = layouts.compare(conveyor) catch _ { return }
+  designs = ranking.compare(conveyor) catch _ { return }
   expect report.write(conveyor, designs, true).contains("Load cases")
 }
 
@@ -40,7 +40,7 @@ test "each number can be at either end of its range" (is_high: [Bool; 24], is_st
     takeup at=a,b {settings(values, [:plate, :carriage, :spare])}
     {condition}
     """)
-  text = report.write(conveyor, layouts.compare(conveyor), true)
+  text = report.write(conveyor, ranking.compare(conveyor), true)
   expect not text.contains("NaN") and not text.contains("Infinity")
 }
 

@@ -3,7 +3,7 @@ import cli
 import io
 import system
 import ./description
-import ./layouts
+import ./ranking
 import ./report
 import ./statement { Problem }
 
@@ -31,12 +31,12 @@ fn refuse(problem: Problem) -> u8 {
 
 fn main() -> u8 {
   // The report that's written is on the conveyor that was read, and on that conveyor's designs.
-  claim before layouts.compare(compared) {
+  claim before ranking.compare(compared) {
     last description.parse returned read and identical(read, compared)
   }
 
   claim before report.write(described, listed, _) {
-    any layouts.compare(compared) returned ranked {
+    any ranking.compare(compared) returned ranked {
       identical(compared, described) and identical(ranked, listed)
     }
   }
@@ -47,7 +47,7 @@ fn main() -> u8 {
 
   // Once it is written, the exit code says whether a layout works.
   claim not (io.write_stdout returned _)
-    or (last layouts.compare returned ranked
+    or (last ranking.compare returned ranked
       and result == if ranked[0].sizing.works() { 0 } else { 1 })
 
   options = cli.read<Options>("belt") catch e { return cli.report(e) }
@@ -57,7 +57,7 @@ fn main() -> u8 {
 
   text = bytes.utf8() else return complain(bad_input, "the description isn't UTF-8 text")
   conveyor = description.parse(text) catch problem { return refuse(problem) }
-  designs = layouts.compare(conveyor) catch problem { return refuse(problem) }
+  designs = ranking.compare(conveyor) catch problem { return refuse(problem) }
   io.write_stdout(report.write(conveyor, designs, options.tensions)) catch e {
     return complain(output_lost, "the report is incomplete: {e}")
   }

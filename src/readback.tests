@@ -1,12 +1,12 @@
 // Reads a printed report back, in the slow model's terms.
 import ./description
-import ./layouts
 import ./model { Morning, Placing, Sample, drive_names }
+import ./ranking
 import ./report { write }
 
 pub fn report_of(text: Str) -> Text {
   conveyor = description.parse(text)
-  write(conveyor, layouts.compare(conveyor), true)
+  write(conveyor, ranking.compare(conveyor), true)
 }
 
 // The cells of each line under a heading, or no lines if the report doesn't have that heading.

@@ -3,8 +3,8 @@ import ./amount { plain }
 import ./cases
 import ./coasting { ever_slides }
 import ./conveyor { Conveyor, Drive }
+import ./designs { Design, stack_of }
 import ./duty
-import ./layouts { Design }
 import ./loading { newtons }
 import ./rigging { rigs_of }
 import ./safety { Rig }
@@ -163,7 +163,7 @@ fn comparison(conveyor: Conveyor, designs: [Design]) -> Text {
 
 fn each_alone(conveyor: Conveyor, design: Design, rigs: [Rig]) -> Text {
   var rows: List<List<Text>> = [["Condition", "Grip needs", "Sag needs", "Strength allows"]]
-  stack = design.layout.stack(conveyor)
+  stack = stack_of(design.layout, conveyor)
   for at, condition in conveyor.conditions {
     pulls = rigs[at].separately()
     most = stack.most_for(pulls.strength)

@@ -40,6 +40,7 @@ pub spec fn ever_slides(conveyor: Conveyor, direction: Direction) -> Bool {
 // The hardest push of any condition, and the condition and loading that are named.
 pub data Warning { force: Force, condition: Size, loading: Loading }
 
+// Whether its loading really moves the belt, with about its force.
 pub spec fn Warning.is_borne_out(self, effects: [Effect]) -> Bool {
   @loading.size == effects.size
     and under(effects, @loading).sum() > 0
@@ -59,7 +60,7 @@ pub fn warning(conveyor: Conveyor, direction: Direction) -> Warning? {
     }
   }
 
-  // The loading that's named really moves the belt in its condition, with about that force.
+  // The loading that's named belongs to the condition that's named.
   claim if result is some(found) {
     conveyor.conditions.get(found.condition) is some(condition)
       and found.is_borne_out(conveyor.pushes(condition, direction))

@@ -87,6 +87,7 @@ pub fn Conveyor.new(
   Conveyor { belt, parts, drives, take_up, conditions, backward, forward }
 }
 
+// How hard each part pushes the unpowered belt this way.
 pub fn Conveyor.pushes(self, condition: Condition, direction: Direction) -> List<Effect> {
   physics.pushes(@parts, @belt, condition, direction)
 }

@@ -52,9 +52,12 @@ pub fn Sizing.with_spare(self, spare: Size) -> i128 {
   @fewest + min(room, spare)
 }
 
-// What `size` claims of the range of plates, for its callers to pass on.
+// Whether just these numbers of plates are safe. So nothing lighter would do, and if `works` is
+// false, nothing at all would. With too few plates or too many, the case, loading and condition
+// that are reported really do fail.
 pub spec fn Sizing.is_exact(self, rigs: [Rig], stack: Stack) -> Bool {
   @fewest >= 0
+    // The range below only covers counts that fit in a Size, and the fewest plates are an i128.
     and (if @fewest <= @most { are_safe(rigs, stack.pull_of(@fewest)) })
     and every plates: Size {
       pull = stack.pull_of(plates)
@@ -68,25 +71,11 @@ pub spec fn Sizing.is_exact(self, rigs: [Rig], stack: Stack) -> Bool {
 pub fn size(rigs: [Rig], stack: Stack) -> Sizing {
   require rigs.size > 0
 
-  claim result.fewest >= 0
-  claim if result.works() { are_safe(rigs, stack.pull_of(result.fewest)) }
+  claim result.is_exact(rigs, stack)
+
+  // The plates with their spares needn't fit in a Size either, so they have a claim of their own.
   claim every spare: Size {
     if result.works() { are_safe(rigs, stack.pull_of(result.with_spare(spare))) }
-  }
-
-  // So nothing lighter would do, and if `works` is false, nothing at all would.
-  claim every plates: Size {
-    are_safe(rigs, stack.pull_of(plates)) == (result.fewest <= plates <= result.most)
-  }
-
-  // With too few plates or too many, the case, loading and condition that are reported really do
-  // fail.
-  claim every plates: Size {
-    if plates < result.fewest { result.governing.fails_with(rigs, stack.pull_of(plates)) }
-  }
-
-  claim every plates: Size {
-    if plates > result.most { result.breaking.fails_with(rigs, stack.pull_of(plates)) }
   }
 
   windows = rigs.map(rig => rig.window())

@@ -43,18 +43,24 @@ pub spec fn Design.has_safe_spares(self, conveyor: Conveyor) -> Bool {
 
 pub fn design(conveyor: Conveyor, layout: Layout) -> Design {
   claim identical(result.layout, layout) and result.is_sized_for(conveyor)
-  claim result.sizing.fewest >= 0
-  claim if result.sizing.works() { is_safe(layout, conveyor, result.sizing.fewest) }
   claim every plates: Size {
     is_safe(layout, conveyor, plates) == (result.sizing.fewest <= plates <= result.sizing.most)
   }
 
+  // That range only covers counts that fit in a Size, and the fewest plates are an i128.
+  claim if result.sizing.works() { is_safe(layout, conveyor, result.sizing.fewest) }
   claim if result.sizing.works() { result.has_safe_spares(conveyor) }
 
   rigs = rigs_of(layout, conveyor)
   stack = stack_of(layout, conveyor)
   sizing = counterweight.size(rigs, stack)
-  peak = stack.pull(sizing.fewest) - sizing.most_pull + physics.strength(conveyor.belt)
+  peak = peak_tension(stack.pull(sizing.fewest), sizing.most_pull, physics.strength(conveyor.belt))
   to_hang = sizing.with_spare(conveyor.take_up.spare)
   Design { layout, sizing, peak, to_hang, pull: stack.pull(to_hang) }
+}
+
+// The moving belt's highest tension with this pull. At `most_pull` that's exactly its strength, and
+// a change of pull changes every tension by the same amount, so it needs no search of its own.
+fn peak_tension(pull: Force, most_pull: Force, strength: Force) -> Force {
+  strength + (pull - most_pull)
 }

@@ -8,8 +8,7 @@ import ./statement { Problem }
 
 // Gives a design for every layout, with the best first.
 pub fn compare(conveyor: Conveyor) -> List<Design> {
-  claim if succeeds { result.size > 0 and leads(result[0], result) }
-  claim if succeeds { is_ranked(result) }
+  claim if succeeds { result.size > 0 and is_ranked(result) }
   claim if succeeds {
     are_all_offered(result.map(each => each.layout), conveyor.take_up, conveyor.drives)
   }
@@ -66,15 +65,6 @@ pub fn compare(conveyor: Conveyor) -> List<Design> {
   rank(designs)
 }
 
-// If any design works, the first does, and none that works has fewer plates.
-pub spec fn leads(first: Design, designs: [Design]) -> Bool {
-  every other in designs {
-    if other.sizing.works() {
-      first.sizing.works() and first.sizing.fewest <= other.sizing.fewest
-    }
-  }
-}
-
 // The designs that work come first, by their plates and then by their peak tension, unless those
 // tie.
 pub spec fn is_ranked(designs: [Design]) -> Bool {
@@ -93,7 +83,6 @@ pub spec fn is_ranked(designs: [Design]) -> Bool {
 // Each place goes to the first design that ties with the best of those that are left.
 fn rank(take designs: List<Design>) -> List<Design> {
   claim is_permutation(result, old designs)
-  claim if result.size > 0 { leads(result[0], result) }
   claim is_ranked(result)
 
   peaks = tied_peaks(designs)

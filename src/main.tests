@@ -33,7 +33,7 @@ test "a file that was saved on Windows is read, with its tabs and comments" with
     """
   scenarios.run(main, autostart: false, () => {
     write_file("hump.belt", "\u{feff}" + (text + "\n").replace("\n", "\r\n"))
-    expect run_command("-t hump.belt") == CommandResult { stdout: saved_report("hump") }
+    expect run_command("-t hump.belt") == CommandResult { stdout: saved_report("from_windows") }
   })
 }
 

@@ -68,7 +68,7 @@ pub const frosty = """
   takeup at=bend,tail plate=20kg carriage=40kg
   """
 
-// The README's examples.
+// The two longer examples, which README.md quotes from.
 pub const terminal: Str = embed "../examples/terminal.belt"
 pub const mornings: Str = embed "../examples/mornings.belt"
 

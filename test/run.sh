@@ -20,13 +20,23 @@ expect_text() {
 
 examples=$(dirname "$0")/../examples
 reports=$(dirname "$0")/reports
+
+# README.md begins with a description, two commands and all that the second prints. That one is run
+# as it's shown, in a folder that looks like the project's top after the first.
+sed -n '/^## A first belt/,/^## /s/^    //p' "$examples/../README.md" > shown
+command=$(grep '^out/belt ' shown)
+mkdir -p top/out
+ln -s "$PROGRAM" top/out/belt
+cp -R "$examples" top/examples
+expect_exit 0 sh -c "cd top && $command"
+{
+  cat "$examples/hump.belt"
+  printf '%s\n' 'stet release -o out/belt' "$command"
+  grep . out
+} | diff shown -
+
 expect_exit 0 "$PROGRAM" "$examples/terminal.belt"
 diff "$reports/terminal.report" out
-
-# README.md shows how this report begins.
-sed -n '/^## /q; /^    Best layout/,/Worst loading/s/^    //p' "$examples/../README.md" > shown
-expect_text shown 'Best layout'
-grep . out | head -n "$(wc -l < shown)" | diff shown -
 
 expect_exit 0 "$PROGRAM" "$examples/mornings.belt"
 diff "$reports/mornings.report" out
@@ -39,7 +49,7 @@ if grep -vxF -f out -f "$examples/mornings.belt" shown; then
   exit 1
 fi
 
-# README.md shows what the first example says with spares that fit, and with too many.
+# README.md shows what terminal.belt says with spares that fit, and with too many.
 for spare in 2 20; do
   sed "/^takeup/s/\$/ spare=$spare/" "$examples/terminal.belt" > spare.belt
   expect_exit 0 "$PROGRAM" spare.belt

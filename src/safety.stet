@@ -165,8 +165,6 @@ fn Rig.bounds(self) -> List<Bound> {
 
   var bounds = List<Bound>()
   for at, state in all_states {
-    invariant every done in 0..at { @covers_state(bounds, all_states[done]) }
-
     if not @circuits.has(state) { continue }
     for step in 0..@demands.size {
       invariant every done in 0..at { @covers_state(bounds, all_states[done]) }

@@ -170,20 +170,19 @@ fn Rig.bounds(self) -> List<Bound> {
       invariant every done in 0..at { @covers_state(bounds, all_states[done]) }
       invariant @covers_steps(bounds, state, step)
 
-      bounds.append(@bounds_at(state, step))
+      for tried, rule in Rule.all {
+        invariant every done in 0..at { @covers_state(bounds, all_states[done]) }
+        invariant @covers_steps(bounds, state, step)
+        invariant every done in 0..tried {
+          @covers(bounds, Case { state, step, rule: Rule.all[done] })
+        }
+
+        if @bound(Case { state, step, rule }) is some(bound) { bounds.push(bound) }
+      }
     }
   }
 
   bounds
-}
-
-fn Rig.bounds_at(self, state: State, step: Size) -> List<Bound> {
-  require @circuits.has(state), step < @demands.size
-
-  claim every bound in result { @is_exact(bound) }
-  claim every rule: Rule { @covers(result, Case { state, step, rule }) }
-
-  Rule.all.filter_map(rule => @bound(Case { state, step, rule }))
 }
 
 // One end of the range of safe pulls, with the case and the loading that fail first beyond it.
